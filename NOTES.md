@@ -1,0 +1,26 @@
+# Notes
+
+## Open questions about the spec
+Each was settled the way that's safer for a guest.
+
+1. **What's on equipment before its first recorded cleaning?** It's taken to be unknown, so food that
+   uses it then supports no claim. That path starts at the equipment, since no product is known.
+2. **Which came first, when log entries have the same minute?** The order of lines isn't trusted. Uses
+   in one minute all touch each other, and a cleaning in the same minute as a use of that equipment
+   doesn't count.
+3. **When does a food lose the contact that it picked up?** Never within one set of records, because the
+   log doesn't tell batches apart. Every plate is taken to be served after the whole log.
+4. **May a substitute's own substitute be used?** Yes. A kitchen-wide substitute is considered wherever
+   its food is named: in a recipe, as another substitute, in the log and on the menu.
+5. **What does a declaration's silence mean?** That the product is free of every tracked allergen that
+   it doesn't name. Where the supplier hasn't answered, the instructor has to write `unknown`.
+
+## Rules that must always hold
+1. A claim is never called supported if something that it rules out can reach the plate, however small
+   the amount and however deep the recipe.
+2. An ingredient with no declaration never supports a claim.
+3. Every permitted substitute is considered.
+4. Contact goes forward in time through shared equipment, and only a recorded cleaning stops it.
+5. "Contains" and "may contain" are never mixed up.
+6. Every unsupported claim comes with a real path to the plate.
+7. A typo or a line that can't be read is never skipped, so it can't make a claim look supported.
