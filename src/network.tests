@@ -1,0 +1,48 @@
+fn link(from: Size, to: Size, passage: Passage) -> Link {
+  Link { from, to, passage, citation: Citation { file: Frozen.of("test"), line: 1 } }
+}
+
+// Returns the places on the path from `source` to the plate, which is place 0.
+fn stops(links: [Link], source: Size, reach: Reach = :contact) -> List<Size>? {
+  path = try Network(9, links).trace(0, reach).path_from(source)
+  path.map(step => step.from)
+}
+
+test "ingredients are carried up through nested recipes, and never down" {
+  links = [link(2, 1, :ingredient), link(1, 0, :ingredient), link(0, 3, :ingredient)]
+  expect stops(links, 2) == [2, 1]
+  expect stops(links, 3) is none
+  expect Network(4, links).trace(0, :ingredients).sources() == [0, 1, 2]
+}
+
+test "a search passes only through what its reach allows" {
+  links = [link(1, 0, :substitute), link(2, 0, :alternative(4)), link(3, 0, :picked_up(5))]
+  network = Network(5, links)
+  expect network.trace(0, :ingredients).sources() == [0]
+  expect network.trace(0, :substitutes).sources() == [0, 1, 2]
+  expect network.trace(0, :contact).sources() == [0, 1, 2, 3]
+}
+
+test "contact goes forward in time, or stays in the same minute" {
+  expect stops([link(2, 1, :left_on(9)), link(1, 0, :picked_up(10))], 2) == [2, 1]
+  expect stops([link(2, 1, :left_on(10)), link(1, 0, :picked_up(10))], 2) == [2, 1]
+  expect stops([link(2, 1, :left_on(11)), link(1, 0, :picked_up(10))], 2) is none
+}
+
+test "a longer path is followed if it allows a later time" {
+  links = [
+    link(1, 0, :picked_up(10)),
+    link(2, 0, :ingredient),
+    link(1, 2, :picked_up(20)),
+    link(3, 1, :left_on(15)),
+    link(4, 1, :left_on(5)),
+  ]
+
+  expect stops(links, 3) == [3, 1, 2]
+  expect stops(links, 4) == [4, 1]
+}
+
+test "foods that stand in for each other don't trap the search" {
+  links = [link(1, 0, :ingredient), link(2, 1, :substitute), link(1, 2, :substitute)]
+  expect stops(links, 2) == [2, 1]
+}
