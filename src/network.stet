@@ -3,6 +3,8 @@
 // A place is a food or a piece of equipment, and is known here only by its number.
 import ./citations { Citation }
 
+part proofs/network
+
 // Minutes since the start of 1970, by the kitchen's own clock.
 pub type Minute = Int
 
@@ -34,14 +36,49 @@ pub fn Link.time(self) -> Minute? {
   }
 }
 
-pub type Network { links_into: List<List<Link>> }
+pub type Network { pub readonly links_into: List<List<Link>> }
+  claim every place, links in @links_into {
+    every link in links { link.to == place and link.from < @links_into.size }
+  }
 
 pub fn Network.new(place_count: Size, links: [Link]) -> Network {
   require links.all(link => link.from < place_count and link.to < place_count)
 
+  claim result.links_into.size == place_count
+  claim every link: Link { result.has(link) == links.has(link) }
+
   var links_into = List.filled(place_count, List<Link>())
-  for link in links { links_into[link.to].push(link) }
+  for at, link in links {
+    invariant links_into.size == place_count
+    invariant every place, into in links_into {
+      every each in into { each.to == place and links[..at].has(each) }
+    }
+
+    invariant every each in links[..at] { links_into[each.to].has(each) }
+
+    links_into[link.to].push(link)
+  }
+
   Network { links_into }
+}
+
+pub spec fn Network.has(self, link: Link) -> Bool {
+  link.to < @links_into.size and @links_into[link.to].has(link)
+}
+
+// A path is a chain of links that never goes back in time.
+pub spec fn Network.is_path(self, path: [Link], source: Size, plate: Size, reach: Reach) -> Bool {
+  (if path.size == 0 { source } else { path[path.size - 1].to }) == plate
+    and (every i, link in path {
+      @has(link)
+        and allows(reach, link.passage)
+        and link.from == if i == 0 { source } else { path[i - 1].to }
+    })
+    and every i in 0..path.size {
+      every j in i + 1..path.size {
+        if path[i].time() is some(earlier) and path[j].time() is some(later) { earlier <= later }
+      }
+    }
 }
 
 // The search has found that whatever is at `place` by `deadline` can get to the plate.
@@ -61,47 +98,122 @@ fn deadline_before(link: Link, deadline: Minute) -> Minute? {
   if time <= deadline { time } else { none }
 }
 
-// Every place from which an allergen can get to one plate.
-pub type Trace {
-  visits: List<Visit>,
-  first_visits: Map<Size, Size>,  // from a place to an index in `visits`
-}
-
 // Searches breadth first, backward from the plate. A place is visited again if it's found with a
 // later deadline, since more of the log can then reach the plate through it.
-pub fn Network.trace(self, plate: Size, reach: Reach) -> Trace {
+fn Network.search(self, plate: Size, reach: Reach) -> List<Visit> {
   require plate < @links_into.size
 
+  claim result.size > 0 and result[0].place == plate and result[0].deadline == Int.max_value()
+  claim every at in 0..result.size { @is_linked(result, at, plate, reach) }
+  claim every visit in result {
+    every link in @links_into[visit.place] { is_followed(result, visit, link, reach) }
+  }
+
   var visits: List<Visit> = [Visit { place: plate, deadline: Int.max_value(), onward: none }]
-  var first_visits = Map<Size, Size>(), deadlines = Map<Size, Minute>()
-  first_visits[plate] = 0
+  var deadlines = Map<Size, Minute>()
   deadlines[plate] = Int.max_value()
 
   var next = 0
   while next < visits.size {
+    invariant 0 <= next <= visits.size
+    invariant visits.size > 0 and visits[0].place == plate and visits[0].deadline == Int.max_value()
+    invariant every at in 0..visits.size { @is_linked(visits, at, plate, reach) }
+    invariant every place, deadline in deadlines { is_found(visits, place, deadline) }
+    invariant every at in 0..next {
+      every link in @links_into[visits[at].place] { is_known(deadlines, visits[at], link, reach) }
+    }
+
     visit = visits[next]
-    for link in @links_into[visit.place] {
+    for done, link in @links_into[visit.place] {
+      invariant next < visits.size and visits[next] == visit
+      invariant visits[0].place == plate and visits[0].deadline == Int.max_value()
+      invariant every at in 0..visits.size { @is_linked(visits, at, plate, reach) }
+      invariant every place, deadline in deadlines { is_found(visits, place, deadline) }
+      invariant every at in 0..next {
+        every each in @links_into[visits[at].place] { is_known(deadlines, visits[at], each, reach) }
+      }
+
+      invariant every each in @links_into[visit.place][..done] {
+        is_known(deadlines, visit, each, reach)
+      }
+
       if not allows(reach, link.passage) { continue }
       deadline = deadline_before(link, visit.deadline) else continue
       if deadlines.get(link.from) is some(known) and known >= deadline { continue }
       deadlines[link.from] = deadline
-      if not first_visits.has(link.from) { first_visits[link.from] = visits.size }
       visits.push(Visit { place: link.from, deadline, onward: Onward { link, visit: next } })
     }
 
     next += 1
   }
 
-  Trace { visits, first_visits }
+  visits
 }
 
-// Lists the places that reach the plate, nearest first.
-pub fn Trace.sources(self) -> List<Size> { @first_visits.keys() }
+// Returns a shortest path to the plate from each place that has one, nearest first. `is_wanted` has
+// an item for each place, and the places that aren't wanted are left out.
+pub fn Network.paths_to(
+  self,
+  plate: Size,
+  reach: Reach,
+  is_wanted: [Bool],
+) -> Map<Size, List<Link>> {
+  require plate < @links_into.size and is_wanted.size == @links_into.size
 
-// Returns a shortest path from `source` to the plate, if there is one.
-pub fn Trace.path_from(self, source: Size) -> List<Link>? {
-  var path = List<Link>(), at = try @first_visits.get(source)
-  while @visits[at].onward is some(onward) {
+  // Every path that's returned is real, and no wanted place that has a path is left out.
+  claim every source, path in result {
+    source < is_wanted.size and is_wanted[source] and @is_path(path, source, plate, reach)
+  }
+
+  claim every source in 0..is_wanted.size {
+    every path: List<Link> {
+      if is_wanted[source] and @is_path(path, source, plate, reach) { result.has(source) }
+    }
+  }
+
+  visits = @search(plate, reach)
+  var paths = Map<Size, List<Link>>()
+  for at, visit in visits {
+    invariant every source, path in paths {
+      source < is_wanted.size and is_wanted[source] and @is_path(path, source, plate, reach)
+    }
+
+    invariant every each in visits[..at] {
+      if is_wanted[each.place] { paths.has(each.place) }
+    }
+
+    if is_wanted[visit.place] and not paths.has(visit.place) {
+      paths[visit.place] = @path_from(visits, at, plate, reach)
+    }
+  }
+
+  prove every source in 0..is_wanted.size {
+    every path: List<Link> {
+      if @is_path(path, source, plate, reach) {
+        any visit in visits { visit.place == source }
+      }
+    }
+  } by {
+    path_is_found(self, visits, path, source, plate, reach, 0)
+  }
+
+  paths
+}
+
+fn Network.path_from(self, visits: [Visit], start: Size, plate: Size, reach: Reach) -> List<Link> {
+  proved require start < visits.size
+  proved require every at in 0..visits.size { @is_linked(visits, at, plate, reach) }
+
+  claim @is_path(result, visits[start].place, plate, reach)
+
+  var path = List<Link>(), at = start
+  while visits[at].onward is some(onward) {
+    invariant 0 <= at < visits.size
+    invariant @is_path(path, visits[start].place, visits[at].place, reach)
+    invariant every link in path {
+      if link.time() is some(time) { time <= visits[at].deadline }
+    }
+
     path.push(onward.link)
     at = onward.visit
   }

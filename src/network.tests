@@ -2,25 +2,29 @@ fn link(from: Size, to: Size, passage: Passage) -> Link {
   Link { from, to, passage, citation: Citation { file: Frozen.of("test"), line: 1 } }
 }
 
-// Returns the places on the path from `source` to the plate, which is place 0.
-fn stops(links: [Link], source: Size, reach: Reach = :contact) -> List<Size>? {
-  path = try Network(9, links).trace(0, reach).path_from(source)
-  path.map(step => step.from)
+// The plate is place 0.
+fn all_paths(links: [Link], reach: Reach) -> Map<Size, List<Link>> {
+  Network(5, links).paths_to(0, reach, [true; 5])
+}
+
+// Returns the places on the path from `source` to the plate.
+fn stops(links: [Link], source: Size) -> List<Size>? {
+  paths = all_paths(links, :contact)
+  (try paths.get(source)).map(step => step.from)
 }
 
 test "ingredients are carried up through nested recipes, and never down" {
   links = [link(2, 1, :ingredient), link(1, 0, :ingredient), link(0, 3, :ingredient)]
   expect stops(links, 2) == [2, 1]
   expect stops(links, 3) is none
-  expect Network(4, links).trace(0, :ingredients).sources() == [0, 1, 2]
+  expect all_paths(links, :ingredients).keys() == [0, 1, 2]
 }
 
 test "a search passes only through what its reach allows" {
   links = [link(1, 0, :substitute), link(2, 0, :alternative(4)), link(3, 0, :picked_up(5))]
-  network = Network(5, links)
-  expect network.trace(0, :ingredients).sources() == [0]
-  expect network.trace(0, :substitutes).sources() == [0, 1, 2]
-  expect network.trace(0, :contact).sources() == [0, 1, 2, 3]
+  expect all_paths(links, :ingredients).keys() == [0]
+  expect all_paths(links, :substitutes).keys() == [0, 1, 2]
+  expect all_paths(links, :contact).keys() == [0, 1, 2, 3]
 }
 
 test "contact goes forward in time, or stays in the same minute" {

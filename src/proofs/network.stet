@@ -1,0 +1,68 @@
+// Why the search finds every path, and only real ones.
+part of network
+
+// The visit is the plate, or else one link away from an earlier visit.
+spec fn Network.is_linked(self, visits: [Visit], at: Int, plate: Size, reach: Reach) -> Bool {
+  0 <= at < visits.size and visits[at].place < @links_into.size and match visits[at].onward {
+    none => visits[at].place == plate
+    some(onward) => onward.visit < at
+      and @has(onward.link)
+      and allows(reach, onward.link.passage)
+      and onward.link.from == visits[at].place
+      and onward.link.to == visits[onward.visit].place
+      and deadline_before(onward.link, visits[onward.visit].deadline) == visits[at].deadline
+  }
+}
+
+spec fn is_found(visits: [Visit], place: Size, deadline: Minute) -> Bool {
+  any visit in visits { visit.place == place and visit.deadline >= deadline }
+}
+
+// If the link can be followed back from this visit, its start has been found too.
+spec fn is_followed(visits: [Visit], visit: Visit, link: Link, reach: Reach) -> Bool {
+  if allows(reach, link.passage) and deadline_before(link, visit.deadline) is some(deadline) {
+    is_found(visits, link.from, deadline)
+  } else {
+    true
+  }
+}
+
+// This is `is_followed` in terms of the latest deadline of each place.
+spec fn is_known(deadlines: Map<Size, Minute>, visit: Visit, link: Link, reach: Reach) -> Bool {
+  if allows(reach, link.passage) and deadline_before(link, visit.deadline) is some(deadline) {
+    deadlines.get(link.from) is some(known) and known >= deadline
+  } else {
+    true
+  }
+}
+
+// By induction from the plate, each place on a path is found with a deadline that leaves time for
+// the `done` links before it.
+proof fn path_is_found(
+  network: Network,
+  visits: [Visit],
+  path: [Link],
+  source: Size,
+  plate: Size,
+  reach: Reach,
+  done: Int,
+) {
+  require 0 <= done <= path.size, network.is_path(path, source, plate, reach)
+  require visits.size > 0, visits[0].place == plate, visits[0].deadline == Int.max_value()
+  require every visit in visits { visit.place < network.links_into.size }
+  require every visit in visits {
+    every link in network.links_into[visit.place] { is_followed(visits, visit, link, reach) }
+  }
+
+  decreases path.size - done
+
+  claim any visit in visits {
+    visit.place == (if done == 0 { source } else { path[done - 1].to }) and every i in 0..done {
+      if path[i].time() is some(time) { time <= visit.deadline }
+    }
+  }
+
+  if done < path.size {
+    path_is_found(network, visits, path, source, plate, reach, done + 1)
+  }
+}
