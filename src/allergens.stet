@@ -1,0 +1,50 @@
+// What a supplier's declaration means for a claim that rules out some allergens.
+
+pub type Presence = contains | may_contain | unknown
+
+// `covers` has the allergen's own name and, if it's a group, the names of all that's in it.
+pub data Allergen { name: Text, covers: List<Text> }
+
+// One allergen in a supplier's declaration.
+pub data Mention { presence: Presence, allergen: Allergen }
+
+// One reason to doubt a claim. `allergen` is none if nothing at all is known.
+pub data Concern { presence: Presence, allergen: Text? }
+
+// A group overlaps a claim that rules out any of its members.
+pub spec fn overlaps(allergen: Allergen, ruled_out: Set<Text>) -> Bool {
+  ruled_out.has(allergen.name) or any name in allergen.covers { ruled_out.has(name) }
+}
+
+// `ruled_out` has all that the claim's allergens cover.
+fn Mention.concern(self, ruled_out: Set<Text>) -> Concern? {
+  if ruled_out.has(@allergen.name) {
+    Concern { presence: @presence, allergen: @allergen.name }
+  } else if @allergen.covers.any(name => ruled_out.has(name)) {
+    // "Contains tree nuts" doesn't say whether there are almonds.
+    Concern { presence: :unknown, allergen: @allergen.name }
+  } else {
+    none
+  }
+}
+
+// Returns the reasons why a product with this declaration doesn't support a claim.
+pub fn concerns(declaration: [Mention], ruled_out: Set<Text>) -> List<Concern> {
+  claim result.is_empty()
+    == every mention in declaration { not overlaps(mention.allergen, ruled_out) }
+
+  // What's ruled out is passed on in the supplier's own words, and nothing is made stronger.
+  claim every mention in declaration {
+    if ruled_out.has(mention.allergen.name) {
+      result.has(Concern { presence: mention.presence, allergen: mention.allergen.name })
+    }
+  }
+
+  claim every concern in result {
+    concern.presence == :unknown or any mention in declaration {
+      mention.presence == concern.presence and concern.allergen == mention.allergen.name
+    }
+  }
+
+  declaration.filter_map(mention => mention.concern(ruled_out))
+}
