@@ -1,0 +1,125 @@
+// Reads the instructor's files, which have one record on each line. Only the form of a line is
+// checked here, and not what its names refer to.
+import unicode
+import ./allergens { Presence }
+import ./citations { Citation }
+
+// `text` is the name as it was written. Two names are the same if their keys are.
+pub data Name { text: Text, key: Text }
+
+pub data Declared { presence: Presence, allergen: Name }
+
+pub type Claim = free_of(Name)
+
+pub type Statement =
+  | allergens(List<Name>)
+  | product(name: Name, declaration: List<Declared>?)
+  | recipe(name: Name, ingredients: List<Name>)
+  | menu(dish: Name, claims: List<Claim>)
+
+pub data Record { statement: Statement, citation: Citation }
+
+// Something that the instructor has to correct before any claim can be checked.
+pub data Mistake { citation: Citation, message: Text }
+
+data BadLine { message: Text }
+
+fn bad_line(message: Str) -> BadLine { BadLine { message } }
+
+// Adds each line of a file to `records` or to `mistakes`, unless it's blank or a comment.
+pub fn parse(file_name: Text, text: Str, edit records: List<Record>, edit mistakes: List<Mistake>) {
+  file = Frozen.of(file_name)
+  for index, line in text.lines() {
+    citation = Citation { file, line: index + 1 }
+    parsed = parse_line(line) catch e {
+      mistakes.push(Mistake { citation, message: e.message })
+      continue
+    }
+
+    if parsed is some(statement) { records.push(Record { statement, citation }) }
+  }
+}
+
+fn parse_line(line: Str) -> Statement? {
+  // This covers comments too, since an editor may show what follows a lone CR as a line of its own.
+  if line.chars.any(char => char != '\t' and char.is_unsafe_to_print()) {
+    fail bad_line("the line has a control character in it")
+  }
+
+  text = unicode.words(line).list().join(" ")
+  if text.is_empty() or text.starts_with("#") { return none }
+  parse_statement(text)
+}
+
+fn parse_statement(text: Str) -> Statement {
+  (head, some(body)) = text.cut(':') else fail bad_line("expected a colon, as in `recipe NAME: …`")
+  if after_words(head, "allergens") == "" {
+    :allergens(parse_names(body))
+  } else if after_words(head, "product") is some(name) {
+    :product(parse_name(name), parse_declaration(body))
+  } else if after_words(head, "recipe") is some(name) {
+    :recipe(parse_name(name), parse_names(body))
+  } else if after_words(head, "menu") is some(dish) {
+    :menu(parse_name(dish), body.split(',').map(claim_text => parse_claim(claim_text)))
+  } else {
+    fail bad_line("a record begins with allergens, product, recipe or menu")
+  }
+}
+
+// If `text` begins with these whole words, in any case, returns the rest of it.
+fn after_words(text: Str, words: Str) -> Str? {
+  trimmed = text.trim()
+  if not trimmed.first_bytes(words.size).equals_no_case_ascii(words) { return none }
+  rest = trimmed[words.size..]
+  if rest.is_empty() { rest } else { rest.strip_prefix(" ") }
+}
+
+fn parse_name(written: Str) -> Name {
+  text = written.trim()
+  if text.is_empty() { fail bad_line("a name is missing") }
+  if text.has(',') or text.has(':') or text.has(';') {
+    fail bad_line("\"{text}\" can't be a name, since it has a comma, a colon or a semicolon")
+  }
+
+  Name { text, key: unicode.name_key(text) }
+}
+
+fn parse_names(text: Str) -> List<Name> { text.split(',').map(name => parse_name(name)) }
+
+// Returns none for a product that has no declaration.
+fn parse_declaration(text: Str) -> List<Declared>? {
+  if after_words(text, "no declaration") == "" { return none }
+
+  var declaration = List<Declared>(), says_what_it_contains = false
+  for clause in text.split(';') {
+    (presence, names) = parse_clause(clause)
+    if presence == :contains { says_what_it_contains = true }
+    for allergen in names { declaration.push(Declared { presence, allergen }) }
+  }
+
+  // Half of a label mustn't pass for a whole one.
+  if not says_what_it_contains {
+    fail bad_line("a declaration has to say what the product contains, even `contains nothing`")
+  }
+
+  declaration
+}
+
+fn parse_clause(clause: Str) -> (Presence, List<Name>) {
+  if after_words(clause, "contains nothing") == "" {
+    (:contains, [])
+  } else if after_words(clause, "contains") is some(names) {
+    (:contains, parse_names(names))
+  } else if after_words(clause, "may contain") is some(names) {
+    (:may_contain, parse_names(names))
+  } else if after_words(clause, "unknown") is some(names) {
+    (:unknown, parse_names(names))
+  } else {
+    fail bad_line("expected `contains …`, `may contain …` or `unknown …`, or only `no declaration`")
+  }
+}
+
+fn parse_claim(text: Str) -> Claim {
+  allergen = after_words(text, "free of") else fail bad_line("expected `free of ALLERGEN`")
+  :free_of(parse_name(allergen))
+}

@@ -1,0 +1,65 @@
+fn named(text: Str) -> Name { Name { text, key: text.lower_ascii() } }
+
+fn declared(presence: Presence, allergen: Str) -> Declared {
+  Declared { presence, allergen: named(allergen) }
+}
+
+test "a declaration keeps its three kinds of mention apart" {
+  declaration: List<Declared> = [
+    declared(:contains, "soy"),
+    declared(:contains, "wheat"),
+    declared(:may_contain, "sesame"),
+    declared(:unknown, "fish"),
+  ]
+
+  expect parse_line("product soy sauce: contains soy, wheat; may contain sesame; unknown fish")
+    == :product(named("soy sauce"), declaration)
+}
+
+test "containing nothing isn't the same as having no declaration" {
+  expect parse_line("product salt: contains nothing") == :product(named("salt"), List<Declared>())
+  expect parse_line("product salt: no declaration") == :product(named("salt"), none)
+}
+
+test "case and spacing don't matter" {
+  expect parse_line("\tRECIPE  Fish\u{a0}Stock :Cod ,  water ")
+    == :recipe(named("Fish Stock"), [named("Cod"), named("water")])
+  expect parse_line("Menu soup: Free Of milk") == :menu(named("soup"), [:free_of(named("milk"))])
+  expect parse_name("CRE\u{300}ME").key == parse_name("crème").key
+}
+
+test "a # inside a line doesn't hide what follows it" {
+  expect parse_line("recipe dough: #2 flour, egg")
+    == :recipe(named("dough"), [named("#2 flour"), named("egg")])
+}
+
+test "a line that can't be read is refused" {
+  line = each(
+    "salt",
+    "recipes soup: water",
+    "recipe: water",
+    "recipe soup:",
+    "recipe soup: water,",
+    "recipe soup: water; salt",
+    "recipe a, b: water",
+    "allergens extra: milk",
+    "product salt:",
+    "product salt: contains",
+    "product salt: may contain milk",
+    "product salt: no declaration; contains milk",
+    "product salt: contains nothing; traces of milk",
+    "menu soup:",
+    "menu soup: free of",
+    "# note\rproduct salt: contains milk",
+    "recipe \u{1b}[2J: water",
+  )
+
+  expect parse_line(line) fails BadLine { .. }
+}
+
+test "every line is counted, and reading goes on after a mistake" {
+  var records = List<Record>(), mistakes = List<Mistake>()
+  parse("a", "\u{feff}# note\r\n\r\nwhat?\r\nallergens: milk", edit records, edit mistakes)
+  expect mistakes.map(mistake => "{mistake.citation}") == ["a:3"]
+  expect records.map(record => "{record.citation}") == ["a:4"]
+}
