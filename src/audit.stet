@@ -1,0 +1,127 @@
+// Joins the records by their names, into a kitchen and the claims that its menu makes.
+import graph
+import ./allergens { Mention }
+import ./citations { Citation }
+import ./findings { Contents, Kitchen, Place }
+import ./glossary { Glossary }
+import ./network { Link, Network, Passage }
+import ./records { Claim, Declared, Mistake, Name, Record }
+
+pub data MenuClaim {
+  dish: Text,
+  wording: Text,
+  plate: Size,
+  ruled_out: Set<Text>,
+  citation: Citation,
+}
+
+pub data Audit { kitchen: Kitchen, claims: List<MenuClaim> }
+
+pub data Mistakes { all: List<Mistake> }
+
+// The records may be in any order.
+pub fn Audit.new(records: [Record]) -> Audit {
+  var builder = Builder { glossary: Glossary(records) }
+
+  // Each pass looks up names that the passes before it have added.
+  check_each(records, record => builder.define(record))
+  check_each(records, record => builder.connect(record))
+  if builder.circular_recipe() is some(mistake) { fail Mistakes { all: [mistake] } }
+
+  Builder { places, links, claims, .. } = take builder
+  network = Network(places.size, links)
+  Audit { kitchen: Kitchen { places, network }, claims }
+}
+
+// Goes on past a record that has a mistake, so that they can all be reported together.
+fn check_each(records: [Record], handle: fn(Record) fails Mistake) {
+  var all = List<Mistake>()
+  for record in records {
+    handle(record) catch mistake { all.push(mistake) }
+  }
+
+  if not all.is_empty() { fail Mistakes { all } }
+}
+
+type Builder {
+  glossary: Glossary,
+  places: List<Place> = [],
+  foods: Map<Text, Size> = Map(),  // from a name's key to its place
+  links: List<Link> = [],
+  claims: List<MenuClaim> = [],
+}
+
+fn Builder.define(edit self, record: Record) {
+  citation = record.citation
+  match record.statement {
+    :product(name, declaration) => @define_food(name, @contents_of(declaration, citation), citation)
+    :recipe(name, _) => @define_food(name, :recipe, citation)
+    :allergens(_) | :menu(_, _) => {}
+  }
+}
+
+fn Builder.contents_of(self, declaration: List<Declared>?, citation: Citation) -> Contents {
+  entries = declaration else return :undeclared
+  :declared(entries.map(entry => Mention {
+    presence: entry.presence,
+    allergen: @glossary.allergen(entry.allergen, citation),
+  }))
+}
+
+fn Builder.define_food(edit self, name: Name, contents: Contents, citation: Citation) {
+  if @foods.get(name.key) is some(place) {
+    message = "\"{name.text}\" already has a record, at {@places[place].citation}"
+    fail Mistake { citation, message }
+  }
+
+  _ = @add_food(name, contents, citation)
+}
+
+fn Builder.add_food(edit self, name: Name, contents: Contents, citation: Citation) -> Size {
+  place = @places.size
+  @places.push(Place { name: name.text, contents, citation })
+  @foods[name.key] = place
+  place
+}
+
+// Returns the food's place. One that has no record is added, with unknown contents.
+fn Builder.food(edit self, name: Name, citation: Citation) -> Size {
+  @foods.get(name.key) else @add_food(name, :unrecorded, citation)
+}
+
+fn Builder.connect(edit self, record: Record) {
+  citation = record.citation
+  match record.statement {
+    :recipe(name, ingredients) => {
+      recipe = @food(name, citation)
+      for ingredient in ingredients { @link_food(ingredient, recipe, :ingredient, citation) }
+    }
+    :menu(dish, claims) => for menu_claim in claims { @add_claim(dish, menu_claim, citation) }
+    :allergens(_) | :product(_, _) => {}
+  }
+}
+
+fn Builder.link_food(edit self, name: Name, to: Size, passage: Passage, citation: Citation) {
+  from = @food(name, citation)
+  @links.push(Link { from, to, passage, citation })
+}
+
+fn Builder.add_claim(edit self, dish: Name, menu_claim: Claim, citation: Citation) {
+  ruled_out = @glossary.ruled_out_by(menu_claim, citation)
+  plate = @food(dish, citation)
+  wording = match menu_claim {
+    :free_of(allergen) => "free of {allergen.text}"
+  }
+
+  @claims.push(MenuClaim { dish: dish.text, wording, plate, ruled_out, citation })
+}
+
+// A recipe that's made from itself hides what its first batch was made from.
+fn Builder.circular_recipe(self) -> Mistake? {
+  edges = @links.map(link => (link.to, link.from))
+  :cycle(cycle) = graph.dependency_order(@foods.values(), edges) else return none
+  first = @places[cycle[0]]
+  names = cycle.map(place => @places[place].name).join(" uses ")
+  message = "{names} uses {first.name}: record an earlier batch under a name of its own"
+  Mistake { citation: first.citation, message }
+}

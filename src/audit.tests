@@ -1,0 +1,55 @@
+import ./records
+
+fn audit_of(lines: List<Str>) -> Audit {
+  var parsed = List<Record>(), bad_lines = List<Mistake>()
+  records.parse("k", lines.join("\n"), edit parsed, edit bad_lines)
+  expect bad_lines.is_empty()
+  Audit(parsed)
+}
+
+fn mistakes(lines: List<Str>) -> List<Text> {
+  _ = audit_of(lines) catch e { return e.all.map(each => "{each.citation}: {each.message}") }
+  []
+}
+
+// Names the sources that stand against the menu's first claim.
+fn sources(lines: List<Str>) -> List<Text> {
+  Audit { kitchen, claims } = audit_of(lines)
+  kitchen.findings(claims[0].plate, claims[0].ruled_out)
+    .map(finding => kitchen.places[finding.source].name)
+}
+
+test "names are joined in any order and any case" {
+  expect sources([
+    "menu Soup: free of MILK",
+    "recipe soup: Roux, water",
+    "recipe roux: butter",
+    "product Butter: contains milk",
+    "product water: contains nothing",
+    "allergens: Milk",
+  ]) == ["Butter"]
+}
+
+test "an ingredient or a dish with no record is unknown" {
+  expect sources(["allergens: milk", "menu soup: free of milk", "recipe soup: stock"]) == ["stock"]
+  expect sources(["allergens: milk", "menu soup: free of milk"]) == ["soup"]
+}
+
+test "a misspelled allergen is refused" {
+  expect mistakes(["allergens: milk", "product a: contains mlik", "product b: contains nuts"]) == [
+    `k:2: "mlik" isn't in an ` + "`allergens` line",
+    `k:3: "nuts" isn't in an ` + "`allergens` line",
+  ]
+  expect mistakes(["allergens: milk", "menu a: free of mlik"]).size == 1
+}
+
+test "a food has only one record" {
+  expect mistakes(["product stock: contains nothing", "recipe Stock: bones"])
+    == [`k:2: "Stock" already has a record, at k:1`]
+}
+
+test "a recipe can't be made from itself" {
+  advice = "record an earlier batch under a name of its own"
+  expect mistakes(["recipe a: a"]) == ["k:1: a uses a: {advice}"]
+  expect mistakes(["recipe a: b", "recipe b: salt, a"]) == ["k:1: a uses b uses a: {advice}"]
+}
