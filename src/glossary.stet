@@ -1,5 +1,5 @@
-// The allergens that a kitchen tracks. Any other name is a mistake, since a misspelled allergen would
-// match nothing, and so would seem to be absent.
+// The allergens that a kitchen tracks. Any other name is a mistake, since a misspelled allergen
+// would match nothing, and so would seem to be absent.
 import ./allergens { Allergen }
 import ./citations { Citation }
 import ./records { Claim, Mistake, Name, Record }
@@ -10,7 +10,9 @@ pub fn Glossary.new(records: [Record]) -> Glossary {
   var allergens = Map<Text, Allergen>()
   for record in records {
     :allergens(names) = record.statement else continue
-    for name in names { allergens[name.key] = Allergen { name: name.key, covers: [name.key] } }
+    for name in names {
+      allergens[name.key] = Allergen { name: name.key, covers: [name.key] }
+    }
   }
 
   Glossary { allergens }
