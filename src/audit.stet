@@ -5,7 +5,7 @@ import ./citations { Citation }
 import ./findings { Contents, Kitchen, Place }
 import ./glossary { Glossary }
 import ./network { Link, Network, Passage }
-import ./records { Claim, Declared, Mistake, Name, Record }
+import ./records { Claim, Declared, Ingredient, Mistake, Name, Record }
 
 pub data MenuClaim {
   dish: Text,
@@ -26,6 +26,7 @@ pub fn Audit.new(records: [Record]) -> Audit {
   // Each pass looks up names that the passes before it have added.
   check_each(records, record => builder.define(record))
   check_each(records, record => builder.connect(record))
+  check_each(records, record => builder.connect_substitutes(record))
   if builder.circular_recipe() is some(mistake) { fail Mistakes { all: [mistake] } }
 
   Builder { places, links, claims, .. } = take builder
@@ -56,7 +57,7 @@ fn Builder.define(edit self, record: Record) {
   match record.statement {
     :product(name, declaration) => @define_food(name, @contents_of(declaration, citation), citation)
     :recipe(name, _) => @define_food(name, :recipe, citation)
-    :allergens(_) | :menu(_, _) => {}
+    :allergens(_) | :substitute(_, _) | :menu(_, _) => {}
   }
 }
 
@@ -89,15 +90,39 @@ fn Builder.food(edit self, name: Name, citation: Citation) -> Size {
   @foods.get(name.key) else @add_food(name, :unrecorded, citation)
 }
 
+// This is for a name that has to be in use already. If it were misspelled and taken for a new food,
+// the real food would miss what the record says about it.
+fn Builder.known_food(self, name: Name, citation: Citation) -> Size {
+  @foods.get(name.key) else fail Mistake {
+    citation,
+    message: "\"{name.text}\" isn't a product, a recipe or an ingredient",
+  }
+}
+
 fn Builder.connect(edit self, record: Record) {
   citation = record.citation
   match record.statement {
     :recipe(name, ingredients) => {
       recipe = @food(name, citation)
-      for ingredient in ingredients { @link_food(ingredient, recipe, :ingredient, citation) }
+      for ingredient in ingredients { @add_ingredient(recipe, ingredient, citation) }
     }
+    :substitute(_, substitutes) => for name in substitutes { _ = @food(name, citation) }
     :menu(dish, claims) => for menu_claim in claims { @add_claim(dish, menu_claim, citation) }
     :allergens(_) | :product(_, _) => {}
+  }
+}
+
+fn Builder.add_ingredient(edit self, recipe: Size, ingredient: Ingredient, citation: Citation) {
+  original = @food(ingredient.name, citation)
+  @link_food(ingredient.name, recipe, :ingredient, citation)
+  for name in ingredient.alternatives { @link_food(name, recipe, :alternative(original), citation) }
+}
+
+fn Builder.connect_substitutes(edit self, record: Record) {
+  :substitute(name, substitutes) = record.statement else return
+  original = @known_food(name, record.citation)
+  for substitute in substitutes {
+    @link_food(substitute, original, :substitute, record.citation)
   }
 }
 
@@ -118,7 +143,9 @@ fn Builder.add_claim(edit self, dish: Name, menu_claim: Claim, citation: Citatio
 
 // A recipe that's made from itself hides what its first batch was made from.
 fn Builder.circular_recipe(self) -> Mistake? {
-  edges = @links.map(link => (link.to, link.from))
+  edges = @links
+    .filter(link => link.passage is :ingredient | :alternative(_))
+    .map(link => (link.to, link.from))
   :cycle(cycle) = graph.dependency_order(@foods.values(), edges) else return none
   first = @places[cycle[0]]
   names = cycle.map(place => @places[place].name).join(" uses ")

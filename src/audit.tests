@@ -53,3 +53,32 @@ test "a recipe can't be made from itself" {
   expect mistakes(["recipe a: a"]) == ["k:1: a uses a: {advice}"]
   expect mistakes(["recipe a: b", "recipe b: salt, a"]) == ["k:1: a uses b uses a: {advice}"]
 }
+
+test "a substitute's own substitute is considered, even around a circle" {
+  expect sources([
+    "allergens: soy",
+    "substitute for margarine: shortening, butter",
+    "substitute for butter: margarine",
+    "product butter: contains nothing",
+    "product margarine: contains nothing",
+    "product shortening: contains soy",
+    "recipe roux: butter",
+    "menu roux: free of soy",
+  ]) == ["shortening"]
+}
+
+test "one recipe's substitute isn't permitted in another" {
+  expect sources([
+    "allergens: soy",
+    "product butter: contains nothing",
+    "product margarine: contains soy",
+    "recipe cake: butter or margarine",
+    "recipe roux: butter",
+    "menu roux: free of soy",
+  ]).is_empty()
+}
+
+test "a substitute for a misspelled food is refused" {
+  expect mistakes(["recipe roux: butter", "substitute for buter: lard"])
+    == [`k:2: "buter" isn't a product, a recipe or an ingredient`]
+}

@@ -90,6 +90,28 @@ test "every ingredient with no declaration is reported" with scenarios {
   })
 }
 
+test "every permitted substitute is considered" with scenarios {
+  with_tool(() => {
+    expect check("""
+      recipe mash: potato, butter or margarine
+      substitute for potato: yam
+      menu mash: free of soy
+      """)
+      == unsupported("""
+        UNSUPPORTED mash: free of soy (k:3)
+          contains soy if a substitute is used
+            margarine is declared: contains soy (pantry:3)
+            -> may go into mash in place of butter (k:1)
+          unknown
+            yam has no declaration and no recipe (k:2)
+            -> may be used in place of potato (k:2)
+            -> goes into mash (k:1)
+
+        1 claim: 0 supported, 1 unsupported
+        """)
+  })
+}
+
 test "no verdict is given on records that can't be checked" with scenarios {
   with_tool(() => {
     expect check("menu potato: free of egg\nrecipe a:\nrecipe : b")

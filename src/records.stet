@@ -9,12 +9,16 @@ pub data Name { text: Text, key: Text }
 
 pub data Declared { presence: Presence, allergen: Name }
 
+// `alternatives` are the substitutes that one recipe permits.
+pub data Ingredient { name: Name, alternatives: List<Name> }
+
 pub type Claim = free_of(Name)
 
 pub type Statement =
   | allergens(List<Name>)
   | product(name: Name, declaration: List<Declared>?)
-  | recipe(name: Name, ingredients: List<Name>)
+  | recipe(name: Name, ingredients: List<Ingredient>)
+  | substitute(original: Name, substitutes: List<Name>)
   | menu(dish: Name, claims: List<Claim>)
 
 pub data Record { statement: Statement, citation: Citation }
@@ -58,11 +62,13 @@ fn parse_statement(text: Str) -> Statement {
   } else if after_words(head, "product") is some(name) {
     :product(parse_name(name), parse_declaration(body))
   } else if after_words(head, "recipe") is some(name) {
-    :recipe(parse_name(name), parse_names(body))
+    :recipe(parse_name(name), body.split(',').map(item => parse_ingredient(item)))
+  } else if after_words(head, "substitute for") is some(name) {
+    :substitute(parse_name(name), parse_names(body))
   } else if after_words(head, "menu") is some(dish) {
     :menu(parse_name(dish), body.split(',').map(claim_text => parse_claim(claim_text)))
   } else {
-    fail bad_line("a record begins with allergens, product, recipe or menu")
+    fail bad_line("a record begins with allergens, product, recipe, substitute for or menu")
   }
 }
 
@@ -81,10 +87,23 @@ fn parse_name(written: Str) -> Name {
     fail bad_line("\"{text}\" can't be a name, since it has a comma, a colon or a semicolon")
   }
 
+  // No recipe could refer to such a name.
+  if text.words().any(word => is_or(word)) {
+    fail bad_line("\"{text}\" can't be a name, since `or` is only for a recipe's substitutes")
+  }
+
   Name { text, key: unicode.name_key(text) }
 }
 
 fn parse_names(text: Str) -> List<Name> { text.split(',').map(name => parse_name(name)) }
+
+fn is_or(word: Str) -> Bool { word.equals_no_case_ascii("or") }
+
+fn parse_ingredient(text: Str) -> Ingredient {
+  words = text.words().list()
+  choices = words.split_where(word => is_or(word)).map(choice => parse_name(choice.join(" ")))
+  Ingredient { name: choices[0], alternatives: choices[1..] }
+}
 
 // Returns none for a product that has no declaration.
 fn parse_declaration(text: Str) -> List<Declared>? {

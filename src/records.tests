@@ -1,5 +1,7 @@
 fn named(text: Str) -> Name { Name { text, key: text.lower_ascii() } }
 
+fn only(text: Str) -> Ingredient { Ingredient { name: named(text), alternatives: [] } }
+
 fn declared(presence: Presence, allergen: Str) -> Declared {
   Declared { presence, allergen: named(allergen) }
 }
@@ -23,14 +25,20 @@ test "containing nothing isn't the same as having no declaration" {
 
 test "case and spacing don't matter" {
   expect parse_line("\tRECIPE  Fish\u{a0}Stock :Cod ,  water ")
-    == :recipe(named("Fish Stock"), [named("Cod"), named("water")])
+    == :recipe(named("Fish Stock"), [only("Cod"), only("water")])
   expect parse_line("Menu soup: Free Of milk") == :menu(named("soup"), [:free_of(named("milk"))])
   expect parse_name("CRE\u{300}ME").key == parse_name("crème").key
 }
 
 test "a # inside a line doesn't hide what follows it" {
   expect parse_line("recipe dough: #2 flour, egg")
-    == :recipe(named("dough"), [named("#2 flour"), named("egg")])
+    == :recipe(named("dough"), [only("#2 flour"), only("egg")])
+}
+
+test "only the whole word `or` separates substitutes" {
+  fat = Ingredient { name: named("lard"), alternatives: [named("corn oil"), named("ghee")] }
+  expect parse_line("recipe a: orange, lard or corn oil OR ghee")
+    == :recipe(named("a"), [only("orange"), fat])
 }
 
 test "a line that can't be read is refused" {
@@ -42,6 +50,11 @@ test "a line that can't be read is refused" {
     "recipe soup: water,",
     "recipe soup: water; salt",
     "recipe a, b: water",
+    "recipe soup: water or",
+    "recipe soup: or water",
+    "recipe soup or salad: water",
+    "substitute butter: lard",
+    "substitute for butter: lard or oil",
     "allergens extra: milk",
     "product salt:",
     "product salt: contains",
