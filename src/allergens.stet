@@ -17,15 +17,15 @@ pub spec fn overlaps(allergen: Allergen, ruled_out: Set<Text>) -> Bool {
 }
 
 // `ruled_out` has all that the claim's allergens cover.
-fn Mention.concern(self, ruled_out: Set<Text>) -> Concern? {
+fn Mention.concerns(self, ruled_out: Set<Text>) -> List<Concern> {
   if ruled_out.has(@allergen.name) {
-    Concern { presence: @presence, allergen: @allergen.name }
-  } else if @allergen.covers.any(name => ruled_out.has(name)) {
-    // "Contains tree nuts" doesn't say whether there are almonds.
-    Concern { presence: :unknown, allergen: @allergen.name }
-  } else {
-    none
+    return [Concern { presence: @presence, allergen: @allergen.name }]
   }
+
+  // "Contains tree nuts" doesn't say whether there are almonds.
+  @allergen.covers
+    .filter(member => ruled_out.has(member))
+    .map(member => Concern { presence: :unknown, allergen: member })
 }
 
 // Returns the reasons why a product with this declaration doesn't support a claim.
@@ -46,5 +46,5 @@ pub fn concerns(declaration: [Mention], ruled_out: Set<Text>) -> List<Concern> {
     }
   }
 
-  declaration.filter_map(mention => mention.concern(ruled_out))
+  declaration.flat_map(mention => mention.concerns(ruled_out))
 }

@@ -22,5 +22,5 @@ test "a member counts against its group" {
 test "a declared group leaves each of its members unknown" {
   label = [mention(:contains, "gluten", ["wheat", "rye"])]
   expect concerns(label, ruling_out(["wheat"]))
-    == [Concern { presence: :unknown, allergen: "gluten" }]
+    == [Concern { presence: :unknown, allergen: "wheat" }]
 }

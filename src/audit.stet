@@ -5,7 +5,7 @@ import ./citations { Citation }
 import ./findings { Contents, Kitchen, Place }
 import ./glossary { Glossary }
 import ./network { Link, Network, Passage }
-import ./records { Claim, Declared, Ingredient, Mistake, Name, Record }
+import ./records { Claim, Declared, Ingredient, Mistake, Mistakes, Name, Record, check_each }
 
 pub data MenuClaim {
   dish: Text,
@@ -16,8 +16,6 @@ pub data MenuClaim {
 }
 
 pub data Audit { kitchen: Kitchen, claims: List<MenuClaim> }
-
-pub data Mistakes { all: List<Mistake> }
 
 // The records may be in any order.
 pub fn Audit.new(records: [Record]) -> Audit {
@@ -34,16 +32,6 @@ pub fn Audit.new(records: [Record]) -> Audit {
   Audit { kitchen: Kitchen { places, network }, claims }
 }
 
-// Goes on past a record that has a mistake, so that they can all be reported together.
-fn check_each(records: [Record], handle: fn(Record) fails Mistake) {
-  var all = List<Mistake>()
-  for record in records {
-    handle(record) catch mistake { all.push(mistake) }
-  }
-
-  if not all.is_empty() { fail Mistakes { all } }
-}
-
 type Builder {
   glossary: Glossary,
   places: List<Place> = [],
@@ -57,7 +45,7 @@ fn Builder.define(edit self, record: Record) {
   match record.statement {
     :product(name, declaration) => @define_food(name, @contents_of(declaration, citation), citation)
     :recipe(name, _) => @define_food(name, :recipe, citation)
-    :allergens(_) | :substitute(_, _) | :menu(_, _) => {}
+    :allergens(_) | :group(_, _) | :diet(_, _) | :substitute(_, _) | :menu(_, _) => {}
   }
 }
 
@@ -108,7 +96,7 @@ fn Builder.connect(edit self, record: Record) {
     }
     :substitute(_, substitutes) => for name in substitutes { _ = @food(name, citation) }
     :menu(dish, claims) => for menu_claim in claims { @add_claim(dish, menu_claim, citation) }
-    :allergens(_) | :product(_, _) => {}
+    :allergens(_) | :group(_, _) | :diet(_, _) | :product(_, _) => {}
   }
 }
 
@@ -136,6 +124,7 @@ fn Builder.add_claim(edit self, dish: Name, menu_claim: Claim, citation: Citatio
   plate = @food(dish, citation)
   wording = match menu_claim {
     :free_of(allergen) => "free of {allergen.text}"
+    :diet(name) => name.text
   }
 
   @claims.push(MenuClaim { dish: dish.text, wording, plate, ruled_out, citation })

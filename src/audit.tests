@@ -82,3 +82,21 @@ test "a substitute for a misspelled food is refused" {
   expect mistakes(["recipe roux: butter", "substitute for buter: lard"])
     == [`k:2: "buter" isn't a product, a recipe or an ingredient`]
 }
+
+test "groups and diets are checked for misspellings too" {
+  line = each("group glutn: wheat", "group gluten: weat", "diet a: free of weat", "menu b: vgan")
+  expect mistakes(["allergens: gluten, wheat", "diet vegan: free of wheat", line]).size == 1
+}
+
+test "a diet rules out the members of its groups, at any depth" {
+  expect sources([
+    "allergens: animal, seafood, shrimp, soy",
+    "group animal: seafood",
+    "group seafood: shrimp",
+    "diet vegan: free of animal",
+    "product paste: contains shrimp",
+    "product tofu: contains soy",
+    "recipe curry: tofu, paste",
+    "menu curry: Vegan",
+  ]) == ["paste"]
+}

@@ -4,8 +4,8 @@
 import cli
 import io
 import printf
-import ./audit { Audit, Mistakes }
-import ./records { Mistake, Record }
+import ./audit { Audit }
+import ./records { Mistake, Mistakes, Record }
 import ./report
 
 // Finds the menu claims that a kitchen's own records don't support.

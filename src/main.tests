@@ -112,6 +112,30 @@ test "every permitted substitute is considered" with scenarios {
   })
 }
 
+test "a diet's allergens share one path, and a declared group hides its members" with scenarios {
+  with_tool(() => {
+    expect check("""
+      allergens: nuts, almond, pecan
+      group nuts: almond, pecan
+      diet plain: free of milk, egg, sesame, soy
+      product praline: contains nuts
+      menu bun: plain
+      menu praline: free of almond
+      """)
+      == unsupported("""
+        UNSUPPORTED bun: plain (k:5)
+          contains egg, milk; may contain sesame; unknown as to soy
+            bun is declared: contains egg, milk; may contain sesame; unknown soy (pantry:4)
+
+        UNSUPPORTED praline: free of almond (k:6)
+          unknown as to almond
+            praline is declared: contains nuts (k:4)
+
+        2 claims: 0 supported, 2 unsupported
+        """)
+  })
+}
+
 test "no verdict is given on records that can't be checked" with scenarios {
   with_tool(() => {
     expect check("menu potato: free of egg\nrecipe a:\nrecipe : b")

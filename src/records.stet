@@ -12,10 +12,12 @@ pub data Declared { presence: Presence, allergen: Name }
 // `alternatives` are the substitutes that one recipe permits.
 pub data Ingredient { name: Name, alternatives: List<Name> }
 
-pub type Claim = free_of(Name)
+pub type Claim = free_of(Name) | diet(Name)
 
 pub type Statement =
   | allergens(List<Name>)
+  | group(name: Name, members: List<Name>)
+  | diet(name: Name, ruled_out: List<Name>)
   | product(name: Name, declaration: List<Declared>?)
   | recipe(name: Name, ingredients: List<Ingredient>)
   | substitute(original: Name, substitutes: List<Name>)
@@ -25,6 +27,18 @@ pub data Record { statement: Statement, citation: Citation }
 
 // Something that the instructor has to correct before any claim can be checked.
 pub data Mistake { citation: Citation, message: Text }
+
+pub data Mistakes { all: List<Mistake> }
+
+// Goes on past a record that has a mistake, so that they can all be reported together.
+pub fn check_each(records: [Record], handle: fn(Record) fails Mistake) {
+  var all = List<Mistake>()
+  for record in records {
+    handle(record) catch mistake { all.push(mistake) }
+  }
+
+  if not all.is_empty() { fail Mistakes { all } }
+}
 
 data BadLine { message: Text }
 
@@ -59,6 +73,11 @@ fn parse_statement(text: Str) -> Statement {
   (head, some(body)) = text.cut(':') else fail bad_line("expected a colon, as in `recipe NAME: …`")
   if after_words(head, "allergens") == "" {
     :allergens(parse_names(body))
+  } else if after_words(head, "group") is some(name) {
+    :group(parse_name(name), parse_names(body))
+  } else if after_words(head, "diet") is some(name) {
+    names = after_words(body, "free of") else fail bad_line("expected `diet NAME: free of …`")
+    :diet(parse_name(name), parse_names(names))
   } else if after_words(head, "product") is some(name) {
     :product(parse_name(name), parse_declaration(body))
   } else if after_words(head, "recipe") is some(name) {
@@ -68,7 +87,9 @@ fn parse_statement(text: Str) -> Statement {
   } else if after_words(head, "menu") is some(dish) {
     :menu(parse_name(dish), body.split(',').map(claim_text => parse_claim(claim_text)))
   } else {
-    fail bad_line("a record begins with allergens, product, recipe, substitute for or menu")
+    fail bad_line(
+      "a record begins with allergens, group, diet, product, recipe, substitute for or menu"
+    )
   }
 }
 
@@ -139,6 +160,6 @@ fn parse_clause(clause: Str) -> (Presence, List<Name>) {
 }
 
 fn parse_claim(text: Str) -> Claim {
-  allergen = after_words(text, "free of") else fail bad_line("expected `free of ALLERGEN`")
+  allergen = after_words(text, "free of") else return :diet(parse_name(text))
   :free_of(parse_name(allergen))
 }

@@ -55,6 +55,8 @@ test "a line that can't be read is refused" {
     "recipe soup or salad: water",
     "substitute butter: lard",
     "substitute for butter: lard or oil",
+    "diet vegan: milk",
+    "group gluten:",
     "allergens extra: milk",
     "product salt:",
     "product salt: contains",

@@ -1,6 +1,6 @@
 // Words the verdict on each claim, and the paths that stand against it.
 import time
-import ./allergens { Concern, Presence }
+import ./allergens { Concern, Mention, Presence }
 import ./audit { Audit, MenuClaim }
 import ./findings { Finding, Kitchen, Place, Risk, risk }
 import ./network { Link, Minute }
@@ -68,23 +68,24 @@ fn allergen_names(concerns: [Concern]) -> Text {
 // Says what the records have about the start of a path.
 fn source_text(source: Place, concerns: [Concern]) -> Text {
   match source.contents {
-    :declared(mentions) => {
-      var parts = List<Text>()
-      for presence in Presence.all {
-        names = mentions
-          .filter(mention => mention.presence == presence)
-          .map(mention => mention.allergen.name)
-          .filter(name => concerns.any(concern => concern.allergen == name))
-        if not names.is_empty() { parts.push("{label_words(presence)} {names.join(", ")}") }
-      }
-
-      "{source.name} is declared: {parts.join("; ")}"
-    }
+    :declared(mentions) => "{source.name} is declared: {label_text(mentions, concerns)}"
     :undeclared => "{source.name} has no declaration"
     :unrecorded => "{source.name} has no declaration and no recipe"
     :uncleaned => "{source.name} has no earlier cleaning on record"
     :recipe | :cleaned => panic("a recipe or clean equipment is never a finding's source")
   }
+}
+
+// Quotes the parts of a declaration that gave rise to these concerns.
+fn label_text(mentions: [Mention], concerns: [Concern]) -> Text {
+  doubted = Set.of(concerns.filter_map(concern => concern.allergen))
+  relevant = mentions.filter(mention => mention.allergen.covers.any(name => doubted.has(name)))
+  var parts = List<Text>()
+  for presence, group in relevant.group_by(mention => mention.presence) {
+    parts.push("{label_words(presence)} {group.map(mention => mention.allergen.name).join(", ")}")
+  }
+
+  parts.join("; ")
 }
 
 table label_words(presence: Presence) -> Str {
