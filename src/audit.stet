@@ -2,6 +2,7 @@
 import graph
 import ./allergens { Mention }
 import ./citations { Citation }
+import ./equipment { Cleaning, Log, Use }
 import ./findings { Contents, Kitchen, Place }
 import ./glossary { Glossary }
 import ./network { Link, Network, Passage }
@@ -15,7 +16,8 @@ pub data MenuClaim {
   citation: Citation,
 }
 
-pub data Audit { kitchen: Kitchen, claims: List<MenuClaim> }
+// `notes` point out gaps in the log, which the verdicts alone wouldn't show.
+pub data Audit { kitchen: Kitchen, claims: List<MenuClaim>, notes: List<Text> }
 
 // The records may be in any order.
 pub fn Audit.new(records: [Record]) -> Audit {
@@ -24,12 +26,17 @@ pub fn Audit.new(records: [Record]) -> Audit {
   // Each pass looks up names that the passes before it have added.
   check_each(records, record => builder.define(record))
   check_each(records, record => builder.connect(record))
-  check_each(records, record => builder.connect_substitutes(record))
+  check_each(records, record => builder.connect_known(record))
   if builder.circular_recipe() is some(mistake) { fail Mistakes { all: [mistake] } }
 
-  Builder { places, links, claims, .. } = take builder
-  network = Network(places.size, links)
-  Audit { kitchen: Kitchen { places, network }, claims }
+  for _, log in builder.logs { log.add_contact(edit builder.places, edit builder.links) }
+
+  network = Network(builder.places.size, builder.links)
+  Audit {
+    kitchen: Kitchen { places: builder.places, network },
+    claims: builder.claims,
+    notes: equipment.notes(builder.logs.values()),
+  }
 }
 
 type Builder {
@@ -38,6 +45,7 @@ type Builder {
   foods: Map<Text, Size> = Map(),  // from a name's key to its place
   links: List<Link> = [],
   claims: List<MenuClaim> = [],
+  logs: Map<Text, Log> = Map(),  // by the key of the equipment's name
 }
 
 fn Builder.define(edit self, record: Record) {
@@ -45,7 +53,8 @@ fn Builder.define(edit self, record: Record) {
   match record.statement {
     :product(name, declaration) => @define_food(name, @contents_of(declaration, citation), citation)
     :recipe(name, _) => @define_food(name, :recipe, citation)
-    :allergens(_) | :group(_, _) | :diet(_, _) | :substitute(_, _) | :menu(_, _) => {}
+    :equipment(names) => for name in names { @logs[name.key] = Log { name: name.text, citation } }
+    else => {}
   }
 }
 
@@ -96,7 +105,7 @@ fn Builder.connect(edit self, record: Record) {
     }
     :substitute(_, substitutes) => for name in substitutes { _ = @food(name, citation) }
     :menu(dish, claims) => for menu_claim in claims { @add_claim(dish, menu_claim, citation) }
-    :allergens(_) | :group(_, _) | :diet(_, _) | :product(_, _) => {}
+    else => {}
   }
 }
 
@@ -106,12 +115,25 @@ fn Builder.add_ingredient(edit self, recipe: Size, ingredient: Ingredient, citat
   for name in ingredient.alternatives { @link_food(name, recipe, :alternative(original), citation) }
 }
 
-fn Builder.connect_substitutes(edit self, record: Record) {
-  :substitute(name, substitutes) = record.statement else return
-  original = @known_food(name, record.citation)
-  for substitute in substitutes {
-    @link_food(substitute, original, :substitute, record.citation)
+fn Builder.connect_known(edit self, record: Record) {
+  citation = record.citation
+  match record.statement {
+    :substitute(name, substitutes) => {
+      original = @known_food(name, citation)
+      for substitute in substitutes { @link_food(substitute, original, :substitute, citation) }
+    }
+    :use(at, name, food_names) => {
+      foods = food_names.map(food => @known_food(food, citation))
+      @log_of(name, citation).uses.push(Use { at, foods, citation })
+    }
+    :clean(at, name) => @log_of(name, citation).cleanings.push(Cleaning { at, citation })
+    else => {}
   }
+}
+
+fn Builder.log_of(self, name: Name, citation: Citation) -> edit Log fails Mistake {
+  @logs.get(name.key)
+    else fail Mistake { citation, message: "\"{name.text}\" isn't in an `equipment` line" }
 }
 
 fn Builder.link_food(edit self, name: Name, to: Size, passage: Passage, citation: Citation) {

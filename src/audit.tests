@@ -14,7 +14,7 @@ fn mistakes(lines: List<Str>) -> List<Text> {
 
 // Names the sources that stand against the menu's first claim.
 fn sources(lines: List<Str>) -> List<Text> {
-  Audit { kitchen, claims } = audit_of(lines)
+  Audit { kitchen, claims, .. } = audit_of(lines)
   kitchen.findings(claims[0].plate, claims[0].ruled_out)
     .map(finding => kitchen.places[finding.source].name)
 }
@@ -99,4 +99,63 @@ test "a diet rules out the members of its groups, at any depth" {
     "recipe curry: tofu, paste",
     "menu curry: Vegan",
   ]) == ["paste"]
+}
+
+// Adds a day's log to a kitchen that claims its fries are free of shellfish.
+fn with_log(entries: List<Str>) -> List<Text> {
+  kitchen: List<Text> = [
+    "allergens: shellfish",
+    "product shrimp: contains shellfish",
+    "product potato: contains nothing",
+    "product oil: contains nothing",
+    "recipe tempura: shrimp, oil",
+    "recipe fries: potato, oil",
+    "recipe rosti: potato",
+    "equipment: fryer, grill",
+    "2027-01-07 06:00 clean fryer",
+    "2027-01-07 06:00 clean grill",
+    "menu fries: free of shellfish",
+  ]
+
+  kitchen + entries.map(entry => "2027-01-07 {entry}")
+}
+
+fn has_contact(entries: List<Str>) -> Bool {
+  lines = with_log(entries)
+  found = sources(lines.map(line => line[..]))
+  expect found.is_empty() or found == ["shrimp"]
+  not found.is_empty()
+}
+
+test "contact lasts until that equipment is cleaned" {
+  expect has_contact(["10:00 use fryer: tempura", "23:00 use fryer: fries"])
+  expect has_contact(["10:00 use fryer: tempura", "10:01 clean grill", "10:02 use fryer: fries"])
+  expect has_contact(["10:00 use fryer: tempura", "10:01 use fryer: fries", "10:02 clean fryer"])
+  expect not has_contact([
+    "10:00 use fryer: tempura",
+    "10:01 clean fryer",
+    "10:02 use fryer: fries",
+  ])
+}
+
+test "contact follows the times, whatever the order of the lines" {
+  expect has_contact(["11:00 use fryer: fries", "10:00 use fryer: tempura"])
+  expect has_contact(["10:00 use fryer: fries", "10:00 use fryer: tempura"])
+  expect not has_contact(["11:00 use fryer: tempura", "10:00 use fryer: fries"])
+}
+
+test "a food carries contact to other equipment, but only afterward" {
+  moves: List<Str> = ["10:00 use grill: shrimp", "11:00 use grill: rosti", "13:00 use fryer: fries"]
+  expect has_contact(moves + ["12:00 use fryer: rosti"])
+  expect not has_contact(moves + ["10:30 use fryer: rosti"])
+}
+
+test "contact doesn't pass from a dish down to its ingredients" {
+  expect not has_contact(["10:00 use grill: shrimp, rosti"])
+  expect has_contact(["10:00 use grill: shrimp, potato"])
+}
+
+test "a misspelled food or piece of equipment in the log is refused" {
+  lines = with_log(["10:00 use frier: fries", "10:00 use fryer: frys", "11:00 clean gril"])
+  expect mistakes(lines.map(line => line[..])).size == 3
 }

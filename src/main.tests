@@ -10,6 +10,8 @@ const pantry = """
   product spice mix: no declaration
   """
 
+const no_log = "note: no use of equipment is recorded, so no contact was traced"
+
 fn with_tool(scene: fn()) {
   scenarios.run(main, autostart: false, files: [("pantry", pantry)], scene)
 }
@@ -29,7 +31,7 @@ fn refused(message: Str) -> CommandResult { CommandResult { exit_code: 2, stderr
 test "a menu that the records support passes" with scenarios {
   with_tool(() => {
     expect check("recipe mash: potato, butter\nmenu mash: free of egg") == CommandResult {
-      stdout: "supported   mash: free of egg (k:2)\n1 claim: 1 supported, 0 unsupported\n",
+      stdout: "supported   mash: free of egg (k:2)\n{no_log}\n1 claim: 1 supported, 0 unsupported\n",
     }
   })
 }
@@ -49,6 +51,7 @@ test "an unsupported claim comes with the path from the product to the plate" wi
             -> goes into mash (k:1)
             -> goes into Pie (k:2)
 
+        {no_log}
         2 claims: 1 supported, 1 unsupported
         """)
   })
@@ -69,6 +72,7 @@ test "contains, may contain and unknown stay distinct" with scenarios {
         unknown as to soy
           bun is declared: unknown soy (pantry:4)
 
+      {no_log}
       3 claims: 0 supported, 3 unsupported
       """)
   })
@@ -85,6 +89,7 @@ test "every ingredient with no declaration is reported" with scenarios {
           oil has no declaration and no recipe (k:1)
           -> goes into fries (k:1)
 
+      {no_log}
       1 claim: 0 supported, 1 unsupported
       """)
   })
@@ -107,6 +112,7 @@ test "every permitted substitute is considered" with scenarios {
             -> may be used in place of potato (k:2)
             -> goes into mash (k:1)
 
+        {no_log}
         1 claim: 0 supported, 1 unsupported
         """)
   })
@@ -131,7 +137,52 @@ test "a diet's allergens share one path, and a declared group hides its members"
           unknown as to almond
             praline is declared: contains nuts (k:4)
 
+        {no_log}
         2 claims: 0 supported, 2 unsupported
+        """)
+  })
+}
+
+test "contact is traced through equipment, and then up through recipes" with scenarios {
+  with_tool(() => {
+    expect check("""
+      equipment: grill, wok
+      recipe hash: potato
+      2027-01-06 22:00 clean grill
+      2027-01-06 23:59 use grill: butter
+      2027-01-07 09:05 clean grill
+      2027-01-07 09:05 use grill: potato
+      menu hash: free of milk
+      """)
+      == unsupported("""
+        UNSUPPORTED hash: free of milk (k:7)
+          may contain milk by contact
+            butter is declared: contains milk (pantry:2)
+            -> may leave traces on grill at 2027-01-06 23:59 (k:4)
+            -> may pass to potato at 2027-01-07 09:05 (k:6)
+            -> goes into hash (k:2)
+
+        note: a cleaning of grill doesn't count, as it's in the same minute as a use (k:5)
+        note: no use of wok is recorded (k:1)
+        1 claim: 0 supported, 1 unsupported
+        """)
+  })
+}
+
+test "equipment is unknown until its first recorded cleaning" with scenarios {
+  with_tool(() => {
+    expect check("""
+      equipment: fryer
+      9999-12-31 23:59 use fryer: potato
+      menu potato: free of milk
+      """)
+      == unsupported("""
+        UNSUPPORTED potato: free of milk (k:3)
+          unknown
+            fryer has no earlier cleaning on record (k:1)
+            -> may pass to potato at 9999-12-31 23:59 (k:2)
+
+        1 claim: 0 supported, 1 unsupported
         """)
   })
 }

@@ -1,8 +1,10 @@
 // Reads the instructor's files, which have one record on each line. Only the form of a line is
 // checked here, and not what its names refer to.
+import time
 import unicode
 import ./allergens { Presence }
 import ./citations { Citation }
+import ./network { Minute }
 
 // `text` is the name as it was written. Two names are the same if their keys are.
 pub data Name { text: Text, key: Text }
@@ -21,6 +23,9 @@ pub type Statement =
   | product(name: Name, declaration: List<Declared>?)
   | recipe(name: Name, ingredients: List<Ingredient>)
   | substitute(original: Name, substitutes: List<Name>)
+  | equipment(List<Name>)
+  | use(at: Minute, equipment: Name, foods: List<Name>)
+  | clean(at: Minute, equipment: Name)
   | menu(dish: Name, claims: List<Claim>)
 
 pub data Record { statement: Statement, citation: Citation }
@@ -66,13 +71,36 @@ fn parse_line(line: Str) -> Statement? {
 
   text = unicode.words(line).list().join(" ")
   if text.is_empty() or text.starts_with("#") { return none }
-  parse_statement(text)
+  if text[0].is_digit() { parse_log_entry(text) } else { parse_statement(text) }
+}
+
+fn parse_log_entry(text: Str) -> Statement {
+  (date, after_date) = text.cut(' ')
+  (clock, action) = (after_date else "").cut(' ')
+  at = parse_minute(date, clock)
+    else fail bad_line("expected a date and a 24-hour time, as in `2027-01-07 09:30`")
+  if after_words(action else "", "clean") is some(equipment) {
+    :clean(at, parse_name(equipment))
+  } else if after_words(action else "", "use") is some(rest)
+      and rest.cut(':') is (equipment, some(foods)) {
+    :use(at, parse_name(equipment), parse_names(foods))
+  } else {
+    fail bad_line("expected `use EQUIPMENT: FOOD, …` or `clean EQUIPMENT` after the time")
+  }
+}
+
+fn parse_minute(date: Str, clock: Str) -> Minute? {
+  if clock.size != "HH:MM".size { return none }
+  moment = (try time.Date.parse(date)).at(try time.TimeOfDay.parse(clock))
+  moment.seconds() / 60
 }
 
 fn parse_statement(text: Str) -> Statement {
   (head, some(body)) = text.cut(':') else fail bad_line("expected a colon, as in `recipe NAME: …`")
   if after_words(head, "allergens") == "" {
     :allergens(parse_names(body))
+  } else if after_words(head, "equipment") == "" {
+    :equipment(parse_names(body))
   } else if after_words(head, "group") is some(name) {
     :group(parse_name(name), parse_names(body))
   } else if after_words(head, "diet") is some(name) {
@@ -88,7 +116,7 @@ fn parse_statement(text: Str) -> Statement {
     :menu(parse_name(dish), body.split(',').map(claim_text => parse_claim(claim_text)))
   } else {
     fail bad_line(
-      "a record begins with allergens, group, diet, product, recipe, substitute for or menu"
+      "a record begins with allergens, group, diet, product, recipe, substitute for, equipment, menu or a date"
     )
   }
 }

@@ -41,6 +41,12 @@ test "only the whole word `or` separates substitutes" {
     == :recipe(named("a"), [only("orange"), fat])
 }
 
+test "a log entry has a date and a time" {
+  expect parse_line("1970-01-02 01:05 clean fryer 2") == :clean(1505, named("fryer 2"))
+  expect parse_line("1969-12-31 23:59 use wok: rice, egg")
+    == :use(-1, named("wok"), [named("rice"), named("egg")])
+}
+
 test "a line that can't be read is refused" {
   line = each(
     "salt",
@@ -57,6 +63,18 @@ test "a line that can't be read is refused" {
     "substitute for butter: lard or oil",
     "diet vegan: milk",
     "group gluten:",
+    "10:00 clean fryer",
+    "2027-01-07",
+    "2027-01-07 10:00",
+    "2027-02-30 10:00 clean fryer",
+    "2027-01-07 1:30 clean fryer",
+    "2027-01-07 24:00 clean fryer",
+    "2027-01-07 10:00:30 clean fryer",
+    "2027-01-07 01:30 pm clean fryer",
+    "2027-01-07 10:00 wipe fryer",
+    "2027-01-07 10:00 clean fryer: badly",
+    "2027-01-07 10:00 use fryer",
+    "2027-01-07 10:00 use fryer:",
     "allergens extra: milk",
     "product salt:",
     "product salt: contains",

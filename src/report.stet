@@ -18,6 +18,7 @@ pub fn write<E>(checked: Audit, add: fn([u8]) fails E) -> Int {
     }
   }
 
+  for note in checked.notes { add("note: {note}\n") }
   total = checked.claims.size
   add("{total.with_noun("claim", "claims")}: {total - unsupported} supported, ")
   add("{unsupported} unsupported\n")
