@@ -1,0 +1,50 @@
+#!/usr/bin/env python3
+# Runs the built program, $PROGRAM, on records far larger than any kitchen's.
+import datetime
+import os
+import random
+import subprocess
+import time
+
+
+def check(name, lines, summary):
+    with open(name, "w") as file:
+        file.write("\n".join(lines))
+    started = time.monotonic()
+    run = subprocess.run([os.environ["PROGRAM"], name], capture_output=True, text=True, timeout=120)
+    print(f"{name}: {len(lines)} lines in {time.monotonic() - started:.1f} s")
+    assert run.returncode == 1 and run.stderr == "", (run.returncode, run.stderr[:500])
+    assert run.stdout.endswith(summary + "\n"), run.stdout[-500:]
+    return run.stdout
+
+
+def at(minute):
+    return f"{datetime.datetime(2027, 1, 1) + datetime.timedelta(minutes=minute):%Y-%m-%d %H:%M}"
+
+
+base = ["allergens: milk, egg", "product butter: contains milk"]
+
+# No depth of nesting dilutes an allergen.
+depth = 100_000
+recipes = ["recipe r0: butter"] + [f"recipe r{n}: r{n - 1}" for n in range(1, depth)]
+menu = [f"menu r{depth - 1}: free of milk, free of egg"]
+report = check("deep", base + recipes + menu, "2 claims: 1 supported, 1 unsupported")
+assert report.count("-> goes into") == depth
+
+# There are 2^999 paths here, and one is reported.
+lines = base + ["recipe a0: butter", "recipe b0: butter", "menu a999: free of milk"]
+lines += [f"recipe {side}{n}: a{n - 1}, b{n - 1}" for n in range(1, 1000) for side in "ab"]
+report = check("diamonds", lines, "1 claim: 0 supported, 1 unsupported")
+assert report.count("-> goes into") == 1000
+
+# Nothing is cleaned after the start, so everything touches everything.
+rng = random.Random(1)
+lines = base + [f"product p{n}: contains nothing" for n in range(5000)]
+for n in range(2000):
+    lines.append(f"recipe r{n}: " + ", ".join(f"p{p}" for p in rng.sample(range(5000), 8)))
+for n in range(20):
+    lines += [f"equipment: e{n}", f"{at(0)} clean e{n}", f"{at(1)} use e{n}: butter"]
+lines += [f"{at(n + 2)} use e{rng.randrange(20)}: r{n % 2000}" for n in range(50_000)]
+lines += [f"menu r{n}: free of milk, free of egg" for n in range(100)]
+report = check("busy", lines, "200 claims: 100 supported, 100 unsupported")
+assert report.count("may contain milk by contact") == 100
