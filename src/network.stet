@@ -26,10 +26,19 @@ pub table allows(reach: Reach, passage: Passage) -> Bool {
   _            | _                              => false
 }
 
+// The claims about paths rely on this table, so they would miss a passage that it left out.
+claim every passage: Passage {
+  allows(:contact, passage)
+    and allows(:substitutes, passage) == (passage is not :left_on(_) | :picked_up(_))
+    and allows(:ingredients, passage) == (passage is :ingredient)
+}
+
 pub data Link { from: Size, to: Size, passage: Passage, citation: Citation }
 
 // Returns none for a link of a recipe or a substitute, which holds at all times.
 pub fn Link.time(self) -> Minute? {
+  claim (result is none) == allows(:substitutes, @passage)
+
   match @passage {
     :ingredient | :alternative(_) | :substitute => none
     :left_on(minute) | :picked_up(minute) => minute
