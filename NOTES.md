@@ -24,3 +24,21 @@ Each was settled the way that's safer for a guest.
 5. "Contains" and "may contain" are never mixed up.
 6. Every unsupported claim comes with a real path to the plate.
 7. A typo or a line that can't be read is never skipped, so it can't make a claim look supported.
+
+## Other rules
+- Any mistake in the records stops the check, with its file and line. Mistakes are reported in rounds,
+  so correcting those may bring up others. Records with no `menu` line are refused too.
+- An allergen, a diet or a piece of equipment has to be listed in a line of its kind. A food in the log,
+  or one that has a kitchen-wide substitute, has to appear in some other record.
+- A food has one `product` or `recipe` line at most. Further lines of any other kind add to the first.
+- A recipe needs an ingredient, and can't be made from itself, even by way of its own `or`. Kitchen-wide
+  substitutes may go in a circle.
+- A declaration needs a `contains` part, even if that's `contains nothing`.
+- Groups may hold groups. A product that declares a group is unknown as to each of its members.
+- Contact passes from a food to the recipes that use it, and never down to its own ingredients.
+- A cleaning removes everything. Times are YYYY-MM-DD HH:MM on one 24-hour clock, with no time zone.
+- Files are UTF-8, with no control characters but tabs. A name can't have a comma, a colon, a semicolon
+  or the word "or". Allergens in a finding are printed in lower case.
+- Claims are reported in the menu's order. Each source gets one path, the shortest of its most direct
+  kind, so correcting that one may bring up another.
+- The report has a note for each cleaning that doesn't count, and for equipment with no recorded use.

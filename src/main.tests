@@ -10,6 +10,7 @@ const pantry = """
   product spice mix: no declaration
   """
 
+const example: [(Str, [u8])] = embed "../example/"
 const no_log = "note: no use of equipment is recorded, so no contact was traced"
 
 fn with_tool(scene: fn()) {
@@ -196,6 +197,23 @@ test "no verdict is given on records that can't be checked" with scenarios {
     expect check("") == refused("menucheck: there's no `menu` line, so there's nothing to check")
     expect run_command("pantry x") == refused("menucheck: x: no such file or folder")
     expect run_command("").exit_code == 2
+  })
+}
+
+test "the example in README.md" with scenarios {
+  with_tool(() => {
+    for (name, contents) in example { write_file(name, contents) }
+    result = run_command("suppliers.txt recipes.txt log.txt menu.txt")
+    expect result.exit_code == 1 and result.stdout.ends_with("2 supported, 3 unsupported\n")
+    expect result.stdout.starts_with("""
+      supported   fries: free of milk (menu.txt:1)
+      UNSUPPORTED fries: free of shellfish (menu.txt:1)
+        may contain shellfish by contact
+          shrimp is declared: contains shellfish (suppliers.txt:6)
+          -> goes into tempura (recipes.txt:2)
+          -> may leave traces on fryer at 2027-01-07 11:30 (log.txt:8)
+          -> may pass to fries at 2027-01-07 11:45 (log.txt:9)
+      """)
   })
 }
 

@@ -31,6 +31,10 @@ printf 'product cr\350me: contains milk\n' > latin1
 expect_exit 2 "$PROGRAM" kitchen true-menu latin1
 expect_text err 'UTF-8'
 
+if [ -w /dev/full ]; then
+  expect_exit 3 sh -c '"$PROGRAM" kitchen true-menu > /dev/full'
+fi
+
 expect_exit 2 "$PROGRAM" missing
 expect_text err 'no such file or folder'
 

@@ -1,0 +1,3 @@
+menu fries: free of milk, free of shellfish
+menu rice bowl: vegan, free of gluten
+menu soup: vegan
