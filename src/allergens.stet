@@ -33,6 +33,8 @@ pub fn concerns(declaration: [Mention], ruled_out: Set<Text>) -> List<Concern> {
   claim result.is_empty()
     == every mention in declaration { not overlaps(mention.allergen, ruled_out) }
 
+  claim every concern in result { concern.allergen is some(name) and ruled_out.has(name) }
+
   // What's ruled out is passed on in the supplier's own words, and nothing is made stronger.
   claim every mention in declaration {
     if ruled_out.has(mention.allergen.name) {

@@ -47,6 +47,11 @@ pub spec fn is_known_free(contents: Contents, ruled_out: Set<Text>) -> Bool {
 
 fn Contents.concerns(self, ruled_out: Set<Text>) -> List<Concern> {
   claim result.is_empty() == is_known_free(self, ruled_out)
+  claim if self is :declared(mentions) {
+    result == allergens.concerns(mentions, ruled_out)
+  } else {
+    every concern in result { concern.presence == :unknown }
+  }
 
   match self {
     :declared(mentions) => allergens.concerns(mentions, ruled_out)
