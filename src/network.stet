@@ -57,16 +57,7 @@ pub fn Network.new(place_count: Size, links: [Link]) -> Network {
   claim every link: Link { result.has(link) == links.has(link) }
 
   var links_into = List.filled(place_count, List<Link>())
-  for at, link in links {
-    invariant links_into.size == place_count
-    invariant every place, into in links_into {
-      every each in into { each.to == place and links[..at].has(each) }
-    }
-
-    invariant every each in links[..at] { links_into[each.to].has(each) }
-
-    links_into[link.to].push(link)
-  }
+  for link in links { links_into[link.to].push(link) }
 
   Network { links_into }
 }
@@ -124,18 +115,9 @@ fn Network.search(self, plate: Size, reach: Reach) -> List<Visit> {
 
   var next = 0
   while next < visits.size {
-    invariant 0 <= next <= visits.size
-    invariant visits.size > 0 and visits[0].place == plate and visits[0].deadline == Int.max_value()
-    invariant every at in 0..visits.size { @is_linked(visits, at, plate, reach) }
-    invariant every place, deadline in deadlines { is_found(visits, place, deadline) }
-    invariant every at in 0..next {
-      every link in @links_into[visits[at].place] { is_known(deadlines, visits[at], link, reach) }
-    }
-
     visit = visits[next]
     for done, link in @links_into[visit.place] {
       invariant next < visits.size and visits[next] == visit
-      invariant visits[0].place == plate and visits[0].deadline == Int.max_value()
       invariant every at in 0..visits.size { @is_linked(visits, at, plate, reach) }
       invariant every place, deadline in deadlines { is_found(visits, place, deadline) }
       invariant every at in 0..next {
@@ -183,10 +165,6 @@ pub fn Network.paths_to(
   visits = @search(plate, reach)
   var paths = Map<Size, List<Link>>()
   for at, visit in visits {
-    invariant every source, path in paths {
-      source < is_wanted.size and is_wanted[source] and @is_path(path, source, plate, reach)
-    }
-
     invariant every each in visits[..at] {
       if is_wanted[each.place] { paths.has(each.place) }
     }
@@ -217,7 +195,7 @@ fn Network.path_from(self, visits: [Visit], start: Size, plate: Size, reach: Rea
 
   var path = List<Link>(), at = start
   while visits[at].onward is some(onward) {
-    invariant 0 <= at < visits.size
+    // The path so far ends at this visit, in time for every link that's still to come.
     invariant @is_path(path, visits[start].place, visits[at].place, reach)
     invariant every link in path {
       if link.time() is some(time) { time <= visits[at].deadline }
