@@ -29,7 +29,9 @@ Each was settled the way that's safer for a guest.
 - Any mistake in the records stops the check, with its file and line. Mistakes are reported in rounds,
   so correcting those may bring up others. Records with no `menu` line are refused too.
 - An allergen, a diet or a piece of equipment has to be listed in a line of its kind. A food in the log,
-  or one that has a kitchen-wide substitute, has to appear in some other record.
+  or one that has a kitchen-wide substitute, has to be in use: a product, a recipe, an ingredient or a
+  dish on the menu, or else a substitute for a food that's in use. So `substitute for` lines can't vouch
+  for themselves or for each other.
 - A food has one `product` or `recipe` line at most. Further lines of any other kind add to the first.
 - A recipe needs an ingredient, and can't be made from itself, even by way of its own `or`. Kitchen-wide
   substitutes may go in a circle.

@@ -4,6 +4,7 @@ import ./allergens { Mention }
 import ./citations { Citation }
 import ./equipment { Cleaning, Log, Use }
 import ./findings { Contents, Kitchen, Place }
+import ./foods
 import ./glossary { Glossary }
 import ./network { Link, Network, Passage }
 import ./records { Claim, Declared, Ingredient, Mistake, Mistakes, Name, Record, check_each }
@@ -21,7 +22,7 @@ pub data Audit { kitchen: Kitchen, claims: List<MenuClaim>, notes: List<Text> }
 
 // The records may be in any order.
 pub fn Audit.new(records: [Record]) -> Audit {
-  var builder = Builder { glossary: Glossary(records) }
+  var builder = Builder { glossary: Glossary(records), in_use: foods.in_use(records) }
 
   // Each pass looks up names that the passes before it have added.
   check_each(records, record => builder.define(record))
@@ -41,6 +42,7 @@ pub fn Audit.new(records: [Record]) -> Audit {
 
 type Builder {
   glossary: Glossary,
+  in_use: Set<Text>,
   places: List<Place> = [],
   foods: Map<Text, Size> = Map(),  // from a name's key to its place
   links: List<Link> = [],
@@ -90,10 +92,8 @@ fn Builder.food(edit self, name: Name, citation: Citation) -> Size {
 // This is for a name that has to be in use already. If it were misspelled and taken for a new food,
 // the real food would miss what the record says about it.
 fn Builder.known_food(self, name: Name, citation: Citation) -> Size {
-  @foods.get(name.key) else fail Mistake {
-    citation,
-    message: "\"{name.text}\" isn't a product, a recipe or an ingredient",
-  }
+  if @in_use.has(name.key) and @foods.get(name.key) is some(place) { return place }
+  fail Mistake { citation, message: "\"{name.text}\" isn't a product, a recipe or an ingredient" }
 }
 
 fn Builder.connect(edit self, record: Record) {
@@ -123,8 +123,8 @@ fn Builder.connect_known(edit self, record: Record) {
       for substitute in substitutes { @link_food(substitute, original, :substitute, citation) }
     }
     :use(at, name, food_names) => {
-      foods = food_names.map(food => @known_food(food, citation))
-      @log_of(name, citation).uses.push(Use { at, foods, citation })
+      used = food_names.map(food => @known_food(food, citation))
+      @log_of(name, citation).uses.push(Use { at, foods: used, citation })
     }
     :clean(at, name) => @log_of(name, citation).cleanings.push(Cleaning { at, citation })
     else => {}

@@ -83,6 +83,38 @@ test "a substitute for a misspelled food is refused" {
     == [`k:2: "buter" isn't a product, a recipe or an ingredient`]
 }
 
+test "substitutes can't vouch for a misspelled food" {
+  fries: List<Str> = ["recipe fries: potato, oil"]
+  not_a_food = "isn't a product, a recipe or an ingredient"
+  expect mistakes(fries + ["substitute for oyl: oyl, butter"]) == ["k:2: \"oyl\" {not_a_food}"]
+  expect mistakes(fries + ["substitute for oyl: ghee", "substitute for ghee: oyl, butter"])
+    == ["k:2: \"oyl\" {not_a_food}", "k:3: \"ghee\" {not_a_food}"]
+  expect mistakes(
+    fries + ["equipment: pan", "2027-01-07 10:00 use pan: oyl", "substitute for oyl: oyl"]
+  ) == ["k:3: \"oyl\" {not_a_food}", "k:4: \"oyl\" {not_a_food}"]
+}
+
+test "a food that's in use in any way may have a substitute, and be in the log" {
+  line = each(
+    "product ghee: no declaration",
+    "recipe ghee: butter",
+    "recipe dal: ghee",
+    "recipe dal: oil or ghee",
+    "menu ghee: free of milk",
+    "substitute for suet: ghee",
+  )
+
+  expect mistakes([
+    "allergens: milk",
+    "equipment: pan",
+    "2027-01-07 10:00 use pan: ghee, lard",
+    "substitute for ghee: ghee, lard",
+    line,
+    "substitute for tallow: suet",
+    "recipe pie: tallow",
+  ]).is_empty()
+}
+
 test "groups and diets are checked for misspellings too" {
   line = each("group glutn: wheat", "group gluten: weat", "diet a: free of weat", "menu b: vgan")
   expect mistakes(["allergens: gluten, wheat", "diet vegan: free of wheat", line]).size == 1
