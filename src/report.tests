@@ -13,8 +13,13 @@ const product_count = 4
 const food_count = 9
 
 data Label { kind: Text, allergen: Text }
-data Flow { from: Int, to: Int, is_substitute: Bool }
 data Entry { minute: Int, station: Text, food: Int? }  // A cleaning has no food.
+
+// `words` are what the report should print for it, and `line` is the record that it should cite.
+data Flow { from: Int, to: Int, is_substitute: Bool, words: Text, line: Text = "" }
+
+// What's in a food or on a station, each with the fewest steps by which it got there.
+type Sources = Map<Text, Int>
 
 data World {
   lines: List<Text> = [],
@@ -31,8 +36,10 @@ fn random_world(seed: u64) -> World {
   for _ in 0..rng.below(3) {
     from = rng.below(food_count)
     to = rng.below(food_count)
-    world.lines.push("substitute for f{to}: f{from}")
-    world.flows.push(Flow { from, to, is_substitute: true })
+    line = "substitute for f{to}: f{from}"
+    words = "may be used in place of f{to}"
+    world.lines.push(line)
+    world.flows.push(Flow { from, to, is_substitute: true, words, line })
   }
 
   for station in stations {
@@ -65,7 +72,7 @@ fn World.add_product(edit self, food: Int, edit rng: random.Rng) {
 }
 
 fn World.add_recipe(edit self, food: Int, edit rng: random.Rng) {
-  var line = "recipe f{food}: "
+  var line = "recipe f{food}: ", flows = List<Flow>(), original = 0
   for index in 0..1 + rng.below(3) {
     from = rng.below(food)
     is_substitute = index > 0 and rng.below(2) == 0
@@ -74,46 +81,66 @@ fn World.add_recipe(edit self, food: Int, edit rng: random.Rng) {
     }
 
     line.add("f{from}")
-    @flows.push(Flow { from, to: food, is_substitute })
+    if not is_substitute { original = from }
+    words = if is_substitute {
+      "may go into f{food} in place of f{original}"
+    } else {
+      "goes into f{food}"
+    }
+
+    flows.push(Flow { from, to: food, is_substitute, words })
   }
 
+  @flows.append(flows.map(flow => Flow { ..flow, line }))
   @lines.push(line)
 }
 
-fn World.add_entry(edit self, entry: Entry) {
-  action = match entry.food {
-    some(food) => "use {entry.station}: f{food}"
-    none => "clean {entry.station}"
-  }
+fn Entry.time(self) -> Text { "2027-01-07 10:0{@minute}" }
 
-  @lines.push("2027-01-07 10:0{entry.minute} {action}")
+fn Entry.line(self) -> Text {
+  match @food {
+    some(food) => "{@time()} use {@station}: f{food}"
+    none => "{@time()} clean {@station}"
+  }
+}
+
+fn World.add_entry(edit self, entry: Entry) {
+  @lines.push(entry.line())
   @log.push(entry)
 }
 
-// Returns, for each food, the names of all that's in it.
-fn World.carried(self, with_substitutes: Bool, with_contact: Bool) -> List<Set<Text>> {
-  var foods = List.filled_by(food_count, food => Set.of(["f{food}"]))
-  var residue = Map.of(stations, station => (station, Set.of([station])))
+fn World.is_cleaned_at(self, station: Str, minute: Int) -> Bool {
+  here = @log.filter(entry => entry.minute == minute and entry.station == station)
+  not here.is_empty() and here.all(entry => entry.food is none)
+}
+
+fn carry(from: Sources, edit to: Sources) {
+  for source, steps in from { to[source] = min(to.get(source) else steps + 1, steps + 1) }
+}
+
+// Returns, for each food, all that's in it.
+fn World.carried(self, with_substitutes: Bool, with_contact: Bool) -> List<Sources> {
+  var foods = List.filled_by(food_count, food => Map.of_pairs([("f{food}", 0)]))
+  var residue = Map.of(stations, station => (station, Map.of_pairs([(station, 0)])))
   for minute in 0..minutes {
     now = @log.filter(entry => with_contact and entry.minute == minute)
     for station, edit left in residue {
-      here = now.filter(entry => entry.station == station)
-      if not here.is_empty() and here.all(entry => entry.food is none) { left = Set() }
+      if @is_cleaned_at(station, minute) { left = Map() }
     }
 
     loop {
       before = (copy foods, copy residue)
       for flow in @flows {
         if with_substitutes or not flow.is_substitute {
-          foods[flow.to] = foods[flow.to].union(foods[flow.from])
+          carry(copy foods[flow.from], edit foods[flow.to])
         }
       }
 
       for entry in now {
         food = entry.food else continue
-        edit left = residue.get_or_insert(entry.station, Set())
-        left.add_all(foods[food])
-        foods[food].add_all(left)
+        edit left = residue.get_or_insert(entry.station, Map())
+        carry(foods[food], edit left)
+        carry(left, edit foods[food])
       }
 
       if before.0 == foods and before.1 == residue { break }
@@ -201,6 +228,106 @@ test "every verdict, source and risk agrees with the model" {
     world = random_world(u64(seed))
     expect summary(report_on(world.lines.join("\n"))) == world.expected()
   }
+}
+
+// A line of the report, without its citation, and the record that it cites.
+data Cited { words: Text, record: Text }
+
+// `kind` is 0 for a path of ingredients, 1 if it has a substitute, and 2 if it has contact.
+data Trail { place: Text, minute: Int = 0, kind: Int = 0 }
+
+fn World.cited(self, printed: Str) -> Cited {
+  (words, number) = printed.trim().trim_prefix("-> ").trim_suffix(")").cut_text(" (k:")
+  line = (number else "").to_int() else panic("no citation in: {printed}")
+  Cited { words, record: @lines[line - 1] }
+}
+
+// Returns where a printed step leads, or none unless the record that it cites allows that step now.
+fn World.follow(self, trail: Trail, step: Cited) -> Trail? {
+  for flow in @flows {
+    if "f{flow.from}" == trail.place and step == Cited { words: flow.words, record: flow.line } {
+      kind = max(trail.kind, if flow.is_substitute { 1 } else { 0 })
+      return Trail { ..trail, place: "f{flow.to}", kind }
+    }
+  }
+
+  for entry in @log {
+    food = entry.food else continue
+    if entry.line() != step.record or entry.minute < trail.minute { continue }
+    if trail.place == "f{food}"
+        and step.words == "may leave traces on {entry.station} at {entry.time()}" {
+      return Trail { place: entry.station, minute: entry.minute, kind: 2 }
+    }
+
+    if trail.place == entry.station and step.words == "may pass to f{food} at {entry.time()}" {
+      for minute in trail.minute..entry.minute {
+        if @is_cleaned_at(entry.station, minute) { return none }
+      }
+
+      return Trail { place: "f{food}", minute: entry.minute, kind: 2 }
+    }
+  }
+
+  none
+}
+
+// Checks what the report says of a path's source against the record that it cites.
+fn expect_source(source: Cited) {
+  (name, rest) = source.words.cut(' ')
+  if (rest else "").strip_prefix("is declared: ") is some(label) {
+    expect source.record == "product {name}: contains nothing; {label}"
+  } else if stations.has(name) {
+    expect rest == "has no earlier cleaning on record"
+    expect source.record == "equipment: fryer, grill"
+  } else if name == "f{product_count}" {
+    expect rest == "has no declaration and no recipe" and source.record.contains(name)
+  } else {
+    expect rest == "has no declaration" and source.record == "product {name}: no declaration"
+  }
+}
+
+// `printed` has the source's line, and then the steps. `by_kind` has what's in the dish by each
+// kind of path.
+fn World.expect_path(self, printed: [Str], dish: Str, by_kind: [Sources]) {
+  source = @cited(printed[0])
+  expect_source(source)
+  name = source.words.cut(' ').0
+  var trail = Trail { place: name }
+  for step in printed[1..] {
+    trail = @follow(trail, @cited(step)) else panic("no record allows this: {step}")
+  }
+
+  expect trail.place == dish
+  expect by_kind.find_where(sources => sources.has(name)) == trail.kind
+  expect by_kind[trail.kind].get(name) == printed.size - 1
+}
+
+test "every printed path is a shortest one of its kind, and cites the records that allow it" {
+  var longest = 0
+  for seed in 0..1000 {
+    world = random_world(u64(seed))
+    by_kind = [world.carried(false, false), world.carried(true, false), world.carried(true, true)]
+    report_text = report_on(world.lines.join("\n"))
+    printed = report_text.lines()
+    var menu = List<Text>(), dish = 0
+    for index, line in printed {
+      if line.starts_with("supported") or line.starts_with("UNSUPPORTED") {
+        verdict = world.cited(line.cut(' ').1 else "")
+        expect verdict.record == "menu {verdict.words}"
+        dish = verdict.words[1..2].to_int() else panic("a dish is f0 to f8")
+        menu.push(verdict.record)
+      } else if line.starts_with("  ") and not line.starts_with("    ") {
+        rest = printed[index + 1..]
+        size = rest.find_where(next => not next.starts_with("    ")) else rest.size
+        world.expect_path(rest[..size], "f{dish}", by_kind.map(carried => carried[dish]))
+        longest = max(longest, size - 1)
+      }
+    }
+
+    expect menu == world.lines.filter(line => line.starts_with("menu"))
+  }
+
+  expect longest >= 8
 }
 
 test "damaged records are checked or refused, and never crash the program" (
