@@ -4,6 +4,7 @@ import random
 import ./records { Mistake, Record }
 
 const tracked: List<Text> = ["milk", "nuts", "almond"]  // Almond is in the group nuts.
+const menu_claims: List<Text> = ["free of milk", "free of nuts", "free of almond", "plain"]
 const label_kinds: List<Text> = ["contains", "may contain", "unknown"]
 const stations: List<Text> = ["fryer", "grill"]
 const minutes = 8
@@ -13,7 +14,7 @@ const product_count = 4
 const food_count = 9
 
 data Label { kind: Text, allergen: Text }
-data Entry { minute: Int, station: Text, food: Int? }  // A cleaning has no food.
+data Entry { minute: Int, station: Text, foods: List<Int> }  // A cleaning has no foods.
 
 // `words` are what the report should print for it, and `line` is the record that it should cite.
 data Flow { from: Int, to: Int, is_substitute: Bool, words: Text, line: Text = "" }
@@ -31,28 +32,21 @@ data World {
 fn random_world(seed: u64) -> World {
   var rng = random.new(seed), world = World {}
   world.lines = ["allergens: milk, nuts, almond", "group nuts: almond", "equipment: fryer, grill"]
+  world.lines.append(["diet plain: free of milk", "diet plain: free of almond"])
   for food in 0..product_count { world.add_product(food, edit rng) }
   for food in product_count + 1..food_count { world.add_recipe(food, edit rng) }
-  for _ in 0..rng.below(3) {
-    from = rng.below(food_count)
-    to = rng.below(food_count)
-    line = "substitute for f{to}: f{from}"
-    words = "may be used in place of f{to}"
-    world.lines.push(line)
-    world.flows.push(Flow { from, to, is_substitute: true, words, line })
-  }
-
+  for _ in 0..rng.below(3) { world.add_substitutes(edit rng) }
   for station in stations {
-    if rng.below(4) > 0 { world.add_entry(Entry { minute: 0, station, food: none }) }
+    if rng.below(4) > 0 { world.add_entry(Entry { minute: 0, station, foods: [] }) }
   }
 
   for _ in 0..rng.below(12) {
-    food: Int? = if rng.below(4) == 0 { none } else { rng.below(food_count) }
-    world.add_entry(Entry { minute: rng.below(minutes), station: stations[rng.below(2)], food })
+    foods = if rng.below(4) == 0 { List<Int>() } else { some_foods(edit rng) }
+    world.add_entry(Entry { minute: rng.below(minutes), station: stations[rng.below(2)], foods })
   }
 
   for food in 0..food_count {
-    for allergen in tracked { world.lines.push("menu f{food}: free of {allergen}") }
+    for wording in menu_claims { world.lines.push("menu f{food}: {wording}") }
   }
 
   rng.shuffle(edit world.lines)
@@ -95,13 +89,32 @@ fn World.add_recipe(edit self, food: Int, edit rng: random.Rng) {
   @lines.push(line)
 }
 
+// Usually returns one food.
+fn some_foods(edit rng: random.Rng) -> List<Int> {
+  var foods: List<Int> = [rng.below(food_count)]
+  while rng.below(4) == 0 { foods.push(rng.below(food_count)) }
+  foods
+}
+
+fn food_names(foods: [Int]) -> Text { foods.map(food => "f{food}").join(", ") }
+
+fn World.add_substitutes(edit self, edit rng: random.Rng) {
+  to = rng.below(food_count)
+  substitutes = some_foods(edit rng)
+  line = "substitute for f{to}: {food_names(substitutes)}"
+  words = "may be used in place of f{to}"
+  for from in substitutes {
+    @flows.push(Flow { from, to, is_substitute: true, words, line })
+  }
+
+  @lines.push(line)
+}
+
 fn Entry.time(self) -> Text { "2027-01-07 10:0{@minute}" }
 
 fn Entry.line(self) -> Text {
-  match @food {
-    some(food) => "{@time()} use {@station}: f{food}"
-    none => "{@time()} clean {@station}"
-  }
+  if @foods.is_empty() { return "{@time()} clean {@station}" }
+  "{@time()} use {@station}: {food_names(@foods)}"
 }
 
 fn World.add_entry(edit self, entry: Entry) {
@@ -111,7 +124,7 @@ fn World.add_entry(edit self, entry: Entry) {
 
 fn World.is_cleaned_at(self, station: Str, minute: Int) -> Bool {
   here = @log.filter(entry => entry.minute == minute and entry.station == station)
-  not here.is_empty() and here.all(entry => entry.food is none)
+  not here.is_empty() and here.all(entry => entry.foods.is_empty())
 }
 
 fn carry(from: Sources, edit to: Sources) {
@@ -137,10 +150,11 @@ fn World.carried(self, with_substitutes: Bool, with_contact: Bool) -> List<Sourc
       }
 
       for entry in now {
-        food = entry.food else continue
         edit left = residue.get_or_insert(entry.station, Map())
-        carry(foods[food], edit left)
-        carry(left, edit foods[food])
+        for food in entry.foods {
+          carry(foods[food], edit left)
+          carry(left, edit foods[food])
+        }
       }
 
       if before.0 == foods and before.1 == residue { break }
@@ -148,6 +162,12 @@ fn World.carried(self, with_substitutes: Bool, with_contact: Bool) -> List<Sourc
   }
 
   foods
+}
+
+// A label can only stand against one of the diet's two allergens.
+fn allergen_at_issue(wording: Str, label: Label) -> Text {
+  if wording.strip_prefix("free of ") is some(allergen) { return allergen }
+  if label.allergen == "milk" { "milk" } else { "almond" }
 }
 
 // Returns what a label means for a claim to be free of `allergen`, if it counts against it.
@@ -171,7 +191,7 @@ fn World.expected(self) -> List<Text> {
   touched = @carried(with_substitutes: true, with_contact: true)
   var lines = List<Text>()
   for dish in 0..food_count {
-    for allergen in tracked {
+    for wording in menu_claims {
       var reasons = List<Text>()
       for station in stations {
         if touched[dish].has(station) { reasons.push("{station} unknown") }
@@ -183,13 +203,17 @@ fn World.expected(self) -> List<Text> {
         if food == product_count or @labels[food] is none {
           reasons.push("{name} unknown")
         } else if @labels[food] is some(label)
-            and meaning(label, allergen, listed[dish].has(name), permitted[dish].has(name))
-              is some(reason) {
+            and meaning(
+              label,
+              allergen_at_issue(wording, label),
+              listed[dish].has(name),
+              permitted[dish].has(name),
+            ) is some(reason) {
           reasons.push("{name} {reason}")
         }
       }
 
-      subject = "f{dish}: free of {allergen}"
+      subject = "f{dish}: {wording}"
       lines.push("{subject} is {if reasons.is_empty() { "supported" } else { "UNSUPPORTED" }}")
       for reason in reasons { lines.push("{subject}, {reason}") }
     }
@@ -223,10 +247,16 @@ fn summary(report_text: Str) -> List<Text> {
   lines.sorted()
 }
 
-test "every verdict, source and risk agrees with the model" {
+test "every verdict, source, risk and total agrees with the model" {
   for seed in 0..1000 {
     world = random_world(u64(seed))
-    expect summary(report_on(world.lines.join("\n"))) == world.expected()
+    report_text = report_on(world.lines.join("\n"))
+    expected = world.expected()
+    expect summary(report_text) == expected
+    supported = expected.count(line => line.ends_with(" is supported"))
+    expect report_text.ends_with(
+      "\n36 claims: {supported} supported, {36 - supported} unsupported\n"
+    )
   }
 }
 
@@ -252,19 +282,20 @@ fn World.follow(self, trail: Trail, step: Cited) -> Trail? {
   }
 
   for entry in @log {
-    food = entry.food else continue
     if entry.line() != step.record or entry.minute < trail.minute { continue }
-    if trail.place == "f{food}"
-        and step.words == "may leave traces on {entry.station} at {entry.time()}" {
-      return Trail { place: entry.station, minute: entry.minute, kind: 2 }
-    }
-
-    if trail.place == entry.station and step.words == "may pass to f{food} at {entry.time()}" {
-      for minute in trail.minute..entry.minute {
-        if @is_cleaned_at(entry.station, minute) { return none }
+    for food in entry.foods {
+      if trail.place == "f{food}"
+          and step.words == "may leave traces on {entry.station} at {entry.time()}" {
+        return Trail { place: entry.station, minute: entry.minute, kind: 2 }
       }
 
-      return Trail { place: "f{food}", minute: entry.minute, kind: 2 }
+      if trail.place == entry.station and step.words == "may pass to f{food} at {entry.time()}" {
+        for minute in trail.minute..entry.minute {
+          if @is_cleaned_at(entry.station, minute) { return none }
+        }
+
+        return Trail { place: "f{food}", minute: entry.minute, kind: 2 }
+      }
     }
   }
 
