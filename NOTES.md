@@ -1,7 +1,7 @@
 # Notes
 
 ## Open questions about the spec
-Each was settled the way that's safer for a guest.
+The first five were settled the way that's safer for a guest.
 
 1. **What's on equipment before its first recorded cleaning?** It's taken to be unknown, so food that
    uses it then supports no claim. That path starts at the equipment, since no product is known.
@@ -14,6 +14,10 @@ Each was settled the way that's safer for a guest.
    its food is named: in a recipe, as another substitute, in the log and on the menu.
 5. **What does a declaration's silence mean?** That the product is free of every tracked allergen that
    it doesn't name. Where the supplier hasn't answered, the instructor has to write `unknown`.
+6. **Should a diet that no claim uses be refused?** If a diet has two lines and one misspells its name,
+   that line reads as another diet, and the first rules out too little. That's an exception to rule 7
+   below. Refusing would close it, but would also refuse a standing list of diets on a day when the menu
+   doesn't use them all. For now the report has a note for each such line, and the exit code is unchanged.
 
 ## Rules that must always hold
 1. A claim is never called supported if something that it rules out can reach the plate, however small
@@ -43,4 +47,5 @@ Each was settled the way that's safer for a guest.
   or the word "or". Allergens in a finding are printed in lower case.
 - Claims are reported in the menu's order. Each source gets one path, the shortest of its most direct
   kind, so correcting that one may bring up another.
-- The report has a note for each cleaning that doesn't count, and for equipment with no recorded use.
+- The report has a note for each cleaning that doesn't count, for equipment with no recorded use, and for
+  each `diet` line that no claim uses.

@@ -17,7 +17,7 @@ pub data MenuClaim {
   citation: Citation,
 }
 
-// `notes` point out gaps in the log, which the verdicts alone wouldn't show.
+// `notes` point out gaps in the records, which the verdicts alone wouldn't show.
 pub data Audit { kitchen: Kitchen, claims: List<MenuClaim>, notes: List<Text> }
 
 // The records may be in any order.
@@ -36,7 +36,7 @@ pub fn Audit.new(records: [Record]) -> Audit {
   Audit {
     kitchen: Kitchen { places: builder.places, network },
     claims: builder.claims,
-    notes: equipment.notes(builder.logs.values()),
+    notes: glossary.notes(records) + equipment.notes(builder.logs.values()),
   }
 }
 

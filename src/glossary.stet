@@ -65,3 +65,21 @@ pub fn Glossary.ruled_out_by(self, menu_claim: Claim, citation: Citation) -> Set
     }
   }
 }
+
+// Points out each `diet` line that no claim uses. It may be a misspelled addition to another diet,
+// which would then rule out too little.
+pub fn notes(records: [Record]) -> List<Text> {
+  var claimed = Set<Text>()
+  for record in records {
+    :menu(_, claims) = record.statement else continue
+    for menu_claim in claims {
+      if menu_claim is :diet(name) { claimed.add(name.key) }
+    }
+  }
+
+  records.filter_map(record => {
+    :diet(name, _) = record.statement else return none
+    if claimed.has(name.key) { return none }
+    "no claim uses the diet {name.text} ({record.citation})"
+  })
+}

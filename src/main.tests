@@ -188,6 +188,23 @@ test "equipment is unknown until its first recorded cleaning" with scenarios {
   })
 }
 
+test "a diet that no claim uses is pointed out, as it may be misspelled" with scenarios {
+  with_tool(() => {
+    expect check("""
+      diet vegan: free of egg
+      diet Vegn: free of milk
+      menu butter: Vegan
+      """).stdout
+      == """
+        supported   butter: Vegan (k:3)
+        note: no claim uses the diet Vegn (k:2)
+        {no_log}
+        1 claim: 1 supported, 0 unsupported
+
+        """
+  })
+}
+
 test "no verdict is given on records that can't be checked" with scenarios {
   with_tool(() => {
     expect check("menu potato: free of egg\nrecipe a:\nrecipe : b")

@@ -361,6 +361,38 @@ test "every printed path is a shortest one of its kind, and cites the records th
   expect longest >= 8
 }
 
+// Returns whether each claim is supported, in the menu's order.
+fn verdicts(report_text: Str) -> List<Bool> {
+  report_text.lines()
+    .filter(line => line.starts_with("supported") or line.starts_with("UNSUPPORTED"))
+    .map(line => line.starts_with("supported"))
+}
+
+test "no misspelled word makes a claim look supported" {
+  for seed in 0..40 {
+    world = random_world(u64(seed))
+    as_meant = verdicts(report_on(world.lines.join("\n")))
+    for index, line in world.lines {
+      for word in line.split_in(ascii_set(" ,:;")) {
+        if word.is_empty() { continue }
+
+        // The word is misspelled wherever it's in that line.
+        var lines = copy world.lines
+        lines[index] = line.replace(word, "x{word}")
+        report_text = report_on(lines.join("\n")) catch _ { continue }
+
+        // This can't be told from a second diet, so the report can only point it out.
+        if lines[index].starts_with("diet xplain:") {
+          expect report_text.contains("\nnote: no claim uses the diet xplain (k:{index + 1})\n")
+          continue
+        }
+
+        for at, is_supported in verdicts(report_text) { expect as_meant[at] or not is_supported }
+      }
+    }
+  }
+}
+
 test "damaged records are checked or refused, and never crash the program" (
   seed: u64,
   position: u16,
