@@ -99,14 +99,17 @@ pub fn Kitchen.findings(self, plate: Size, ruled_out: Set<Text>) -> List<Finding
   findings.sorted_by(finding => Int(finding.reach))
 }
 
-// The finding has a real cause and a real path, and no more direct kind of path was passed over.
+// The finding has a real cause and a real path, and no more direct kind of path was passed over,
+// nor a shorter one of its own kind.
 pub spec fn Kitchen.is_sound(self, finding: Finding, plate: Size, ruled_out: Set<Text>) -> Bool {
   finding.source < @places.size
     and not is_known_free(@places[finding.source].contents, ruled_out)
     and finding.concerns == @places[finding.source].contents.concerns(ruled_out)
     and @network.is_path(finding.path, finding.source, plate, finding.reach)
     and every path: List<Link> {
-      (finding.reach == :ingredients
+      (finding.path.size <= path.size
+          or not @network.is_path(path, finding.source, plate, finding.reach))
+        and (finding.reach == :ingredients
           or not @network.is_path(path, finding.source, plate, :ingredients))
         and (finding.reach != :contact
           or not @network.is_path(path, finding.source, plate, :substitutes))

@@ -85,7 +85,8 @@ pub spec fn Network.is_path(self, path: [Link], source: Size, plate: Size, reach
 data Visit {
   place: Size,
   deadline: Minute,
-  onward: Onward?,  // none at the plate
+  onward: Onward?,           // none at the plate
+  distance: ProofOnly<Int>,  // how many links lead on to the plate
 }
 
 // The next link toward the plate, and the index of the visit that it leads to.
@@ -104,35 +105,58 @@ fn Network.search(self, plate: Size, reach: Reach) -> List<Visit> {
   require plate < @links_into.size
 
   claim result.size > 0 and result[0].place == plate and result[0].deadline == Int.max_value()
+  claim result[0].distance == 0 and is_nearest_first(result)
   claim every at in 0..result.size { @is_linked(result, at, plate, reach) }
   claim every visit in result {
     every link in @links_into[visit.place] { is_followed(result, visit, link, reach) }
   }
 
-  var visits: List<Visit> = [Visit { place: plate, deadline: Int.max_value(), onward: none }]
+  var visits: List<Visit> = [
+    Visit { place: plate, deadline: Int.max_value(), onward: none, distance: proof_only(0) },
+  ]
   var deadlines = Map<Size, Minute>()
   deadlines[plate] = Int.max_value()
 
   var next = 0
   while next < visits.size {
+    invariant is_nearest_first(visits)
+    invariant if next < visits.size {
+      every each in visits { each.distance <= visits[next].distance + 1 }
+    }
+
+    invariant every at in 0..next {
+      every each in @links_into[visits[at].place] { is_followed(visits, visits[at], each, reach) }
+    }
+
     visit = visits[next]
     for done, link in @links_into[visit.place] {
       invariant next < visits.size and visits[next] == visit
       invariant every at in 0..visits.size { @is_linked(visits, at, plate, reach) }
-      invariant every place, deadline in deadlines { is_found(visits, place, deadline) }
+      invariant is_nearest_first(visits)
+        and every each in visits { each.distance <= visit.distance + 1 }
+      invariant every place, deadline in deadlines {
+        any each in visits { each.place == place and each.deadline >= deadline }
+      }
+
       invariant every at in 0..next {
-        every each in @links_into[visits[at].place] { is_known(deadlines, visits[at], each, reach) }
+        every each in @links_into[visits[at].place] { is_followed(visits, visits[at], each, reach) }
       }
 
       invariant every each in @links_into[visit.place][..done] {
-        is_known(deadlines, visit, each, reach)
+        is_followed(visits, visit, each, reach)
       }
 
       if not allows(reach, link.passage) { continue }
       deadline = deadline_before(link, visit.deadline) else continue
       if deadlines.get(link.from) is some(known) and known >= deadline { continue }
       deadlines[link.from] = deadline
-      visits.push(Visit { place: link.from, deadline, onward: Onward { link, visit: next } })
+      onward = Onward { link, visit: next }
+      visits.push(Visit {
+        place: link.from,
+        deadline,
+        onward,
+        distance: proof_only(visit.distance + 1),
+      })
     }
 
     next += 1
@@ -151,14 +175,17 @@ pub fn Network.paths_to(
 ) -> Map<Size, List<Link>> {
   require plate < @links_into.size and is_wanted.size == @links_into.size
 
-  // Every path that's returned is real, and no wanted place that has a path is left out.
+  // Every path that's returned is real, no wanted place that has a path is left out, and none has a
+  // shorter one.
   claim every source, path in result {
     source < is_wanted.size and is_wanted[source] and @is_path(path, source, plate, reach)
   }
 
   claim every source in 0..is_wanted.size {
     every path: List<Link> {
-      if is_wanted[source] and @is_path(path, source, plate, reach) { result.has(source) }
+      if is_wanted[source] and @is_path(path, source, plate, reach) {
+        result.get(source) is some(found) and found.size <= path.size
+      }
     }
   }
 
@@ -166,7 +193,13 @@ pub fn Network.paths_to(
   var paths = Map<Size, List<Link>>()
   for at, visit in visits {
     invariant every each in visits[..at] {
-      if is_wanted[each.place] { paths.has(each.place) }
+      if is_wanted[each.place] {
+        paths.get(each.place) is some(path) and path.size <= each.distance
+      }
+    }
+
+    invariant every _, path in paths {
+      every each in visits[at..] { path.size <= each.distance }
     }
 
     if is_wanted[visit.place] and not paths.has(visit.place) {
@@ -177,7 +210,7 @@ pub fn Network.paths_to(
   prove every source in 0..is_wanted.size {
     every path: List<Link> {
       if @is_path(path, source, plate, reach) {
-        any visit in visits { visit.place == source }
+        any visit in visits { visit.place == source and visit.distance <= path.size }
       }
     }
   } by {
@@ -192,11 +225,13 @@ fn Network.path_from(self, visits: [Visit], start: Size, plate: Size, reach: Rea
   proved require every at in 0..visits.size { @is_linked(visits, at, plate, reach) }
 
   claim @is_path(result, visits[start].place, plate, reach)
+  claim result.size == visits[start].distance
 
   var path = List<Link>(), at = start
   while visits[at].onward is some(onward) {
     // The path so far ends at this visit, in time for every link that's still to come.
     invariant @is_path(path, visits[start].place, visits[at].place, reach)
+    invariant path.size + visits[at].distance == visits[start].distance
     invariant every link in path {
       if link.time() is some(time) { time <= visits[at].deadline }
     }

@@ -1,43 +1,46 @@
-// Why the search finds every path, and only real ones.
+// Why the search finds every path, only real ones, and the shortest first.
 part of network
 
 // The visit is the plate, or else one link away from an earlier visit.
 spec fn Network.is_linked(self, visits: [Visit], at: Int, plate: Size, reach: Reach) -> Bool {
-  0 <= at < visits.size and visits[at].place < @links_into.size and match visits[at].onward {
-    none => visits[at].place == plate
-    some(onward) => onward.visit < at
-      and @has(onward.link)
-      and allows(reach, onward.link.passage)
-      and onward.link.from == visits[at].place
-      and onward.link.to == visits[onward.visit].place
-      and deadline_before(onward.link, visits[onward.visit].deadline) == visits[at].deadline
+  0 <= at < visits.size
+    and 0 <= visits[at].distance <= at
+    and visits[at].place < @links_into.size
+    and match visits[at].onward {
+      none => visits[at].place == plate and visits[at].distance == 0
+      some(onward) => onward.visit < at
+        and visits[at].distance == visits[onward.visit].distance + 1
+        and @has(onward.link)
+        and allows(reach, onward.link.passage)
+        and onward.link.from == visits[at].place
+        and onward.link.to == visits[onward.visit].place
+        and deadline_before(onward.link, visits[onward.visit].deadline) == visits[at].deadline
+    }
+}
+
+spec fn is_nearest_first(visits: [Visit]) -> Bool {
+  every i in 0..visits.size {
+    every j in i..visits.size { visits[i].distance <= visits[j].distance }
   }
 }
 
-spec fn is_found(visits: [Visit], place: Size, deadline: Minute) -> Bool {
-  any visit in visits { visit.place == place and visit.deadline >= deadline }
+spec fn is_found(visits: [Visit], place: Size, deadline: Minute, distance: Int) -> Bool {
+  any visit in visits {
+    visit.place == place and visit.deadline >= deadline and visit.distance <= distance
+  }
 }
 
-// If the link can be followed back from this visit, its start has been found too.
+// If the link can be followed back from this visit, its start has been found no farther away.
 spec fn is_followed(visits: [Visit], visit: Visit, link: Link, reach: Reach) -> Bool {
   if allows(reach, link.passage) and deadline_before(link, visit.deadline) is some(deadline) {
-    is_found(visits, link.from, deadline)
-  } else {
-    true
-  }
-}
-
-// This is `is_followed` in terms of the latest deadline of each place.
-spec fn is_known(deadlines: Map<Size, Minute>, visit: Visit, link: Link, reach: Reach) -> Bool {
-  if allows(reach, link.passage) and deadline_before(link, visit.deadline) is some(deadline) {
-    deadlines.get(link.from) is some(known) and known >= deadline
+    is_found(visits, link.from, deadline, visit.distance + 1)
   } else {
     true
   }
 }
 
 // By induction from the plate, each place on a path is found with a deadline that leaves time for
-// the `done` links before it.
+// the `done` links before it, and no farther from the plate than the path has it.
 proof fn path_is_found(
   network: Network,
   visits: [Visit],
@@ -49,6 +52,7 @@ proof fn path_is_found(
 ) {
   require 0 <= done <= path.size, network.is_path(path, source, plate, reach)
   require visits.size > 0, visits[0].place == plate, visits[0].deadline == Int.max_value()
+  require visits[0].distance == 0
   require every visit in visits { visit.place < network.links_into.size }
   require every visit in visits {
     every link in network.links_into[visit.place] { is_followed(visits, visit, link, reach) }
@@ -57,9 +61,11 @@ proof fn path_is_found(
   decreases path.size - done
 
   claim any visit in visits {
-    visit.place == (if done == 0 { source } else { path[done - 1].to }) and every i in 0..done {
-      if path[i].time() is some(time) { time <= visit.deadline }
-    }
+    visit.distance <= path.size - done
+      and visit.place == (if done == 0 { source } else { path[done - 1].to })
+      and every i in 0..done {
+        if path[i].time() is some(time) { time <= visit.deadline }
+      }
   }
 
   if done < path.size {
