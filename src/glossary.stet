@@ -5,25 +5,122 @@ import ./allergens { Allergen }
 import ./citations { Citation }
 import ./records { Claim, Mistake, Name, Record, check_each }
 
+part proofs/glossary
+
+// A `group` line puts the allergen `key` in `group`.
+pub spec fn is_in_group(records: [Record], key: Text, group: Text) -> Bool {
+  any record in records {
+    record.statement is :group(name, members)
+      and name.key == group
+      and any member in members { member.key == key }
+  }
+}
+
+// A `diet` line says that `diet` is free of the allergen `key`.
+pub spec fn is_in_diet(records: [Record], key: Text, diet: Text) -> Bool {
+  any record in records {
+    record.statement is :diet(name, ruled_out)
+      and name.key == diet
+      and any each in ruled_out { each.key == key }
+  }
+}
+
+// With each of its groups, the set has that group's members, and so their members too.
+pub spec fn has_all_members(records: [Record], keys: Set<Text>) -> Bool {
+  every group in keys {
+    every key: Text {
+      if is_in_group(records, key, group) { keys.has(key) }
+    }
+  }
+}
+
+pub spec fn covers_claim(records: [Record], menu_claim: Claim, keys: Set<Text>) -> Bool {
+  has_all_members(records, keys) and match menu_claim {
+    :free_of(allergen) => keys.has(allergen.key)
+    :diet(diet) => every key: Text {
+      if is_in_diet(records, key, diet.key) { keys.has(key) }
+    }
+  }
+}
+
+// The set has all that the claim rules out, and nothing else.
+pub spec fn is_ruled_out_by(records: [Record], menu_claim: Claim, keys: Set<Text>) -> Bool {
+  covers_claim(records, menu_claim, keys) and every other: Set<Text> {
+    if covers_claim(records, menu_claim, other) {
+      every key in keys { other.has(key) }
+    }
+  }
+}
+
+// The allergen covers just what a claim to be free of it would rule out.
+pub spec fn is_allergen_of(records: [Record], name: Name, allergen: Allergen) -> Bool {
+  allergen.name == name.key and any keys: Set<Text> {
+    is_ruled_out_by(records, :free_of(name), keys) and allergen.covers == keys.keys()
+  }
+}
+
 // All names are held as their keys.
-pub type Glossary {
+type Lists {
   members: Map<Text, List<Text>> = Map(),  // has every allergen, whether or not it's a group
   diets: Map<Text, List<Text>> = Map(),
 }
 
+pub type Glossary { lists: Lists, pub readonly records: ProofOnly<List<Record>> }
+  claim @lists.agrees_with(@records)
+
 pub fn Glossary.new(records: [Record]) -> Glossary {
-  var glossary = Glossary {}
+  claim if succeeds { result.records == records }
+
+  Glossary { lists: Lists(records), records: proof_only(records) }
+}
+
+fn Lists.new(records: [Record]) -> Lists {
+  claim if succeeds { result.agrees_with(records) }
+
+  var lists = Lists {}
   for record in records {
+    invariant lists.diets.is_empty() and every _, keys in lists.members { keys.is_empty() }
+
     :allergens(names) = record.statement else continue
-    for name in names { glossary.members[name.key] = [] }
+    for name in names {
+      invariant lists.diets.is_empty() and every _, keys in lists.members { keys.is_empty() }
+
+      lists.members[name.key] = []
+    }
   }
 
-  check_each(records, record => glossary.add_list(record))
-  glossary
+  // A record that has a mistake is done, but isn't added.
+  spec var done = 0
+  spec var added = 0
+  check_each(records, record => {
+    invariant added <= done <= records.size
+      and if added == done { lists.agrees_with(records[..done]) }
+
+    prove done < records.size and record == records[done]
+    spec done += 1
+    lists.add(record)
+    proof one_more_record(records, done - 1)
+    spec added += 1
+  })
+
+  prove done == records.size
+  prove added == done
+  lists
 }
 
 // A second line for a group or a diet adds to the first.
-fn Glossary.add_list(edit self, record: Record) {
+fn Lists.add(edit self, record: Record) {
+  claim if succeeds {
+    every name: Text {
+      every key: Text {
+        is_listed(@members, name, key)
+            == (is_listed(old @members, name, key) or is_in_group([record], key, name))
+          and is_listed(@diets, name, key)
+            == (is_listed(old @diets, name, key) or is_in_diet([record], key, name))
+      }
+    }
+  }
+
   if record.statement is :group(name, members) {
     group = @key_of(name, record.citation)
     keys = members.map(member => @key_of(member, record.citation))
@@ -34,7 +131,7 @@ fn Glossary.add_list(edit self, record: Record) {
   }
 }
 
-fn Glossary.key_of(self, name: Name, citation: Citation) -> Text {
+fn Lists.key_of(self, name: Name, citation: Citation) -> Text {
   if not @members.has(name.key) {
     fail Mistake { citation, message: "\"{name.text}\" isn't in an `allergens` line" }
   }
@@ -44,19 +141,31 @@ fn Glossary.key_of(self, name: Name, citation: Citation) -> Text {
 
 // Returns these allergens along with their members, at any depth.
 fn Glossary.covered_by(self, keys: [Text]) -> Set<Text> {
-  graph.reachable(keys, key => @members.get(key) else panic("every key comes from key_of"))
+  claim has_all_members(@records, result) and every key in keys { result.has(key) }
+  claim every other: Set<Text> {
+    if has_all_members(@records, other) and (every key in keys { other.has(key) }) {
+      every key in result { other.has(key) }
+    }
+  }
+
+  // By Glossary's claim, a key with no list has no members.
+  graph.reachable(keys, key => @lists.members.get(key) else [])
 }
 
 pub fn Glossary.allergen(self, name: Name, citation: Citation) -> Allergen {
-  key = @key_of(name, citation)
+  claim if succeeds { is_allergen_of(@records, name, result) }
+
+  key = @lists.key_of(name, citation)
   Allergen { name: key, covers: @covered_by([key]).keys() }
 }
 
 pub fn Glossary.ruled_out_by(self, menu_claim: Claim, citation: Citation) -> Set<Text> {
+  claim if succeeds { is_ruled_out_by(@records, menu_claim, result) }
+
   match menu_claim {
-    :free_of(name) => @covered_by([@key_of(name, citation)])
+    :free_of(name) => @covered_by([@lists.key_of(name, citation)])
     :diet(name) => {
-      keys = @diets.get(name.key) else {
+      keys = @lists.diets.get(name.key) else {
         message = "\"{name.text}\" isn't in a `diet` line, and doesn't begin with `free of`"
         fail Mistake { citation, message }
       }
