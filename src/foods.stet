@@ -1,7 +1,7 @@
 // Works out which names are foods that the kitchen uses. A kitchen-wide substitute for any other
 // name is a mistake: if that name were misspelled, the real food would miss its substitutes.
 import graph
-import ./records { Record, Statement }
+import ./records { Name, Record, Statement }
 
 part proofs/foods
 
@@ -56,7 +56,7 @@ pub fn in_use(records: [Record]) -> Set<Text> {
   }
 
   substitutes = substitutes_by_food(records)
-  named = records.flat_map(record => named_by(record.statement))
+  named = records.flat_map(record => named_by(record.statement).map(name => name.key))
   used = graph.reachable(named, key => substitutes.get(key) else [])
   prove every keys: Set<Text> {
     if are_stray(records, keys) {
@@ -92,13 +92,15 @@ fn substitutes_by_food(records: [Record]) -> Map<Text, List<Text>> {
   substitutes
 }
 
-fn named_by(statement: Statement) -> List<Text> {
-  claim every key: Text { result.has(key) == names_food(statement, key) }
+pub fn named_by(statement: Statement) -> List<Name> {
+  claim every key: Text {
+    (any name in result { name.key == key }) == names_food(statement, key)
+  }
 
   match statement {
-    :product(name, _) | :menu(name, _) => [name.key]
-    :recipe(name, ingredients) => [name.key]
-      + ingredients.flat_map(each => [each.name.key] + each.alternatives.map(other => other.key))
+    :product(name, _) | :menu(name, _) => [name]
+    :recipe(name, ingredients) =>
+      [name] + ingredients.flat_map(each => [each.name] + each.alternatives)
     :allergens(_) | :group(_, _) | :diet(_, _) | :equipment(_) => []
     :substitute(_, _) | :use(_, _, _) | :clean(_, _) => []
   }
