@@ -4,18 +4,11 @@ import ./equipment { Cleaning, Log, Use }
 import ./findings { Kitchen }
 import ./foods
 import ./glossary { Glossary }
+import ./menu { MenuClaim }
 import ./network { Network }
 import ./places { Places }
 import ./recipes
-import ./records { Claim, Mistake, Mistakes, Name, Record, check_each }
-
-pub data MenuClaim {
-  dish: Text,
-  wording: Text,
-  plate: Size,
-  ruled_out: Set<Text>,
-  citation: Citation,
-}
+import ./records { Mistake, Mistakes, Name, Record, check_each }
 
 // `notes` point out gaps in the records, which the verdicts alone wouldn't show.
 pub data Audit { kitchen: Kitchen, claims: List<MenuClaim>, notes: List<Text> }
@@ -24,7 +17,8 @@ pub data Audit { kitchen: Kitchen, claims: List<MenuClaim>, notes: List<Text> }
 pub fn Audit.new(records: [Record]) -> Audit {
   terms = Glossary(records)
   places = Places(records, terms)
-  var builder = Builder { glossary: terms, in_use: foods.in_use(records), places }
+  claims = menu.menu_claims(records, places, terms)
+  var builder = Builder { in_use: foods.in_use(records), places }
   for record in records {
     :equipment(names) = record.statement else continue
     for name in names {
@@ -32,7 +26,6 @@ pub fn Audit.new(records: [Record]) -> Audit {
     }
   }
 
-  check_each(records, record => builder.add_claims(record))
   check_each(records, record => builder.connect_known(record))
   var links = recipes.food_links(records, builder.places)
   if recipes.circular_recipe(links, builder.places) is some(mistake) {
@@ -45,16 +38,14 @@ pub fn Audit.new(records: [Record]) -> Audit {
   network = Network(all_places.size, links)
   Audit {
     kitchen: Kitchen { places: all_places, network },
-    claims: builder.claims,
+    claims,
     notes: glossary.notes(records) + equipment.notes(builder.logs.values()),
   }
 }
 
 type Builder {
-  glossary: Glossary,
   in_use: Set<Text>,
   places: Places,
-  claims: List<MenuClaim> = [],
   logs: Map<Text, Log> = Map(),  // by the key of the equipment's name
 }
 
@@ -63,11 +54,6 @@ type Builder {
 fn Builder.known_food(self, name: Name, citation: Citation) -> Size {
   if @in_use.has(name.key) { return @places.of(name) }
   fail Mistake { citation, message: "\"{name.text}\" isn't a product, a recipe or an ingredient" }
-}
-
-fn Builder.add_claims(edit self, record: Record) {
-  :menu(dish, claims) = record.statement else return
-  for menu_claim in claims { @add_claim(dish, menu_claim, record.citation) }
 }
 
 fn Builder.connect_known(edit self, record: Record) {
@@ -86,15 +72,4 @@ fn Builder.connect_known(edit self, record: Record) {
 fn Builder.log_of(self, name: Name, citation: Citation) -> edit Log fails Mistake {
   @logs.get(name.key)
     else fail Mistake { citation, message: "\"{name.text}\" isn't in an `equipment` line" }
-}
-
-fn Builder.add_claim(edit self, dish: Name, menu_claim: Claim, citation: Citation) {
-  ruled_out = @glossary.ruled_out_by(menu_claim, citation)
-  plate = @places.of(dish)
-  wording = match menu_claim {
-    :free_of(allergen) => "free of {allergen.text}"
-    :diet(name) => name.text
-  }
-
-  @claims.push(MenuClaim { dish: dish.text, wording, plate, ruled_out, citation })
 }

@@ -1,8 +1,9 @@
 // Words the verdict on each claim, and the paths that stand against it.
 import time
 import ./allergens { Concern, Mention, Presence }
-import ./audit { Audit, MenuClaim }
+import ./audit { Audit }
 import ./findings { Finding, Kitchen, Place, Risk, risk }
+import ./menu { MenuClaim }
 import ./network { Link, Minute }
 
 // Passes the report to `add` one claim at a time, and returns how many claims are unsupported.
@@ -27,7 +28,12 @@ pub fn write<E>(checked: Audit, add: fn([u8]) fails E) -> Int {
 
 fn verdict_line(menu_claim: MenuClaim, is_supported: Bool) -> Text {
   verdict = if is_supported { "supported  " } else { "UNSUPPORTED" }
-  "{verdict} {menu_claim.dish}: {menu_claim.wording} ({menu_claim.citation})\n"
+  wording = match menu_claim.promise {
+    :free_of(allergen) => "free of {allergen.text}"
+    :diet(name) => name.text
+  }
+
+  "{verdict} {menu_claim.dish.text}: {wording} ({menu_claim.citation})\n"
 }
 
 fn finding_text(kitchen: Kitchen, finding: Finding) -> Text {

@@ -1,0 +1,95 @@
+// Lists the claims that the menu makes, each with its plate and all that it rules out.
+import ./citations { Citation }
+import ./glossary { Glossary, is_ruled_out_by }
+import ./places { Places }
+import ./records { Claim, Name, Record, check_each }
+
+pub data MenuClaim {
+  dish: Name,
+  promise: Claim,
+  plate: Size,
+  ruled_out: Set<Text>,
+  citation: Citation,
+}
+
+// The record is the `menu` line that makes this claim.
+pub spec fn MenuClaim.is_made_by(self, record: Record) -> Bool {
+  record.statement is :menu(dish, promises)
+    and @dish == dish
+    and promises.has(@promise)
+    and @citation == record.citation
+}
+
+// If the record is a `menu` line, none of its claims is missing.
+pub spec fn is_listed(record: Record, claims: [MenuClaim]) -> Bool {
+  if record.statement is :menu(_, promises) {
+    every promise in promises {
+      any each in claims { each.promise == promise and each.is_made_by(record) }
+    }
+  } else {
+    true
+  }
+}
+
+// The claim will be checked against its own dish, for all that its words rule out.
+pub spec fn MenuClaim.is_faithful(self, records: [Record], places: Places) -> Bool {
+  opaque
+  places.by_key.get(@dish.key) == @plate and is_ruled_out_by(records, @promise, @ruled_out)
+}
+
+pub fn menu_claims(records: [Record], places: Places, glossary: Glossary) -> List<MenuClaim> {
+  claim if succeeds {
+    every record in records { is_listed(record, result) }
+  }
+
+  claim if succeeds {
+    every each in result {
+      each.is_faithful(glossary.records, places)
+        and any record in records { each.is_made_by(record) }
+    }
+  }
+
+  var claims = List<MenuClaim>()
+
+  // A record that has a mistake is done, but isn't added.
+  spec var done = 0
+  spec var added = 0
+  check_each(records, record => {
+    invariant added <= done <= records.size
+      and if added == done {
+        every earlier in records[..done] { is_listed(earlier, claims) }
+      }
+
+    invariant every each in claims {
+      each.is_faithful(glossary.records, places)
+        and any earlier in records { each.is_made_by(earlier) }
+    }
+
+    prove done < records.size and record == records[done]
+    spec done += 1
+    claims.append(claims_in(record, places, glossary))
+    spec added += 1
+  })
+
+  prove done == records.size
+  prove added == done
+  claims
+}
+
+fn claims_in(record: Record, places: Places, glossary: Glossary) -> List<MenuClaim> {
+  claim if succeeds { is_listed(record, result) }
+  claim if succeeds {
+    every each in result {
+      each.is_faithful(glossary.records, places) and each.is_made_by(record)
+    }
+  }
+
+  :menu(dish, promises) = record.statement else return []
+  promises.map(promise => MenuClaim {
+    dish,
+    promise,
+    plate: places.of(dish),
+    ruled_out: glossary.ruled_out_by(promise, record.citation),
+    citation: record.citation,
+  })
+}
