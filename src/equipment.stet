@@ -4,6 +4,8 @@ import ./citations { Citation }
 import ./findings { Place }
 import ./network { Link, Minute }
 
+part proofs/equipment
+
 // `foods` are places.
 pub data Use { at: Minute, foods: List<Size>, citation: Citation }
 pub data Cleaning { at: Minute, citation: Citation }
@@ -15,21 +17,156 @@ pub data Log {
   cleanings: List<Cleaning> = [],
 }
 
+// A cleaning that counts comes after `from`, if there is one, and before `to`.
+pub spec fn Log.is_cleaned(self, from: Minute?, to: Minute) -> Bool {
+  any cleaning in @cleanings {
+    (from is none or (from is some(start) and start < cleaning.at))
+      and cleaning.at < to
+      and every use in @uses { use.at != cleaning.at }
+  }
+}
+
+// The link cites this use, and leads to or from one of its foods at its time.
+pub spec fn Use.gives(self, link: Link) -> Bool {
+  link.citation == @citation and match link.passage {
+    :left_on(at) => at == @at and @foods.has(link.from)
+    :picked_up(at) => at == @at and @foods.has(link.to)
+    else => false
+  }
+}
+
+// The end of a link that's a piece of equipment.
+pub spec fn equipment_end(link: Link) -> Size {
+  if link.passage is :left_on(_) { link.to } else { link.from }
+}
+
+// What the food `from` leaves somewhere at one time, the food `to` picks up there at another.
+pub spec fn has_contact(links: [Link], from: Size, left: Minute, to: Size, picked: Minute) -> Bool {
+  any first in links {
+    first.from == from and first.passage == :left_on(left) and any second in links {
+      second.from == first.to and second.to == to and second.passage == :picked_up(picked)
+    }
+  }
+}
+
+pub spec fn meets_uncleaned(places: [Place], links: [Link], food: Size, at: Minute) -> Bool {
+  any link in links {
+    link.to == food
+      and link.passage == :picked_up(at)
+      and link.from < places.size
+      and places[link.from].contents is :uncleaned
+  }
+}
+
+// Every use reaches every later one that no cleaning keeps apart from it, and every use before the
+// first cleaning meets the unknown.
+pub spec fn Log.is_traced(self, places: [Place], links: [Link]) -> Bool {
+  opaque
+  every later in @uses {
+    every to in later.foods {
+      (@is_cleaned(none, later.at) or meets_uncleaned(places, links, to, later.at))
+        and every earlier in @uses {
+          every from in earlier.foods {
+            if earlier.at <= later.at and not @is_cleaned(earlier.at, later.at) {
+              has_contact(links, from, earlier.at, to, later.at)
+            }
+          }
+        }
+    }
+  }
+}
+
 pub fn Log.add_contact(self, edit places: List<Place>, edit links: List<Link>) {
+  claim (old places).is_prefix_of(places) and (old links).is_prefix_of(links)
+  claim @is_traced(places, links)
+  claim every link in links {
+    (old links).has(link) or any use in @uses { use.gives(link) }
+  }
+
   first_place = places.size
   places.push(Place { name: @name, contents: :uncleaned, citation: @citation })
   places.grow_by(@cleanings.size, Place { name: @name, contents: :cleaned, citation: @citation })
+  added = @contact_links(first_place)
+  prove places[first_place].contents is :uncleaned
+  prove @is_traced(places, added)
+  proof stays_traced(self, places, added, places, links + added)
+  links.append(added)
+}
+
+// The stretches are the places from `first_place` on.
+fn Log.contact_links(self, first_place: Size) -> List<Link> {
+  // Every food of every use leaves traces and picks them up, and there are no other links.
+  claim every use in @uses { use.is_linked(result) }
+  claim every link in result {
+    any use in @uses { use.gives(link) }
+  }
+
+  // Two uses share a place exactly when no cleaning keeps them apart.
+  claim every first in result {
+    every second in result {
+      if first.time() is some(earlier) and second.time() is some(later) and earlier <= later {
+        (equipment_end(first) != equipment_end(second)) == @is_cleaned(earlier, later)
+      }
+    }
+  }
+
+  claim every link in result {
+    first_place <= equipment_end(link) <= first_place + @cleanings.size
+      and link.time() is some(at)
+      and (equipment_end(link) != first_place) == @is_cleaned(none, at)
+  }
 
   // With the latest use first, a search needn't come back to a food for a later deadline.
   uses = @uses.sorted_by(use => -use.at)
-  for index, stretch in stretches(uses.map(use => use.at), @cleanings.map(each => each.at)) {
-    Use { at, foods, citation } = uses[index]
-    place = first_place + stretch
-    for food in foods {
-      links.push(Link { from: food, to: place, passage: :left_on(at), citation })
-      links.push(Link { from: place, to: food, passage: :picked_up(at), citation })
+  times = uses.map(use => use.at)
+  cleaning_times = @cleanings.map(each => each.at)
+  stretch_of = stretches(times, cleaning_times)
+  prove every use: Use { uses.has(use) == @uses.has(use) }
+  prove every at: Minute {
+    times.has(at) == any use in @uses { use.at == at }
+  }
+
+  prove every i, earlier in uses {
+    every j, later in uses {
+      if earlier.at <= later.at {
+        (stretch_of[i] != stretch_of[j]) == @is_cleaned(earlier.at, later.at)
+      }
     }
   }
+
+  prove every i, use in uses { (stretch_of[i] > 0) == @is_cleaned(none, use.at) }
+
+  var links = List<Link>()
+  for index, use in uses {
+    invariant every link in links {
+      any i in 0..index {
+        uses[i].gives(link) and equipment_end(link) == first_place + stretch_of[i]
+      }
+    }
+
+    invariant every each in uses[..index] { each.is_linked(links) }
+
+    links.append(use.links(first_place + stretch_of[index]))
+  }
+
+  links
+}
+
+spec fn Use.is_linked(self, links: [Link]) -> Bool {
+  every food in @foods {
+    (any link in links { link.from == food and link.passage == :left_on(@at) })
+      and any link in links { link.to == food and link.passage == :picked_up(@at) }
+  }
+}
+
+fn Use.links(self, place: Size) -> List<Link> {
+  claim @is_linked(result)
+  claim every link in result { @gives(link) and equipment_end(link) == place }
+
+  @foods.flat_map(food => [
+    Link { from: food, to: place, passage: :left_on(@at), citation: @citation },
+    Link { from: place, to: food, passage: :picked_up(@at), citation: @citation },
+  ])
 }
 
 pub fn notes(logs: [Log]) -> List<Text> {
