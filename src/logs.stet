@@ -1,0 +1,124 @@
+// Sorts the uses and the cleanings by their piece of equipment.
+import ./citations { Citation }
+import ./equipment { Cleaning, Log, Use }
+import ./foods
+import ./network { Minute }
+import ./places { Places }
+import ./records { Mistake, Name, Record, check_each }
+
+// The record logs this use of the equipment `key`, with all of its foods.
+pub spec fn is_use_of(use: Use, record: Record, key: Text, places: Places) -> Bool {
+  record.statement is :use(at, name, names)
+    and name.key == key
+    and use.at == at
+    and use.citation == record.citation
+    and use.foods.size == names.size
+    and every i, food in names { places.by_key.get(food.key) == use.foods[i] }
+}
+
+pub spec fn is_cleaning(record: Record, key: Text, at: Minute) -> Bool {
+  record.statement is :clean(minute, name) and name.key == key and minute == at
+}
+
+// If the record is a use or a cleaning, it's in its equipment's log.
+pub spec fn is_logged(record: Record, logs: Map<Text, Log>, places: Places) -> Bool {
+  match record.statement {
+    :use(_, name, _) => logs.get(name.key) is some(log)
+      and any use in log.uses { is_use_of(use, record, name.key, places) }
+    :clean(at, name) => logs.get(name.key) is some(log)
+      and any cleaning in log.cleanings { cleaning.at == at }
+    else => true
+  }
+}
+
+// The logs have no use and no cleaning that isn't in the records.
+pub spec fn are_recorded(logs: Map<Text, Log>, records: [Record], places: Places) -> Bool {
+  every key, log in logs {
+    (every use in log.uses {
+      any record in records { is_use_of(use, record, key, places) }
+    })
+      and every cleaning in log.cleanings {
+        any record in records { is_cleaning(record, key, cleaning.at) }
+      }
+  }
+}
+
+// Returns a log for each piece of equipment, by the key of its name. This pass also refuses a food
+// that isn't in use, whether it's in the log or has a substitute.
+pub fn equipment_logs(records: [Record], places: Places) -> Map<Text, Log> {
+  claim if succeeds { are_recorded(result, records, places) }
+  claim if succeeds {
+    every record in records { is_logged(record, result, places) }
+  }
+
+  claim if succeeds {
+    every record in records { foods.has_no_stray(records, record.statement) }
+  }
+
+  in_use = foods.in_use(records)
+  var logs = empty_logs(records)
+
+  // A record that has a mistake is done, but isn't added.
+  spec var done = 0
+  spec var added = 0
+  check_each(records, record => {
+    invariant added <= done <= records.size and are_recorded(logs, records, places)
+    invariant if added == done {
+      every earlier in records[..done] {
+        is_logged(earlier, logs, places) and foods.are_among(earlier.statement, in_use)
+      }
+    }
+
+    prove done < records.size and record == records[done]
+    spec done += 1
+    foods.check_in_use(record, in_use)
+    add_entry(edit logs, record, places)
+    spec added += 1
+  })
+
+  prove done == records.size
+  prove added == done
+  logs
+}
+
+fn empty_logs(records: [Record]) -> Map<Text, Log> {
+  claim every _, log in result { log.uses.is_empty() and log.cleanings.is_empty() }
+
+  var logs = Map<Text, Log>()
+  for record in records {
+    :equipment(names) = record.statement else continue
+    for name in names {
+      logs[name.key] = Log { name: name.text, citation: record.citation }
+    }
+  }
+
+  logs
+}
+
+fn add_entry(edit logs: Map<Text, Log>, record: Record, places: Places) {
+  claim every records: List<Record> {
+    if records.has(record) and are_recorded(old logs, records, places) {
+      are_recorded(logs, records, places)
+    }
+  }
+
+  claim if succeeds { is_logged(record, logs, places) }
+  claim every other: Record {
+    if is_logged(other, old logs, places) { is_logged(other, logs, places) }
+  }
+
+  citation = record.citation
+  match record.statement {
+    :use(at, name, food_names) => {
+      used = food_names.map(food => places.of(food))
+      log_of(edit logs, name, citation).uses.push(Use { at, foods: used, citation })
+    }
+    :clean(at, name) => log_of(edit logs, name, citation).cleanings.push(Cleaning { at, citation })
+    else => {}
+  }
+}
+
+fn log_of(edit logs: Map<Text, Log>, name: Name, citation: Citation) -> edit Log fails Mistake {
+  logs.get(name.key)
+    else fail Mistake { citation, message: "\"{name.text}\" isn't in an `equipment` line" }
+}
