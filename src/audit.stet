@@ -1,10 +1,12 @@
 // Joins the records by their names, into a kitchen and the claims that its menu makes.
-import ./equipment
-import ./findings { Kitchen }
-import ./glossary { Glossary }
+import ./equipment { Log }
+import ./foods { has_no_stray }
+import ./findings { Kitchen, Place }
+import ./glossary { Glossary, is_ruled_out_by }
+import ./harm { Built, is_safe }
 import ./logs { equipment_logs }
 import ./menu { MenuClaim, menu_claims }
-import ./network { Network }
+import ./network { Link, Network }
 import ./places { Places }
 import ./recipes { circular_recipe, food_links }
 import ./records { Mistake, Mistakes, Record }
@@ -14,21 +16,99 @@ pub data Audit { kitchen: Kitchen, claims: List<MenuClaim>, notes: List<Text> }
 
 // The records may be in any order.
 pub fn Audit.new(records: [Record]) -> Audit {
+  // The claims are just those on the menu.
+  claim if succeeds {
+    every record in records { menu.is_listed(record, result.claims) }
+  }
+
+  claim if succeeds {
+    every each in result.claims {
+      any record in records { each.is_made_by(record) }
+    }
+  }
+
+  // The kitchen never supports a claim that the records don't.
+  claim if succeeds {
+    every each in result.claims {
+      is_ruled_out_by(records, each.promise, each.ruled_out)
+        and if result.kitchen.supports(each.plate, each.ruled_out) {
+          is_safe(records, each.dish.key, each.ruled_out)
+        }
+    }
+  }
+
+  claim if succeeds {
+    every record in records { has_no_stray(records, record.statement) }
+  }
+
   // Each pass looks up names that the passes before it have added.
   terms = Glossary(records)
-  foods = Places(records, terms)
-  claims = menu_claims(records, foods, terms)
-  by_equipment = equipment_logs(records, foods).values()
-  var links = food_links(records, foods)
-  if circular_recipe(links, foods) is some(mistake) { fail Mistakes { all: [mistake] } }
+  food_places = Places(records, terms)
+  claims = menu_claims(records, food_places, terms)
+  by_equipment = equipment_logs(records, food_places)
+  links = food_links(records, food_places)
+  if circular_recipe(links, food_places) is some(mistake) { fail Mistakes { all: [mistake] } }
 
-  var all_places = foods.all
-  for log in by_equipment { log.add_contact(edit all_places, edit links) }
+  spec before = links
+  all_logs = by_equipment.values()
+  kitchen = with_contact(food_places.all, links, all_logs)
+  prove every each in claims {
+    if kitchen.supports(each.plate, each.ruled_out) {
+      is_safe(records, each.dish.key, each.ruled_out)
+    }
+  } by {
+    prove every all_links: List<Link> {
+      if is_made_of(kitchen, all_links, food_places.all, before, all_logs) {
+        is_safe(records, each.dish.key, each.ruled_out)
+      }
+    } by {
+      harm.supported_is_safe(
+        Built { records, foods: food_places, logs: by_equipment, links: all_links, kitchen },
+        each.dish.key,
+        each.plate,
+        each.ruled_out,
+      )
+    }
+  }
+
+  Audit { kitchen, claims, notes: glossary.notes(records) + equipment.notes(all_logs) }
+}
+
+// The kitchen has all of `links`, which include the foods' own and those of each log.
+spec fn is_made_of(
+  kitchen: Kitchen,
+  links: [Link],
+  food_places: [Place],
+  of_foods: [Link],
+  all_logs: [Log],
+) -> Bool {
+  food_places.is_prefix_of(kitchen.places)
+    and of_foods.is_prefix_of(links)
+    and (every log in all_logs { log.is_traced(kitchen.places, links) })
+    and every link in links { kitchen.network.has(link) }
+}
+
+// Adds the equipment to the foods' places and links.
+fn with_contact(food_places: [Place], take of_foods: List<Link>, all_logs: [Log]) -> Kitchen {
+  claim any links: List<Link> {
+    is_made_of(result, links, food_places, old of_foods, all_logs)
+  }
+
+  var all_places = copy food_places, links = of_foods
+  for done, log in all_logs {
+    invariant food_places.is_prefix_of(all_places) and (old of_foods).is_prefix_of(links)
+    invariant every each in all_logs[..done] { each.is_traced(all_places, links) }
+
+    spec earlier_places = all_places
+    spec earlier_links = links
+    log.add_contact(edit all_places, edit links)
+    prove every each in all_logs[..done] { each.is_traced(all_places, links) } by {
+      equipment.stays_traced(each, earlier_places, earlier_links, all_places, links)
+    }
+  }
 
   network = Network(all_places.size, links)
-  Audit {
-    kitchen: Kitchen { places: all_places, network },
-    claims,
-    notes: glossary.notes(records) + equipment.notes(by_equipment),
-  }
+  kitchen = Kitchen { places: all_places, network }
+  prove is_made_of(kitchen, links, food_places, old of_foods, all_logs)
+  kitchen
 }

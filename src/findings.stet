@@ -60,6 +60,18 @@ fn Contents.concerns(self, ruled_out: Set<Text>) -> List<Concern> {
   }
 }
 
+// All that can reach the plate, in any way, is known to be free of what's ruled out.
+pub spec fn Kitchen.supports(self, plate: Size, ruled_out: Set<Text>) -> Bool {
+  opaque
+  every source, place in @places {
+    every path: List<Link> {
+      if @network.is_path(path, source, plate, :contact) {
+        is_known_free(place.contents, ruled_out)
+      }
+    }
+  }
+}
+
 // Returns a finding for each source that stands against the claim, the most direct first. The claim
 // is supported if there are none.
 pub fn Kitchen.findings(self, plate: Size, ruled_out: Set<Text>) -> List<Finding> {
@@ -76,6 +88,7 @@ pub fn Kitchen.findings(self, plate: Size, ruled_out: Set<Text>) -> List<Finding
   }
 
   claim every finding in result { @is_sound(finding, plate, ruled_out) }
+  claim result.is_empty() == @supports(plate, ruled_out)
 
   is_suspect = @places.map(place => not place.contents.concerns(ruled_out).is_empty())
   as_written = @network.paths_to(plate, :ingredients, is_suspect)
