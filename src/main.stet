@@ -37,7 +37,36 @@ fn read_audit(files: [cli.File]) -> Audit {
   Audit(parsed)
 }
 
+// Returns how many claims are unsupported.
+fn print_report(checked: Audit) -> Int {
+  claim if succeeds { result == report.unsupported_count(checked) }
+  claim if succeeds {
+    io.printed()
+      == checked.claims.flat_map(each => report.verdict(checked.kitchen, each).text.bytes)
+        + report.ending(checked, result).bytes
+  }
+
+  var unsupported = 0
+  io.with_stdout(add => unsupported = report.write(checked, add))
+  unsupported
+}
+
 fn run(options: Options) -> Outcome {
+  // There's a verdict only if the whole report was printed, and a pass only if it has claims and
+  // they're all supported.
+  claim (result is :all_supported | :unsupported) == print_report returned _
+  claim before print_report(printed) {
+    last read_audit returned checked and identical(checked, printed)
+  }
+
+  claim if result is :all_supported | :unsupported {
+    any read_audit(_) returned checked {
+      not checked.claims.is_empty()
+        and (result == :all_supported)
+          == every each in checked.claims { checked.kitchen.supports(each.plate, each.ruled_out) }
+    }
+  }
+
   checked = read_audit(options.files) catch e {
     match e {
       io.Error(error) => io.print_error("menucheck: {error.unquoted()}")
@@ -55,8 +84,7 @@ fn run(options: Options) -> Outcome {
     return :not_checked
   }
 
-  var unsupported = 0
-  io.with_stdout(add => unsupported = report.write(checked, add)) catch e {
+  unsupported = print_report(checked) catch e {
     io.print_error("menucheck: the report is incomplete: {e.unquoted()}")
     return :output_lost
   }
@@ -65,6 +93,16 @@ fn run(options: Options) -> Outcome {
 }
 
 fn main() -> u8 {
+  claim run called or cli.read<Options> failed _
+  claim every run(_) returned outcome {
+    result == match outcome {
+      :all_supported => 0
+      :unsupported => 1
+      :not_checked => 2
+      :output_lost => 3
+    }
+  }
+
   options = cli.read<Options>("menucheck") catch e { return cli.report(e) }
   run(options).exit_code
 }

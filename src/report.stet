@@ -6,34 +6,60 @@ import ./findings { Finding, Kitchen, Place, Risk, risk }
 import ./menu { MenuClaim }
 import ./network { Link, Minute }
 
+pub spec fn unsupported_count(checked: Audit) -> Int {
+  checked.claims.count(each => not checked.kitchen.supports(each.plate, each.ruled_out))
+}
+
 // Passes the report to `add` one claim at a time, and returns how many claims are unsupported.
 pub fn write<E>(checked: Audit, add: fn([u8]) fails E) -> Int {
+  claim if succeeds { result == unsupported_count(checked) }
+
   var unsupported = 0
   for menu_claim in checked.claims {
-    found = checked.kitchen.findings(menu_claim.plate, menu_claim.ruled_out)
-    add(verdict_line(menu_claim, is_supported: found.is_empty()))
-    for finding in found { add(finding_text(checked.kitchen, finding)) }
-    if not found.is_empty() {
-      unsupported += 1
-      add("\n")
-    }
+    Verdict { is_supported, text } = verdict(checked.kitchen, menu_claim)
+    add(text)
+    if not is_supported { unsupported += 1 }
   }
 
-  for note in checked.notes { add("note: {note}\n") }
-  total = checked.claims.size
-  add("{total.with_noun("claim", "claims")}: {total - unsupported} supported, ")
-  add("{unsupported} unsupported\n")
+  add(ending(checked, unsupported))
   unsupported
 }
 
+// `text` has the claim's own line, and then each path that stands against it.
+pub data Verdict { is_supported: Bool, text: Text }
+
+pub fn verdict(kitchen: Kitchen, menu_claim: MenuClaim) -> Verdict {
+  claim result.is_supported == kitchen.supports(menu_claim.plate, menu_claim.ruled_out)
+  claim result.text.starts_with(if result.is_supported { "supported " } else { "UNSUPPORTED " })
+
+  found = kitchen.findings(menu_claim.plate, menu_claim.ruled_out)
+  is_supported = found.is_empty()
+  var paths = ""
+  for finding in found { paths.add(finding_text(kitchen, finding)) }
+  if not is_supported { paths.add("\n") }
+  Verdict { is_supported, text: verdict_line(menu_claim, is_supported) + paths }
+}
+
+// Returns the notes and the totals.
+pub fn ending(checked: Audit, unsupported: Int) -> Text {
+  claim result.ends_with(
+    ": {checked.claims.size - unsupported} supported, {unsupported} unsupported\n"
+  )
+
+  notes = checked.notes.map(note => "note: {note}\n").join("")
+  total = checked.claims.size
+  "{notes}{total.with_noun("claim", "claims")}"
+    + ": {total - unsupported} supported, {unsupported} unsupported\n"
+}
+
 fn verdict_line(menu_claim: MenuClaim, is_supported: Bool) -> Text {
-  verdict = if is_supported { "supported  " } else { "UNSUPPORTED" }
+  word = if is_supported { "supported  " } else { "UNSUPPORTED" }
   wording = match menu_claim.promise {
     :free_of(allergen) => "free of {allergen.text}"
     :diet(name) => name.text
   }
 
-  "{verdict} {menu_claim.dish.text}: {wording} ({menu_claim.citation})\n"
+  "{word} {menu_claim.dish.text}: {wording} ({menu_claim.citation})\n"
 }
 
 fn finding_text(kitchen: Kitchen, finding: Finding) -> Text {
