@@ -27,8 +27,20 @@ table Outcome   | exit_code: u8 {
 }
 
 fn read_audit(files: [cli.File]) -> Audit {
+  // The records are joined only if every file was read, and no line in them was refused.
+  claim if succeeds {
+    records.parse.calls.size == files.size and records.parse_line never failed
+  }
+
+  claim if succeeds {
+    last Audit.new returned checked and identical(checked, result)
+  }
+
   var parsed = List<Record>(), mistakes = List<Mistake>()
-  for file in files {
+  for done, file in files {
+    invariant records.parse.calls.size == done
+    invariant not mistakes.is_empty() or records.parse_line never failed
+
     text = io.read_text(file.path())
     records.parse(printf.replace_control_chars(file.text()), text, edit parsed, edit mistakes)
   }

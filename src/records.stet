@@ -49,10 +49,33 @@ data BadLine { message: Text }
 
 fn bad_line(message: Str) -> BadLine { BadLine { message } }
 
+spec fn is_blank_or_comment(line: Str) -> Bool {
+  if unicode.words(line).first() is some(word) { word.starts_with("#") } else { true }
+}
+
+spec fn is_cited(line: Int, records: [Record], mistakes: [Mistake]) -> Bool {
+  (any record in records { record.citation.line == line })
+    or any mistake in mistakes { mistake.citation.line == line }
+}
+
 // Adds each line of a file to `records` or to `mistakes`, unless it's blank or a comment.
 pub fn parse(file_name: Text, text: Str, edit records: List<Record>, edit mistakes: List<Mistake>) {
+  claim mistakes.size > (old mistakes).size or parse_line never failed
+  claim (old records).is_prefix_of(records) and (old mistakes).is_prefix_of(mistakes)
+  claim every index, line in text.lines() {
+    is_blank_or_comment(line)
+      or is_cited(index + 1, records[(old records).size..], mistakes[(old mistakes).size..])
+  }
+
   file = Frozen.of(file_name)
   for index, line in text.lines() {
+    invariant mistakes.size > (old mistakes).size or parse_line never failed
+    invariant (old records).is_prefix_of(records) and (old mistakes).is_prefix_of(mistakes)
+    invariant every done in 0..index {
+      is_blank_or_comment(text.lines()[done])
+        or is_cited(done + 1, records[(old records).size..], mistakes[(old mistakes).size..])
+    }
+
     citation = Citation { file, line: index + 1 }
     parsed = parse_line(line) catch e {
       mistakes.push(Mistake { citation, message: e.message })
@@ -64,6 +87,8 @@ pub fn parse(file_name: Text, text: Str, edit records: List<Record>, edit mistak
 }
 
 fn parse_line(line: Str) -> Statement? {
+  claim if succeeds { (result is none) == is_blank_or_comment(line) }
+
   // This covers comments too, since an editor may show what follows a lone CR as a line of its own.
   if line.chars.any(char => char != '\t' and char.is_unsafe_to_print()) {
     fail bad_line("the line has a control character in it")
