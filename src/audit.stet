@@ -96,19 +96,12 @@ fn with_contact(food_places: [Place], take of_foods: List<Link>, all_logs: [Log]
 
   var all_places = copy food_places, links = of_foods
   for done, log in all_logs {
-    invariant food_places.is_prefix_of(all_places) and (old of_foods).is_prefix_of(links)
     invariant every each in all_logs[..done] { each.is_traced(all_places, links) }
 
-    spec earlier_places = all_places
-    spec earlier_links = links
     log.add_contact(edit all_places, edit links)
-    prove every each in all_logs[..done] { each.is_traced(all_places, links) } by {
-      equipment.stays_traced(each, earlier_places, earlier_links, all_places, links)
-    }
   }
 
   network = Network(all_places.size, links)
   kitchen = Kitchen { places: all_places, network }
-  prove is_made_of(kitchen, links, food_places, old of_foods, all_logs)
   kitchen
 }

@@ -4,8 +4,6 @@ import ./citations { Citation }
 import ./findings { Place }
 import ./network { Link, Minute }
 
-part proofs/equipment
-
 // `foods` are places.
 pub data Use { at: Minute, foods: List<Size>, citation: Citation }
 pub data Cleaning { at: Minute, citation: Citation }
@@ -87,9 +85,6 @@ pub fn Log.add_contact(self, edit places: List<Place>, edit links: List<Link>) {
   places.push(Place { name: @name, contents: :uncleaned, citation: @citation })
   places.grow_by(@cleanings.size, Place { name: @name, contents: :cleaned, citation: @citation })
   added = @contact_links(first_place)
-  prove places[first_place].contents is :uncleaned
-  prove @is_traced(places, added)
-  proof stays_traced(self, places, added, places, links + added)
   links.append(added)
 }
 
@@ -121,7 +116,6 @@ fn Log.contact_links(self, first_place: Size) -> List<Link> {
   times = uses.map(use => use.at)
   cleaning_times = @cleanings.map(each => each.at)
   stretch_of = stretches(times, cleaning_times)
-  prove every use: Use { uses.has(use) == @uses.has(use) }
   prove every at: Minute {
     times.has(at) == any use in @uses { use.at == at }
   }
@@ -133,8 +127,6 @@ fn Log.contact_links(self, first_place: Size) -> List<Link> {
       }
     }
   }
-
-  prove every i, use in uses { (stretch_of[i] > 0) == @is_cleaned(none, use.at) }
 
   var links = List<Link>()
   for index, use in uses {

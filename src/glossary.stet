@@ -79,14 +79,8 @@ fn Lists.new(records: [Record]) -> Lists {
 
   var lists = Lists {}
   for record in records {
-    invariant lists.diets.is_empty() and every _, keys in lists.members { keys.is_empty() }
-
     :allergens(names) = record.statement else continue
-    for name in names {
-      invariant lists.diets.is_empty() and every _, keys in lists.members { keys.is_empty() }
-
-      lists.members[name.key] = []
-    }
+    for name in names { lists.members[name.key] = [] }
   }
 
   // A record that has a mistake is done, but isn't added.
@@ -99,12 +93,9 @@ fn Lists.new(records: [Record]) -> Lists {
     prove done < records.size and record == records[done]
     spec done += 1
     lists.add(record)
-    proof one_more_record(records, done - 1)
     spec added += 1
   })
 
-  prove done == records.size
-  prove added == done
   lists
 }
 

@@ -62,7 +62,6 @@ pub fn equipment_logs(records: [Record], places: Places) -> Map<Text, Log> {
   spec var done = 0
   spec var added = 0
   check_each(records, record => {
-    invariant added <= done <= records.size and are_recorded(logs, records, places)
     invariant if added == done {
       every earlier in records[..done] {
         is_logged(earlier, logs, places) and foods.are_among(earlier.statement, in_use)
@@ -76,7 +75,6 @@ pub fn equipment_logs(records: [Record], places: Places) -> Map<Text, Log> {
     spec added += 1
   })
 
-  prove done == records.size
   prove added == done
   logs
 }

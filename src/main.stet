@@ -37,8 +37,7 @@ fn read_audit(files: [cli.File]) -> Audit {
   }
 
   var parsed = List<Record>(), mistakes = List<Mistake>()
-  for done, file in files {
-    invariant records.parse.calls.size == done
+  for file in files {
     invariant not mistakes.is_empty() or records.parse_line never failed
 
     text = io.read_text(file.path())

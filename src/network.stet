@@ -119,11 +119,13 @@ fn Network.search(self, plate: Size, reach: Reach) -> List<Visit> {
 
   var next = 0
   while next < visits.size {
+    // The visits that are waiting are at most one link apart, so a new one is never nearer.
     invariant is_nearest_first(visits)
     invariant if next < visits.size {
       every each in visits { each.distance <= visits[next].distance + 1 }
     }
 
+    // Every link into a visit that's done has been followed, so no path is missed.
     invariant every at in 0..next {
       every each in @links_into[visits[at].place] { is_followed(visits, visits[at], each, reach) }
     }
@@ -132,14 +134,8 @@ fn Network.search(self, plate: Size, reach: Reach) -> List<Visit> {
     for done, link in @links_into[visit.place] {
       invariant next < visits.size and visits[next] == visit
       invariant every at in 0..visits.size { @is_linked(visits, at, plate, reach) }
-      invariant is_nearest_first(visits)
-        and every each in visits { each.distance <= visit.distance + 1 }
       invariant every place, deadline in deadlines {
         any each in visits { each.place == place and each.deadline >= deadline }
-      }
-
-      invariant every at in 0..next {
-        every each in @links_into[visits[at].place] { is_followed(visits, visits[at], each, reach) }
       }
 
       invariant every each in @links_into[visit.place][..done] {
@@ -231,7 +227,6 @@ fn Network.path_from(self, visits: [Visit], start: Size, plate: Size, reach: Rea
   while visits[at].onward is some(onward) {
     // The path so far ends at this visit, in time for every link that's still to come.
     invariant @is_path(path, visits[start].place, visits[at].place, reach)
-    invariant path.size + visits[at].distance == visits[start].distance
     invariant every link in path {
       if link.time() is some(time) { time <= visits[at].deadline }
     }

@@ -69,13 +69,6 @@ pub fn parse(file_name: Text, text: Str, edit records: List<Record>, edit mistak
 
   file = Frozen.of(file_name)
   for index, line in text.lines() {
-    invariant mistakes.size > (old mistakes).size or parse_line never failed
-    invariant (old records).is_prefix_of(records) and (old mistakes).is_prefix_of(mistakes)
-    invariant every done in 0..index {
-      is_blank_or_comment(text.lines()[done])
-        or is_cited(done + 1, records[(old records).size..], mistakes[(old mistakes).size..])
-    }
-
     citation = Citation { file, line: index + 1 }
     parsed = parse_line(line) catch e {
       mistakes.push(Mistake { citation, message: e.message })

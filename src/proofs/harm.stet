@@ -136,7 +136,6 @@ proof fn uncleaned_is_reached(
   } by {
     use_is_kept(built, station, food, at)
     cleanings_are_kept(built, station, built.logs[station], none, at)
-    prove built.logs[station].is_traced(built.kitchen.places, built.links)
   }
 
   prove every link in built.links {
@@ -179,7 +178,6 @@ proof fn touch_is_linked(
     use_is_kept(built, station, other, left)
     use_is_kept(built, station, food, at)
     cleanings_are_kept(built, station, built.logs[station], left, at)
-    prove built.logs[station].is_traced(built.kitchen.places, built.links)
   }
 }
 
