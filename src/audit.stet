@@ -1,7 +1,7 @@
 // Joins the records by their names, into a kitchen and the claims that its menu makes.
 import ./equipment { Log }
-import ./foods { has_no_stray }
 import ./findings { Kitchen, Place }
+import ./foods { has_no_stray }
 import ./glossary { Glossary, is_ruled_out_by }
 import ./harm { Built, is_safe }
 import ./logs { equipment_logs }
@@ -49,7 +49,7 @@ pub fn Audit.new(records: [Record]) -> Audit {
   links = food_links(records, food_places)
   if circular_recipe(links, food_places) is some(mistake) { fail Mistakes { all: [mistake] } }
 
-  spec before = links
+  spec of_foods = links
   all_logs = by_equipment.values()
   kitchen = with_contact(food_places.all, links, all_logs)
   prove every each in claims {
@@ -58,7 +58,7 @@ pub fn Audit.new(records: [Record]) -> Audit {
     }
   } by {
     prove every all_links: List<Link> {
-      if is_made_of(kitchen, all_links, food_places.all, before, all_logs) {
+      if is_made_of(kitchen, all_links, food_places.all, of_foods, all_logs) {
         is_safe(records, each.dish.key, each.ruled_out)
       }
     } by {
@@ -102,6 +102,5 @@ fn with_contact(food_places: [Place], take of_foods: List<Link>, all_logs: [Log]
   }
 
   network = Network(all_places.size, links)
-  kitchen = Kitchen { places: all_places, network }
-  kitchen
+  Kitchen { places: all_places, network }
 }
