@@ -41,7 +41,8 @@ The first five were settled the way that's safer for a guest.
   substitutes may go in a circle.
 - A declaration needs a `contains` part, even if that's `contains nothing`.
 - Groups may hold groups. A product that declares a group is unknown as to each of its members.
-- Contact passes from a food to the recipes that use it, and never down to its own ingredients.
+- Contact passes from a food to the recipes that use it, and never down to its own ingredients or
+  substitutes.
 - A cleaning removes everything. Times are YYYY-MM-DD HH:MM on one 24-hour clock, with no time zone.
 - Files are UTF-8, with no control characters but tabs. A name can't have a comma, a colon, a semicolon
   or the word "or". Allergens in a finding are printed in lower case.
