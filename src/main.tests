@@ -188,6 +188,36 @@ test "equipment is unknown until its first recorded cleaning" with scenarios {
   })
 }
 
+test "only a food that's used in the minute of a cleaning carries contact past it" with scenarios {
+  with_tool(() => {
+    expect check("""
+      equipment: pan
+      2027-01-07 09:00 use pan: butter
+      2027-01-07 10:00 clean pan
+      2027-01-07 10:00 use pan: margarine
+      2027-01-07 12:00 use pan: potato
+      menu potato: free of milk
+      """)
+      == unsupported("""
+        UNSUPPORTED potato: free of milk (k:6)
+          unknown
+            pan has no earlier cleaning on record (k:1)
+            -> may pass to margarine at 2027-01-07 10:00 (k:4)
+            -> may leave traces on pan at 2027-01-07 10:00 (k:4)
+            -> may pass to potato at 2027-01-07 12:00 (k:5)
+          may contain milk by contact
+            butter is declared: contains milk (pantry:2)
+            -> may leave traces on pan at 2027-01-07 09:00 (k:2)
+            -> may pass to margarine at 2027-01-07 10:00 (k:4)
+            -> may leave traces on pan at 2027-01-07 10:00 (k:4)
+            -> may pass to potato at 2027-01-07 12:00 (k:5)
+
+        note: a cleaning of pan doesn't count, as it's in the same minute as a use (k:3)
+        1 claim: 0 supported, 1 unsupported
+        """)
+  })
+}
+
 test "a diet that no claim uses is pointed out, as it may be misspelled" with scenarios {
   with_tool(() => {
     expect check("""
