@@ -15,12 +15,10 @@ pub data Log {
   cleanings: List<Cleaning> = [],
 }
 
-// A cleaning that counts comes after `from`, if there is one, and before `to`.
+// A cleaning comes after `from`, if there is one, and before `to`.
 pub spec fn Log.is_cleaned(self, from: Minute?, to: Minute) -> Bool {
   any cleaning in @cleanings {
-    (from is none or (from is some(start) and start < cleaning.at))
-      and cleaning.at < to
-      and every use in @uses { use.at != cleaning.at }
+    (from is none or (from is some(start) and start < cleaning.at)) and cleaning.at < to
   }
 }
 
@@ -74,9 +72,24 @@ pub spec fn Log.is_traced(self, places: [Place], links: [Link]) -> Bool {
   }
 }
 
+// Nothing stays on the equipment through a cleaning, not even what's unknown in its `first_place`.
+spec fn Log.stops_at_cleanings(self, links: [Link], first_place: Int) -> Bool {
+  every first in links {
+    equipment_end(first) >= first_place
+      and first.time() is some(earlier)
+      and (equipment_end(first) != first_place or not @is_cleaned(none, earlier))
+      and every second in links {
+        if second.time() is some(later) and @is_cleaned(earlier, later) {
+          equipment_end(first) != equipment_end(second)
+        }
+      }
+  }
+}
+
 pub fn Log.add_contact(self, edit places: List<Place>, edit links: List<Link>) {
   claim (old places).is_prefix_of(places) and (old links).is_prefix_of(links)
   claim @is_traced(places, links)
+  claim @stops_at_cleanings(links[(old links).size..], (old places).size)
   claim every link in links {
     (old links).has(link) or any use in @uses { use.gives(link) }
   }

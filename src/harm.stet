@@ -104,14 +104,11 @@ spec fn is_used(records: [Record], station: Text, food: Text, at: Minute) -> Boo
   }
 }
 
-// There's a cleaning after `from`, if there is one, and before `to`, in a minute that has no use.
+// There's a cleaning after `from`, if there is one, and before `to`.
 spec fn is_cleaned(records: [Record], station: Text, from: Minute?, to: Minute) -> Bool {
   any at: Minute {
     (from is none or (from is some(start) and start < at))
       and at < to
-      and (any record in records { is_cleaning(record, station, at) })
-      and every record in records {
-        not (record.statement is :use(minute, name, _) and minute == at and name.key == station)
-      }
+      and any record in records { is_cleaning(record, station, at) }
   }
 }

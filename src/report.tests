@@ -123,8 +123,7 @@ fn World.add_entry(edit self, entry: Entry) {
 }
 
 fn World.is_cleaned_at(self, station: Str, minute: Int) -> Bool {
-  here = @log.filter(entry => entry.minute == minute and entry.station == station)
-  not here.is_empty() and here.all(entry => entry.foods.is_empty())
+  @log.has(Entry { minute, station, foods: [] })
 }
 
 fn carry(from: Sources, edit to: Sources) {
@@ -135,10 +134,13 @@ fn carry(from: Sources, edit to: Sources) {
 fn World.carried(self, with_substitutes: Bool, with_contact: Bool) -> List<Sources> {
   var foods = List.filled_by(food_count, food => Map.of_pairs([("f{food}", 0)]))
   var residue = Map.of(stations, station => (station, Map.of_pairs([(station, 0)])))
-  for minute in 0..minutes {
+
+  // A minute's uses are played both before its cleanings and after them.
+  for half in 0..2 * minutes {
+    minute = half / 2
     now = @log.filter(entry => with_contact and entry.minute == minute)
     for station, edit left in residue {
-      if @is_cleaned_at(station, minute) { left = Map() }
+      if half % 2 == 1 and @is_cleaned_at(station, minute) { left = Map() }
     }
 
     loop {
@@ -264,7 +266,7 @@ test "every verdict, source, risk and total agrees with the model" {
 data Cited { words: Text, record: Text }
 
 // `kind` is 0 for a path of ingredients, 1 if it has a substitute, and 2 if it has contact.
-data Trail { place: Text, minute: Int = 0, kind: Int = 0 }
+data Trail { place: Text, minute: Int = -1, kind: Int = 0 }
 
 fn World.cited(self, printed: Str) -> Cited {
   (words, number) = printed.trim().trim_prefix("-> ").trim_suffix(")").cut_text(" (k:")
@@ -290,7 +292,7 @@ fn World.follow(self, trail: Trail, step: Cited) -> Trail? {
       }
 
       if trail.place == entry.station and step.words == "may pass to f{food} at {entry.time()}" {
-        for minute in trail.minute..entry.minute {
+        for minute in trail.minute + 1..entry.minute {
           if @is_cleaned_at(entry.station, minute) { return none }
         }
 
