@@ -6,8 +6,10 @@ The first five were settled the way that's safer for a guest.
 1. **What's on equipment before its first recorded cleaning?** It's taken to be unknown, so food that
    uses it then supports no claim. That path starts at the equipment, since no product is known.
 2. **Which came first, when log entries have the same minute?** The order of lines isn't trusted. Uses
-   in one minute all touch each other, and a cleaning in the same minute as a use of that equipment
-   doesn't count.
+   in one minute all touch each other. A use in the same minute as a cleaning is taken to be on both
+   sides of it, so its food carries everything past, and the cleaning doesn't count. A cook who logs
+   "clean" and then "use" at 08:00 thus leaves that equipment as it was until its next cleaning. The
+   alternative is to trust the order of lines in one file.
 3. **When does a food lose the contact that it picked up?** Never within one set of records, because the
    log doesn't tell batches apart. Every plate is taken to be served after the whole log.
 4. **May a substitute's own substitute be used?** Yes. A kitchen-wide substitute is considered wherever

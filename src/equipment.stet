@@ -104,68 +104,79 @@ pub fn Log.add_contact(self, edit places: List<Place>, edit links: List<Link>) {
 // The stretches are the places from `first_place` on.
 fn Log.contact_links(self, first_place: Size) -> List<Link> {
   // Every food of every use leaves traces and picks them up, and there are no other links.
-  claim every use in @uses { use.is_linked(result) }
+  claim every use in @uses {
+    any place: Int { use.is_linked(result, place) }
+  }
+
   claim every link in result {
     any use in @uses { use.gives(link) }
   }
 
-  // Two uses share a place exactly when no cleaning keeps them apart.
-  claim every first in result {
-    every second in result {
-      if first.time() is some(earlier) and second.time() is some(later) and earlier <= later {
-        (equipment_end(first) != equipment_end(second)) == @is_cleaned(earlier, later)
-      }
-    }
-  }
+  claim @stops_at_cleanings(result, first_place)
+  claim every link in result { equipment_end(link) <= first_place + @cleanings.size }
 
-  claim every link in result {
-    first_place <= equipment_end(link) <= first_place + @cleanings.size
-      and link.time() is some(at)
-      and (equipment_end(link) != first_place) == @is_cleaned(none, at)
+  // Nothing but a cleaning keeps a use from an earlier one, or from the first stretch.
+  claim every later in @uses {
+    (@is_cleaned(none, later.at) or later.is_linked(result, first_place))
+      and every earlier in @uses {
+        if earlier.at <= later.at and not @is_cleaned(earlier.at, later.at) {
+          any place: Int {
+            earlier.is_linked(result, place) and later.is_linked(result, place)
+          }
+        }
+      }
   }
 
   // With the latest use first, a search needn't come back to a food for a later deadline.
   uses = @uses.sorted_by(use => -use.at)
   times = uses.map(use => use.at)
   cleaning_times = @cleanings.map(each => each.at)
-  stretch_of = stretches(times, cleaning_times)
-  prove every at: Minute {
-    times.has(at) == any use in @uses { use.at == at }
-  }
-
+  spans = stretches(times, cleaning_times)
   prove every i, earlier in uses {
     every j, later in uses {
       if earlier.at <= later.at {
-        (stretch_of[i] != stretch_of[j]) == @is_cleaned(earlier.at, later.at)
+        (spans[i].last < spans[j].first) == @is_cleaned(earlier.at, later.at)
       }
     }
   }
+
+  prove every i, use in uses { (spans[i].first > 0) == @is_cleaned(none, use.at) }
 
   var links = List<Link>()
   for index, use in uses {
     invariant every link in links {
       any i in 0..index {
-        uses[i].gives(link) and equipment_end(link) == first_place + stretch_of[i]
+        uses[i].gives(link) and spans[i].first <= equipment_end(link) - first_place <= spans[i].last
       }
     }
 
-    invariant every each in uses[..index] { each.is_linked(links) }
+    invariant every i in 0..index {
+      uses[i].is_linked(links, first_place + spans[i].first)
+        and uses[i].is_linked(links, first_place + spans[i].last)
+    }
 
-    links.append(use.links(first_place + stretch_of[index]))
+    Span { first, last } = spans[index]
+    links.append(use.links(first_place + first))
+    if last != first { links.append(use.links(first_place + last)) }
   }
 
   links
 }
 
-spec fn Use.is_linked(self, links: [Link]) -> Bool {
+// Each of the use's foods leaves traces at this place, and picks them up there.
+spec fn Use.is_linked(self, links: [Link], place: Int) -> Bool {
   every food in @foods {
-    (any link in links { link.from == food and link.passage == :left_on(@at) })
-      and any link in links { link.to == food and link.passage == :picked_up(@at) }
+    (any link in links {
+      link.from == food and link.to == place and link.passage == :left_on(@at)
+    })
+      and any link in links {
+        link.from == place and link.to == food and link.passage == :picked_up(@at)
+      }
   }
 }
 
 fn Use.links(self, place: Size) -> List<Link> {
-  claim @is_linked(result)
+  claim @is_linked(result, place)
   claim every link in result { @gives(link) and equipment_end(link) == place }
 
   @foods.flat_map(food => [
@@ -192,39 +203,33 @@ fn Log.notes(self) -> List<Text> {
     )
 }
 
-// A cleaning in the same minute as a use doesn't count, since either could have come first.
-pub spec fn is_clean_between(uses: [Minute], cleanings: [Minute], from: Int, to: Int) -> Bool {
-  any cleaning in cleanings { from < cleaning < to and not uses.has(cleaning) }
-}
+// The stretches in which a use's minute begins and ends. They differ if there's a cleaning in that
+// minute. Either could have come first, so the use is taken to be on both sides of it.
+data Span { first: Size, last: Size }
 
-// Returns the stretch of each use. Stretch 0 is the time before the first cleaning. Neither list
-// has to be in order.
-pub fn stretches(uses: [Minute], cleanings: [Minute]) -> List<Size> {
-  claim result.size == uses.size and every stretch in result { stretch <= cleanings.size }
+// Returns the span of each use. Stretch 0 is the time before the first cleaning. Neither list has
+// to be in order.
+fn stretches(uses: [Minute], cleanings: [Minute]) -> List<Span> {
+  claim result.size == uses.size
+  claim every span in result { span.first <= span.last <= cleanings.size }
   claim every i, earlier in uses {
     every j, later in uses {
-      if earlier <= later {
-        (result[i] != result[j]) == is_clean_between(uses, cleanings, earlier, later)
+      if earlier == later {
+        result[i] == result[j]
+      } else if earlier < later {
+        result[i].last <= result[j].first
+          and (result[i].last < result[j].first)
+            == any cleaning in cleanings { earlier < cleaning < later }
       }
     }
   }
 
   claim every i, use in uses {
-    (result[i] > 0) == any cleaning in cleanings { cleaning < use and not uses.has(cleaning) }
+    (result[i].first > 0) == any cleaning in cleanings { cleaning < use }
   }
 
-  busy = Set.of(uses)
-  counted = cleanings.filter(cleaning => not busy.has(cleaning)).sorted()
-  prove every cleaning in counted { cleanings.has(cleaning) and not uses.has(cleaning) }
-  prove every cleaning in cleanings { uses.has(cleaning) or counted.has(cleaning) }
-  found = uses.map(use => count_before(counted, use))
-  prove every i, use in uses {
-    if found[i] > 0 {
-      counted[found[i] - 1] < use and cleanings.has(counted[found[i] - 1])
-    }
-  }
-
-  found
+  sorted = cleanings.sorted()
+  uses.map(use => Span { first: count_before(sorted, use), last: count_before(sorted, use + 1) })
 }
 
 fn count_before(sorted: [Minute], minute: Minute) -> Size {
@@ -238,8 +243,9 @@ fn count_before(sorted: [Minute], minute: Minute) -> Size {
   sorted.partition_point(each => each < minute)
 }
 
-expect stretches([5, 15, 16, 25], [20, 10]) == [0, 1, 1, 2]
-expect stretches([25, 5], []) == [0, 0]
+expect stretches([5, 15, 16, 25], [20, 10]) == [0, 1, 1, 2].map(at => Span { first: at, last: at })
+expect stretches([25, 5], []) == [Span { first: 0, last: 0 }; 2]
 
 // The cleaning at 20 may have come before the use at 20, or after it.
-expect stretches([15, 20, 25], [10, 20]) == [1, 1, 1]
+expect stretches([15, 20, 25], [10, 20])
+  == [Span { first: 1, last: 1 }, Span { first: 1, last: 2 }, Span { first: 2, last: 2 }]
