@@ -144,6 +144,31 @@ test "a diet's allergens share one path, and a declared group hides its members"
   })
 }
 
+test "a declared group doesn't put in doubt what the label goes on to answer" with scenarios {
+  with_tool(() => {
+    expect check("""
+      allergens: gluten, wheat, spelt, barley, rye
+      group gluten: wheat, barley, rye
+      group wheat: spelt
+      diet plain: free of barley, rye
+      product flour: contains gluten, spelt; may contain barley
+      menu flour: free of wheat, plain
+      """)
+      == unsupported("""
+        UNSUPPORTED flour: free of wheat (k:6)
+          contains spelt
+            flour is declared: contains gluten, spelt (k:5)
+
+        UNSUPPORTED flour: plain (k:6)
+          may contain barley; unknown as to rye
+            flour is declared: contains gluten; may contain barley (k:5)
+
+        {no_log}
+        2 claims: 0 supported, 2 unsupported
+        """)
+  })
+}
+
 test "contact is traced through equipment, and then up through recipes" with scenarios {
   with_tool(() => {
     expect check("""
