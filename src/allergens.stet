@@ -48,5 +48,16 @@ pub fn concerns(declaration: [Mention], ruled_out: Set<Text>) -> List<Concern> {
     }
   }
 
+  // An allergen gets two different answers only if the supplier gave both.
+  claim every concern in result {
+    every other in result {
+      if concern.allergen == other.allergen and concern.presence != other.presence {
+        any mention in declaration {
+          mention.presence == concern.presence and concern.allergen == mention.allergen.name
+        }
+      }
+    }
+  }
+
   declaration.flat_map(mention => mention.concerns(ruled_out))
 }

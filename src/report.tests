@@ -363,6 +363,40 @@ test "every printed path is a shortest one of its kind, and cites the records th
   expect longest >= 8
 }
 
+test "every label on nested groups leaves unknown just what it doesn't answer" {
+  // A name begins with the name of each group that it's in.
+  names: List<Text> = ["a", "ab", "abc", "ad"]
+  var labels = List<Label>()
+  for allergen in names {
+    kind = each("", "contains", "may contain", "unknown")
+    if not kind.is_empty() { labels.push(Label { kind, allergen }) }
+  }
+
+  for claimed in names {
+    printed = report_on("""
+      allergens: a, ab, abc, ad
+      group a: ab, ad
+      group ab: abc
+      product p: contains nothing{labels.map(label => "; {label.kind} {label.allergen}").join("")}
+      menu p: free of {claimed}
+      """)
+
+    unanswered = names.filter(name => {
+      if not name.starts_with(claimed) { return false }
+      if labels.first_where(label => label.allergen == name) is some(own) {
+        return own.kind == "unknown"
+      }
+
+      // Only a group that's wider than the claim leaves a doubt.
+      labels.any(label => label.allergen != claimed and claimed.starts_with(label.allergen))
+        and not labels.any(label => label.kind == "contains" and label.allergen.starts_with(name))
+    })
+
+    unknown = printed.lines()[1].cut_text("unknown as to ").1 else ""
+    expect names.filter(name => unknown.split_text(", ").has(name)) == unanswered
+  }
+}
+
 // Returns whether each claim is supported, in the menu's order.
 fn verdicts(report_text: Str) -> List<Bool> {
   report_text.lines()
