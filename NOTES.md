@@ -42,7 +42,8 @@ The first five were settled the way that's safer for a guest.
 - A recipe needs an ingredient, and can't be made from itself, even by way of its own `or`. Kitchen-wide
   substitutes may go in a circle.
 - A declaration needs a `contains` part, even if that's `contains nothing`.
-- Groups may hold groups. A product that declares a group is unknown as to each of its members.
+- Groups may hold groups. A product that declares a group is unknown as to each of its members, unless
+  it also names that member, or says that it contains something in that member.
 - Contact passes from a food to the recipes that use it, and never down to its own ingredients or
   substitutes.
 - A cleaning removes everything. Times are YYYY-MM-DD HH:MM on one 24-hour clock, with no time zone.

@@ -3,7 +3,8 @@
 pub type Presence = contains | may_contain | unknown
 
 // `covers` has the allergen's own name and, if it's a group, the names of all that's in it.
-pub data Allergen { name: Text, covers: List<Text> }
+// `counts_as` has its own name too, and those of all the groups that it's in.
+pub data Allergen { name: Text, covers: List<Text>, counts_as: List<Text> }
 
 // One allergen in a supplier's declaration.
 pub data Mention { presence: Presence, allergen: Allergen }
@@ -16,15 +17,20 @@ pub spec fn overlaps(allergen: Allergen, ruled_out: Set<Text>) -> Bool {
   ruled_out.has(allergen.name) or any name in allergen.covers { ruled_out.has(name) }
 }
 
-// `ruled_out` has all that the claim's allergens cover.
-fn Mention.concerns(self, ruled_out: Set<Text>) -> List<Concern> {
+// "Contains spelt" also says whether there's wheat, but "may contain spelt" speaks only of spelt.
+fn Mention.answers(self, name: Text) -> Bool {
+  @allergen.name == name or (@presence == :contains and @allergen.counts_as.has(name))
+}
+
+// `ruled_out` has all that the claim's allergens cover. `direct` are the label's mentions of those.
+fn Mention.concerns(self, direct: [Mention], ruled_out: Set<Text>) -> List<Concern> {
   if ruled_out.has(@allergen.name) {
     return [Concern { presence: @presence, allergen: @allergen.name }]
   }
 
-  // "Contains tree nuts" doesn't say whether there are almonds.
+  // "Contains tree nuts" doesn't say whether there are almonds, but the rest of the label may.
   @allergen.covers
-    .filter(member => ruled_out.has(member))
+    .filter(member => ruled_out.has(member) and not direct.any(mention => mention.answers(member)))
     .map(member => Concern { presence: :unknown, allergen: member })
 }
 
@@ -59,5 +65,6 @@ pub fn concerns(declaration: [Mention], ruled_out: Set<Text>) -> List<Concern> {
     }
   }
 
-  declaration.flat_map(mention => mention.concerns(ruled_out))
+  direct = declaration.filter(mention => ruled_out.has(mention.allergen.name))
+  declaration.flat_map(mention => mention.concerns(direct, ruled_out))
 }

@@ -1,5 +1,5 @@
 fn mention(presence: Presence, name: Str, members: List<Text> = []) -> Mention {
-  Mention { presence, allergen: Allergen { name, covers: members + [name] } }
+  Mention { presence, allergen: Allergen { name, covers: members + [name], counts_as: [name] } }
 }
 
 fn ruling_out(names: List<Text>) -> Set<Text> { Set.of(names) }

@@ -4,7 +4,7 @@ import ./network { Passage }
 fn citation() -> Citation { Citation { file: Frozen.of("test"), line: 1 } }
 
 fn labeled(presence: Presence, name: Str) -> Contents {
-  :declared([Mention { presence, allergen: Allergen { name, covers: [name] } }])
+  :declared([Mention { presence, allergen: Allergen { name, covers: [name], counts_as: [name] } }])
 }
 
 // Checks that place 0 is free of milk, and returns each source with its risk.

@@ -130,6 +130,10 @@ fn Lists.key_of(self, name: Name, citation: Citation) -> Text {
   name.key
 }
 
+fn Lists.groups_with(self, member: Text) -> List<Text> {
+  @members.filter_map((group, members) => if members.has(member) { group } else { none })
+}
+
 // Returns these allergens along with their members, at any depth.
 fn Glossary.covered_by(self, keys: [Text]) -> Set<Text> {
   claim has_all_members(@records, result) and every key in keys { result.has(key) }
@@ -143,11 +147,16 @@ fn Glossary.covered_by(self, keys: [Text]) -> Set<Text> {
   graph.reachable(keys, key => @lists.members.get(key) else [])
 }
 
+// Returns this allergen along with the groups that it's in, at any depth.
+fn Glossary.counts_as(self, key: Text) -> List<Text> {
+  graph.reachable([key], member => @lists.groups_with(member)).keys()
+}
+
 pub fn Glossary.allergen(self, name: Name, citation: Citation) -> Allergen {
   claim if succeeds { is_allergen_of(@records, name, result) }
 
   key = @lists.key_of(name, citation)
-  Allergen { name: key, covers: @covered_by([key]).keys() }
+  Allergen { name: key, covers: @covered_by([key]).keys(), counts_as: @counts_as(key) }
 }
 
 pub fn Glossary.ruled_out_by(self, menu_claim: Claim, citation: Citation) -> Set<Text> {
