@@ -260,6 +260,20 @@ test "a diet that no claim uses is pointed out, as it may be misspelled" with sc
   })
 }
 
+test "a diet that no claim could name is refused" with scenarios {
+  with_tool(() => {
+    expect check("""
+      allergens: nuts, peanut
+      diet free of nuts: free of nuts, peanut
+      product satay: contains peanut
+      menu satay: free of nuts
+      """)
+      == refused(
+        "k:2: a diet's name can't begin with `free of`, which is for one allergen or group"
+      )
+  })
+}
+
 test "no verdict is given on records that can't be checked" with scenarios {
   with_tool(() => {
     expect check("menu potato: free of egg\nrecipe a:\nrecipe : b")
