@@ -90,6 +90,37 @@ test "a line that can't be read is refused" {
   expect parse_line(line) fails BadLine { .. }
 }
 
+fn is_accepted(line: Str) -> Bool {
+  _ = parse_line(line) catch _ { return false }
+  true
+}
+
+test "a name that can be given means the same wherever it's used, even if it has keywords" {
+  words =
+    "x or free of contains nothing may contain unknown no declaration use clean for".words().list()
+  text = "{each(words)}{each("", " of", " contain", " declaration")}{each("", " x")}"
+  name = named(text)
+  if is_accepted("diet {text}: free of x") {
+    expect parse_line("menu x: {text}") == :menu(named("x"), [:diet(name)])
+  }
+
+  if is_accepted("allergens: {text}") {
+    expect parse_line("menu x: free of {text}") == :menu(named("x"), [:free_of(name)])
+    expect parse_line("diet x: free of {text}") == :diet(named("x"), [name])
+    expect parse_line("group {text}: {text}") == :group(name, [name])
+    expect parse_line("product x: contains {text}; may contain {text}; unknown {text}")
+      == :product(named("x"), Presence.all.map(presence => declared(presence, text)))
+  }
+
+  if is_accepted("product {text}: no declaration") or is_accepted("equipment: {text}") {
+    expect parse_line("recipe {text}: {text}") == :recipe(name, [only(text)])
+    expect parse_line("substitute for {text}: {text}") == :substitute(name, [name])
+    expect parse_line("menu {text}: x") == :menu(name, [:diet(named("x"))])
+    expect parse_line("1970-01-01 00:00 use {text}: {text}") == :use(0, name, [name])
+    expect parse_line("1970-01-01 00:00 clean {text}") == :clean(0, name)
+  }
+}
+
 test "every line is counted, and reading goes on after a mistake" {
   var records = List<Record>(), mistakes = List<Mistake>()
   parse("a", "\u{feff}# note\r\n\r\nwhat?\r\nallergens: milk", edit records, edit mistakes)
