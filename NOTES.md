@@ -48,7 +48,8 @@ The first five were settled the way that's safer for a guest.
   substitutes.
 - A cleaning removes everything. Times are YYYY-MM-DD HH:MM on one 24-hour clock, with no time zone.
 - Files are UTF-8, with no control characters but tabs. A name can't have a comma, a colon, a semicolon
-  or the word "or". Allergens in a finding are printed in lower case.
+  or the word "or". A diet's name can't begin with "free of", and no allergen is named "nothing".
+- Allergens in a finding are printed with their case folded, so "Eiweiß" is "eiweiss".
 - Claims are reported in the menu's order. Each source gets one path, the shortest of its most direct
   kind, so correcting that one may bring up another.
 - The report has a note for each cleaning that doesn't count, for equipment with no recorded use, and for

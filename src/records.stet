@@ -116,14 +116,14 @@ fn parse_minute(date: Str, clock: Str) -> Minute? {
 fn parse_statement(text: Str) -> Statement {
   (head, some(body)) = text.cut(':') else fail bad_line("expected a colon, as in `recipe NAME: …`")
   if after_words(head, "allergens") == "" {
-    :allergens(parse_names(body))
+    :allergens(body.split(',').map(name => parse_allergen_name(name)))
   } else if after_words(head, "equipment") == "" {
     :equipment(parse_names(body))
   } else if after_words(head, "group") is some(name) {
     :group(parse_name(name), parse_names(body))
   } else if after_words(head, "diet") is some(name) {
     names = after_words(body, "free of") else fail bad_line("expected `diet NAME: free of …`")
-    :diet(parse_name(name), parse_names(names))
+    :diet(parse_diet_name(name), parse_names(names))
   } else if after_words(head, "product") is some(name) {
     :product(parse_name(name), parse_declaration(body))
   } else if after_words(head, "recipe") is some(name) {
@@ -163,6 +163,23 @@ fn parse_name(written: Str) -> Name {
 }
 
 fn parse_names(text: Str) -> List<Name> { text.split(',').map(name => parse_name(name)) }
+
+fn parse_allergen_name(text: Str) -> Name {
+  if after_words(text, "nothing") == "" {
+    fail bad_line("`nothing` can't be an allergen, since it's only for `contains nothing`")
+  }
+
+  parse_name(text)
+}
+
+fn parse_diet_name(text: Str) -> Name {
+  // No claim could refer to such a diet.
+  if after_words(text, "free of") is not none {
+    fail bad_line("a diet's name can't begin with `free of`, which is for one allergen or group")
+  }
+
+  parse_name(text)
+}
 
 fn is_or(word: Str) -> Bool { word.equals_no_case_ascii("or") }
 
