@@ -39,6 +39,16 @@ claim every presence: Presence {
   }
 }
 
+// What's unknown never passes for a supplier's word, and no substitute or equipment is blamed for
+// what's in the dish without it.
+claim every presence: Presence {
+  every reach: Reach {
+    (risk(presence, reach) == :unknown) == (presence == :unknown)
+      and (risk(presence, reach) == :contact) == (presence != :unknown and reach == :contact)
+      and (risk(presence, reach) == :contains) == (presence == :contains and reach == :ingredients)
+  }
+}
+
 pub spec fn is_known_free(contents: Contents, ruled_out: Set<Text>) -> Bool {
   contents is :recipe | :cleaned
     or (contents is :declared(mentions)
