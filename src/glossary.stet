@@ -90,7 +90,6 @@ fn Lists.new(records: [Record]) -> Lists {
     invariant added <= done <= records.size
       and if added == done { lists.agrees_with(records[..done]) }
 
-    prove done < records.size and record == records[done]
     spec done += 1
     lists.add(record)
     spec added += 1

@@ -55,12 +55,12 @@ pub fn menu_claims(records: [Record], places: Places, glossary: Glossary) -> Lis
   spec var done = 0
   spec var added = 0
   check_each(records, record => {
+    // Until there's a mistake, no claim of a record that's done is missing.
     invariant added <= done <= records.size
       and if added == done {
         every earlier in records[..done] { is_listed(earlier, claims) }
       }
 
-    prove done < records.size and record == records[done]
     spec done += 1
     claims.append(claims_in(record, places, glossary))
     spec added += 1

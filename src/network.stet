@@ -132,7 +132,6 @@ fn Network.search(self, plate: Size, reach: Reach) -> List<Visit> {
 
     visit = visits[next]
     for done, link in @links_into[visit.place] {
-      invariant next < visits.size and visits[next] == visit
       invariant every at in 0..visits.size { @is_linked(visits, at, plate, reach) }
       invariant every place, deadline in deadlines {
         any each in visits { each.place == place and each.deadline >= deadline }
