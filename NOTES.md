@@ -1,7 +1,8 @@
 # Notes
 
 ## Open questions about the spec
-The first five were settled the way that's safer for a guest.
+The first four were settled the way that's safer for a guest. In the rest, a slip in the records can
+leave a claim supported.
 
 1. **What's on equipment before its first recorded cleaning?** It's taken to be unknown, so food that
    uses it then supports no claim. That path starts at the equipment, since no product is known.
@@ -15,11 +16,21 @@ The first five were settled the way that's safer for a guest.
 4. **May a substitute's own substitute be used?** Yes. A kitchen-wide substitute is considered wherever
    its food is named: in a recipe, as another substitute, in the log and on the menu.
 5. **What does a declaration's silence mean?** That the product is free of every tracked allergen that
-   it doesn't name. Where the supplier hasn't answered, the instructor has to write `unknown`.
+   it doesn't name. Where the supplier hasn't answered, the instructor has to write `unknown`. So an
+   allergen that's newly tracked is absent from every older declaration. The alternative is for each
+   declaration to list what it's free of.
 6. **Should a diet that no claim uses be refused?** If a diet has two lines and one misspells its name,
-   that line reads as another diet, and the first rules out too little. That's an exception to rule 7
-   below. Refusing would close it, but would also refuse a standing list of diets on a day when the menu
-   doesn't use them all. For now the report has a note for each such line, and the exit code is unchanged.
+   that line reads as another diet, and the first rules out too little. Refusing would close that, but
+   would also refuse a standing list of diets on a day when the menu doesn't use them all. A required
+   `diets:` line, like `allergens:`, would close it without that. For now the report has a note for each
+   such line, and the exit code is unchanged.
+7. **Should records with no use of equipment pass?** They do, with a note. So if the log's file is left
+   out of the example, its fries are supported as free of shellfish. The alternative is to refuse them,
+   unless a line says that nothing is shared.
+8. **Should a recipe have a date?** It has none, so yesterday's use of a stock is read with today's
+   recipe. If butter has since been dropped from it, the milk that it left in an uncleaned pot is missed,
+   with no note. README.md tells the instructor to keep the old version under another name. The
+   alternative is to date recipes, and take an earlier use as unknown.
 
 ## Rules that must always hold
 1. A claim is never called supported if something that it rules out can reach the plate, however small
@@ -29,7 +40,8 @@ The first five were settled the way that's safer for a guest.
 4. Contact goes forward in time through shared equipment, and only a recorded cleaning stops it.
 5. "Contains" and "may contain" are never mixed up.
 6. Every unsupported claim comes with a real path to the plate.
-7. A typo or a line that can't be read is never skipped, so it can't make a claim look supported.
+7. A line that can't be read is never skipped, and a typo can't make a claim look supported, apart from
+   the kinds that README.md lists.
 
 ## Other rules
 - Any mistake in the records stops the check, with its file and line. Mistakes are reported in rounds,

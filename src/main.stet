@@ -10,7 +10,8 @@ import ./report
 
 // Finds the menu claims that a kitchen's own records don't support.
 //
-// Exits with 0 if every claim is supported, 1 if any isn't, and 2 if the records can't be checked.
+// Exits with 0 if every claim is supported, 1 if any isn't, 2 if the records can't be checked, and
+// 3 if the report couldn't be written.
 data Options {
   files: Files,  // the records, divided among files in any way
 }
