@@ -61,6 +61,8 @@ pub fn menu_claims(records: [Record], places: Places, glossary: Glossary) -> Lis
         every earlier in records[..done] { is_listed(earlier, claims) }
       }
 
+    // Without this step, the invariant takes a long search.
+    prove done < records.size and record == records[done]
     spec done += 1
     claims.append(claims_in(record, places, glossary))
     spec added += 1
