@@ -18,19 +18,21 @@ pub spec fn overlaps(allergen: Allergen, ruled_out: Set<Text>) -> Bool {
 }
 
 // "Contains spelt" also says whether there's wheat, but "may contain spelt" speaks only of spelt.
-fn Mention.answers(self, name: Text) -> Bool {
-  @allergen.name == name or (@presence == :contains and @allergen.counts_as.has(name))
+fn Mention.answers(self, name: Text, ruled_out: Set<Text>) -> Bool {
+  ruled_out.has(@allergen.name)
+    and (@allergen.name == name or (@presence == :contains and @allergen.counts_as.has(name)))
 }
 
-// `ruled_out` has all that the claim's allergens cover. `direct` are the label's mentions of those.
-fn Mention.concerns(self, direct: [Mention], ruled_out: Set<Text>) -> List<Concern> {
+// `ruled_out` has all that the claim's allergens cover.
+fn Mention.concerns(self, declaration: [Mention], ruled_out: Set<Text>) -> List<Concern> {
   if ruled_out.has(@allergen.name) {
     return [Concern { presence: @presence, allergen: @allergen.name }]
   }
 
   // "Contains tree nuts" doesn't say whether there are almonds, but the rest of the label may.
   @allergen.covers
-    .filter(member => ruled_out.has(member) and not direct.any(mention => mention.answers(member)))
+    .filter(member => ruled_out.has(member))
+    .filter(member => not declaration.any(mention => mention.answers(member, ruled_out)))
     .map(member => Concern { presence: :unknown, allergen: member })
 }
 
@@ -65,6 +67,5 @@ pub fn concerns(declaration: [Mention], ruled_out: Set<Text>) -> List<Concern> {
     }
   }
 
-  direct = declaration.filter(mention => ruled_out.has(mention.allergen.name))
-  declaration.flat_map(mention => mention.concerns(direct, ruled_out))
+  declaration.flat_map(mention => mention.concerns(declaration, ruled_out))
 }
