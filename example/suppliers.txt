@@ -1,6 +1,7 @@
 # What this kitchen tracks. Every declaration is read as an answer about all of these.
 allergens: milk, egg, soy, sesame, fish, shellfish, meat, gluten, wheat, barley
 group gluten: wheat, barley
+diets: vegan
 diet vegan: free of milk, egg, fish, shellfish, meat
 
 product shrimp: contains shellfish

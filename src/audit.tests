@@ -116,8 +116,14 @@ test "a food that's in use in any way may have a substitute, and be in the log" 
 }
 
 test "groups and diets are checked for misspellings too" {
-  line = each("group glutn: wheat", "group gluten: weat", "diet a: free of weat", "menu b: vgan")
-  expect mistakes(["allergens: gluten, wheat", "diet vegan: free of wheat", line]).size == 1
+  line =
+    each("group glutn: wheat", "group gluten: weat", "diet vegan: free of weat", "menu b: vgan")
+  expect mistakes([
+    "allergens: gluten, wheat",
+    "diets: vegan",
+    "diet vegan: free of wheat",
+    line,
+  ]).size == 1
 }
 
 test "a diet rules out the members of its groups, at any depth" {
@@ -125,6 +131,7 @@ test "a diet rules out the members of its groups, at any depth" {
     "allergens: animal, seafood, shrimp, soy",
     "group animal: seafood",
     "group seafood: shrimp",
+    "diets: vegan",
     "diet vegan: free of animal",
     "product paste: contains shrimp",
     "product tofu: contains soy",

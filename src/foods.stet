@@ -142,7 +142,7 @@ pub fn named_by(statement: Statement) -> List<Name> {
     :product(name, _) | :menu(name, _) => [name]
     :recipe(name, ingredients) =>
       [name] + ingredients.flat_map(each => [each.name] + each.alternatives)
-    :allergens(_) | :group(_, _) | :diet(_, _) | :equipment(_) => []
+    :allergens(_) | :group(_, _) | :diets(_) | :diet(_, _) | :equipment(_) => []
     :substitute(_, _) | :use(_, _, _) | :clean(_, _) => []
   }
 }

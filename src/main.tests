@@ -128,6 +128,7 @@ test "a diet's allergens share one path, and a declared group hides its members"
       product praline: contains nuts
       menu bun: plain
       menu praline: free of almond
+      diets: plain
       """)
       == unsupported("""
         UNSUPPORTED bun: plain (k:5)
@@ -153,6 +154,7 @@ test "a declared group doesn't put in doubt what the label goes on to answer" wi
       diet plain: free of barley, rye
       product flour: contains gluten, spelt; may contain barley
       menu flour: free of wheat, plain
+      diets: plain
       """)
       == unsupported("""
         UNSUPPORTED flour: free of wheat (k:6)
@@ -295,7 +297,7 @@ test "the example in README.md" with scenarios {
       supported   fries: free of milk (menu.txt:1)
       UNSUPPORTED fries: free of shellfish (menu.txt:1)
         may contain shellfish by contact
-          shrimp is declared: contains shellfish (suppliers.txt:6)
+          shrimp is declared: contains shellfish (suppliers.txt:7)
           -> goes into tempura (recipes.txt:2)
           -> may leave traces on fryer at 2027-01-07 11:30 (log.txt:8)
           -> may pass to fries at 2027-01-07 11:45 (log.txt:9)

@@ -19,6 +19,7 @@ pub type Claim = free_of(Name) | diet(Name)
 pub type Statement =
   | allergens(List<Name>)
   | group(name: Name, members: List<Name>)
+  | diets(List<Name>)
   | diet(name: Name, ruled_out: List<Name>)
   | product(name: Name, declaration: List<Declared>?)
   | recipe(name: Name, ingredients: List<Ingredient>)
@@ -117,6 +118,8 @@ fn parse_statement(text: Str) -> Statement {
   (head, some(body)) = text.cut(':') else fail bad_line("expected a colon, as in `recipe NAME: …`")
   if after_words(head, "allergens") == "" {
     :allergens(body.split(',').map(name => parse_allergen_name(name)))
+  } else if after_words(head, "diets") == "" {
+    :diets(body.split(',').map(name => parse_diet_name(name)))
   } else if after_words(head, "equipment") == "" {
     :equipment(parse_names(body))
   } else if after_words(head, "group") is some(name) {
@@ -134,7 +137,7 @@ fn parse_statement(text: Str) -> Statement {
     :menu(parse_name(dish), body.split(',').map(claim_text => parse_claim(claim_text)))
   } else {
     fail bad_line(
-      "a record begins with allergens, group, diet, product, recipe, substitute for, equipment, menu or a date"
+      "a record begins with allergens, group, diets, diet, product, recipe, substitute for, equipment, menu or a date"
     )
   }
 }

@@ -62,6 +62,11 @@ test "a line that can't be read is refused" {
     "substitute butter: lard",
     "substitute for butter: lard or oil",
     "diet vegan: milk",
+    "diet: vegan",
+    "diets:",
+    "diets: vegan,",
+    "diets: free of milk",
+    "diets vegan: free of milk",
     "group gluten:",
     "10:00 clean fryer",
     "2027-01-07",
@@ -100,7 +105,9 @@ test "a name that can be given means the same wherever it's used, even if it has
     "x or free of contains nothing may contain unknown no declaration use clean for".words().list()
   text = "{each(words)}{each("", " of", " contain", " declaration")}{each("", " x")}"
   name = named(text)
-  if is_accepted("diet {text}: free of x") {
+  if is_accepted("diets: {text}") or is_accepted("diet {text}: free of x") {
+    expect parse_line("diets: x, {text}") == :diets([named("x"), name])
+    expect parse_line("diet {text}: free of x") == :diet(name, [named("x")])
     expect parse_line("menu x: {text}") == :menu(named("x"), [:diet(name)])
   }
 

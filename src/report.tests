@@ -32,7 +32,7 @@ data World {
 fn random_world(seed: u64) -> World {
   var rng = random.new(seed), world = World {}
   world.lines = ["allergens: milk, nuts, almond", "group nuts: almond", "equipment: fryer, grill"]
-  world.lines.append(["diet plain: free of milk", "diet plain: free of almond"])
+  world.lines.append(["diets: plain", "diet plain: free of milk", "diet plain: free of almond"])
   for food in 0..product_count { world.add_product(food, edit rng) }
   for food in product_count + 1..food_count { world.add_recipe(food, edit rng) }
   for _ in 0..rng.below(3) { world.add_substitutes(edit rng) }
