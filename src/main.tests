@@ -262,6 +262,18 @@ test "a diet that no claim uses is pointed out, as it may be misspelled" with sc
   })
 }
 
+test "a misspelled diet is refused" with scenarios {
+  with_tool(() => {
+    expect check("""
+      diets: vegan
+      diet vegan: free of egg
+      diet vegn: free of milk
+      menu butter: vegan
+      """)
+      == refused("k:3: \"vegn\" isn't in a `diets` line")
+  })
+}
+
 test "a diet that no claim could name is refused" with scenarios {
   with_tool(() => {
     expect check("""
