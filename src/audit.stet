@@ -1,4 +1,5 @@
 // Joins the records by their names, into a kitchen and the claims that its menu makes.
+import ./diets
 import ./equipment { Log }
 import ./findings { Kitchen, Place }
 import ./foods { has_no_stray }
@@ -39,6 +40,17 @@ pub fn Audit.new(records: [Record]) -> Audit {
 
   claim if succeeds {
     every record in records { has_no_stray(records, record.statement) }
+  }
+
+  // Wherever a diet is named, a `diets` line and a `diet` line both spell it that way. So no one
+  // line can bring in a diet by misspelling another.
+  claim if succeeds {
+    (every key: Text {
+      diets.is_listed(records, key) == diets.is_defined(records, key)
+    })
+      and every each in result.claims {
+        if each.promise is :diet(name) { diets.is_defined(records, name.key) }
+      }
   }
 
   // Each pass looks up names that the passes before it have added.

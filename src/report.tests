@@ -416,13 +416,6 @@ test "no misspelled word makes a claim look supported" {
         var lines = copy world.lines
         lines[index] = line.replace(word, "x{word}")
         report_text = report_on(lines.join("\n")) catch _ { continue }
-
-        // This can't be told from a second diet, so the report can only point it out.
-        if lines[index].starts_with("diet xplain:") {
-          expect report_text.contains("\nnote: no claim uses the diet xplain (k:{index + 1})\n")
-          continue
-        }
-
         for at, is_supported in verdicts(report_text) { expect as_meant[at] or not is_supported }
       }
     }
