@@ -15,6 +15,8 @@ None.
    two exceptions:
    - a typo that gives another real name, date or time, or is the same in two records
    - a misspelled new `product` or `recipe` line beside the old one
+8. Misspelling a diet's name in any one line never makes a claim supported, unless it spells another
+   listed diet.
 
 ## Other rules
 - Any mistake in the records stops the check, with its file and line. Mistakes are reported in rounds,
@@ -23,6 +25,8 @@ None.
   or one that has a kitchen-wide substitute, has to be in use: a product, a recipe, an ingredient or a
   dish on the menu, or else a substitute for a food that's in use. So `substitute for` lines can't vouch
   for themselves or for each other.
+- A `diet` line whose diet isn't listed is a mistake, even if there's no `diets` line. A listed diet that
+  has no `diet` line is a mistake at the line that lists it, whether or not the menu uses it.
 - A food has one `product` or `recipe` line at most. Further lines of any other kind add to the first.
 - A recipe needs an ingredient, and can't be made from itself, even by way of its own `or`. Kitchen-wide
   substitutes may go in a circle.
@@ -47,7 +51,6 @@ None.
 - Allergens in a finding are printed with their case folded, so "Eiweiß" is "eiweiss".
 - Claims are reported in the menu's order. Each source gets one path, the shortest of its most direct
   kind, so correcting that one may bring up another.
-- The report has a note for each cleaning that doesn't count, for equipment with no recorded use, and for
-  each `diet` line that no claim uses.
+- The report has a note for each cleaning that doesn't count, and for equipment with no recorded use.
 - If the uses have more than one date, the last note gives the earliest and the latest, on any equipment.
   The dates of cleanings don't count, and the note changes no verdict or exit code.

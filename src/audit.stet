@@ -53,6 +53,8 @@ pub fn Audit.new(records: [Record]) -> Audit {
       }
   }
 
+  diets.check_names(records)
+
   // Each pass looks up names that the passes before it have added.
   terms = Glossary(records)
   food_places = Places(records, terms)
@@ -83,7 +85,7 @@ pub fn Audit.new(records: [Record]) -> Audit {
     }
   }
 
-  Audit { kitchen, claims, notes: glossary.notes(records) + equipment.notes(all_logs) }
+  Audit { kitchen, claims, notes: equipment.notes(all_logs) }
 }
 
 // The kitchen has all of `links`, which include the foods' own and those of each log.

@@ -1,6 +1,6 @@
 // Checks the names of the diets. If a misspelled name were taken for another diet, the real one
 // would rule out too little.
-import ./records { Record, Statement }
+import ./records { Mistake, Record, Statement, check_each }
 
 // The statement is a `diets` line that has this key.
 spec fn lists(statement: Statement, key: Text) -> Bool {
@@ -18,4 +18,68 @@ pub spec fn is_listed(records: [Record], key: Text) -> Bool {
 
 pub spec fn is_defined(records: [Record], key: Text) -> Bool {
   any record in records { defines(record.statement, key) }
+}
+
+// The `diets` lines and the `diet` lines have to name the same diets.
+pub fn check_names(records: [Record]) {
+  claim succeeds == every key: Text { is_listed(records, key) == is_defined(records, key) }
+
+  var listed = Set<Text>(), defined = Set<Text>()
+  for done, record in records {
+    invariant every key: Text {
+      listed.has(key) == is_listed(records[..done], key)
+        and defined.has(key) == is_defined(records[..done], key)
+    }
+
+    match record.statement {
+      :diets(names) => listed.extend(names.map(name => name.key))
+      :diet(name, _) => defined.add(name.key)
+      else => {}
+    }
+  }
+
+  // A record that has a mistake is done, but hasn't passed.
+  spec var done = 0
+  spec var passed = 0
+  check_each(records, record => {
+    invariant passed <= done <= records.size
+      and if passed == done {
+        every earlier in records[..done] { is_matched(earlier.statement, listed, defined) }
+      }
+
+    prove done < records.size and record == records[done]
+    spec done += 1
+    check_line(record, listed, defined)
+    spec passed += 1
+  })
+
+  prove done == records.size
+  prove passed == done
+  prove every record in records { is_matched(record.statement, listed, defined) }
+}
+
+// What the statement lists is defined, and what it defines is listed.
+spec fn is_matched(statement: Statement, listed: Set<Text>, defined: Set<Text>) -> Bool {
+  every key: Text {
+    (if lists(statement, key) { defined.has(key) })
+      and if defines(statement, key) { listed.has(key) }
+  }
+}
+
+fn check_line(record: Record, listed: Set<Text>, defined: Set<Text>) {
+  claim succeeds == is_matched(record.statement, listed, defined)
+
+  citation = record.citation
+  match record.statement {
+    :diets(names) => for name in names {
+      if not defined.has(name.key) {
+        fail Mistake { citation, message: "\"{name.text}\" has no `diet` line" }
+      }
+    }
+    :diet(name, _) if not listed.has(name.key) => fail Mistake {
+      citation,
+      message: "\"{name.text}\" isn't in a `diets` line",
+    }
+    else => {}
+  }
 }

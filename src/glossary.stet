@@ -3,6 +3,7 @@
 import graph
 import ./allergens { Allergen }
 import ./citations { Citation }
+import ./diets { is_defined }
 import ./records { Claim, Mistake, Name, Record, check_each }
 
 part proofs/glossary
@@ -111,6 +112,8 @@ fn Lists.add(edit self, record: Record) {
     }
   }
 
+  claim every name, _ in @diets { (old @diets).has(name) or is_defined([record], name) }
+
   if record.statement is :group(name, members) {
     group = @key_of(name, record.citation)
     keys = members.map(member => @key_of(member, record.citation))
@@ -160,6 +163,7 @@ pub fn Glossary.allergen(self, name: Name, citation: Citation) -> Allergen {
 
 pub fn Glossary.ruled_out_by(self, menu_claim: Claim, citation: Citation) -> Set<Text> {
   claim if succeeds { is_ruled_out_by(@records, menu_claim, result) }
+  claim if succeeds and menu_claim is :diet(name) { is_defined(@records, name.key) }
 
   match menu_claim {
     :free_of(name) => @covered_by([@lists.key_of(name, citation)])
@@ -172,22 +176,4 @@ pub fn Glossary.ruled_out_by(self, menu_claim: Claim, citation: Citation) -> Set
       @covered_by(keys)
     }
   }
-}
-
-// Points out each `diet` line that no claim uses. It may be a misspelled addition to another diet,
-// which would then rule out too little.
-pub fn notes(records: [Record]) -> List<Text> {
-  var claimed = Set<Text>()
-  for record in records {
-    :menu(_, claims) = record.statement else continue
-    for menu_claim in claims {
-      if menu_claim is :diet(name) { claimed.add(name.key) }
-    }
-  }
-
-  records.filter_map(record => {
-    :diet(name, _) = record.statement else return none
-    if claimed.has(name.key) { return none }
-    "no claim uses the diet {name.text} ({record.citation})"
-  })
 }

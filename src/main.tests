@@ -245,20 +245,40 @@ test "only a food that's used in the minute of a cleaning carries contact past i
   })
 }
 
-test "a diet that no claim uses is pointed out, as it may be misspelled" with scenarios {
+test "further lines add to the diets, and a diet needn't be on the menu" with scenarios {
   with_tool(() => {
     expect check("""
+      allergens: pork
+      diets: vegan
       diet vegan: free of egg
-      diet Vegn: free of milk
-      menu butter: Vegan
-      """).stdout
-      == """
-        supported   butter: Vegan (k:3)
-        note: no claim uses the diet Vegn (k:2)
-        {no_log}
-        1 claim: 1 supported, 0 unsupported
+      diet vegan: free of milk
+      diet halal: free of pork
+      diets: Halal, vegan
+      menu butter: Vegan, free of egg
+      """)
+      == unsupported("""
+        UNSUPPORTED butter: Vegan (k:7)
+          contains milk
+            butter is declared: contains milk (pantry:2)
 
-        """
+        supported   butter: free of egg (k:7)
+        {no_log}
+        2 claims: 1 supported, 1 unsupported
+        """)
+  })
+}
+
+test "a diet needs both a `diets` line and a `diet` line" with scenarios {
+  with_tool(() => {
+    expect check("diet vegan: free of milk\nmenu potato: vegan")
+      == refused("k:1: \"vegan\" isn't in a `diets` line")
+    for claimed in ["vegan", "halal"] {
+      expect check("diet vegan: free of milk\ndiets: vegan, Halal\nmenu potato: {claimed}")
+        == refused("k:2: \"Halal\" has no `diet` line")
+    }
+
+    expect check("diets: vegn\ndiet vegan: free of milk\nmenu potato: vegan")
+      == refused("k:1: \"vegn\" has no `diet` line\nk:2: \"vegan\" isn't in a `diets` line")
   })
 }
 

@@ -1,5 +1,6 @@
 // Lists the claims that the menu makes, each with its plate and all that it rules out.
 import ./citations { Citation }
+import ./diets
 import ./glossary { Glossary, is_ruled_out_by }
 import ./places { Places }
 import ./records { Claim, Name, Record, check_each }
@@ -34,7 +35,9 @@ pub spec fn is_listed(record: Record, claims: [MenuClaim]) -> Bool {
 // The claim will be checked against its own dish, for all that its words rule out.
 pub spec fn MenuClaim.is_faithful(self, records: [Record], places: Places) -> Bool {
   opaque
-  places.by_key.get(@dish.key) == @plate and is_ruled_out_by(records, @promise, @ruled_out)
+  places.by_key.get(@dish.key) == @plate
+    and is_ruled_out_by(records, @promise, @ruled_out)
+    and if @promise is :diet(name) { diets.is_defined(records, name.key) }
 }
 
 pub fn menu_claims(records: [Record], places: Places, glossary: Glossary) -> List<MenuClaim> {

@@ -6,7 +6,7 @@ spec fn is_listed(lists: Map<Text, List<Text>>, name: Text, key: Text) -> Bool {
 }
 
 spec fn Lists.agrees_with(self, records: [Record]) -> Bool {
-  every name: Text {
+  (every name, _ in @diets { is_defined(records, name) }) and every name: Text {
     every key: Text {
       is_in_group(records, key, name) == is_listed(@members, name, key)
         and is_in_diet(records, key, name) == is_listed(@diets, name, key)
