@@ -19,8 +19,10 @@ fn sources(lines: List<Str>) -> List<Text> {
     .map(finding => kitchen.places[finding.source].name)
 }
 
+fn sources_without_log(lines: List<Str>) -> List<Text> { sources(lines + ["no equipment used"]) }
+
 test "names are joined in any order and any case" {
-  expect sources([
+  expect sources_without_log([
     "menu Soup: free of MILK",
     "recipe soup: Roux, water",
     "recipe roux: butter",
@@ -31,8 +33,9 @@ test "names are joined in any order and any case" {
 }
 
 test "an ingredient or a dish with no record is unknown" {
-  expect sources(["allergens: milk", "menu soup: free of milk", "recipe soup: stock"]) == ["stock"]
-  expect sources(["allergens: milk", "menu soup: free of milk"]) == ["soup"]
+  expect sources_without_log(["allergens: milk", "menu soup: free of milk", "recipe soup: stock"])
+    == ["stock"]
+  expect sources_without_log(["allergens: milk", "menu soup: free of milk"]) == ["soup"]
 }
 
 test "a misspelled allergen is refused" {
@@ -55,7 +58,7 @@ test "a recipe can't be made from itself" {
 }
 
 test "a substitute's own substitute is considered, even around a circle" {
-  expect sources([
+  expect sources_without_log([
     "allergens: soy",
     "substitute for margarine: shortening, butter",
     "substitute for butter: margarine",
@@ -68,7 +71,7 @@ test "a substitute's own substitute is considered, even around a circle" {
 }
 
 test "one recipe's substitute isn't permitted in another" {
-  expect sources([
+  expect sources_without_log([
     "allergens: soy",
     "product butter: contains nothing",
     "product margarine: contains soy",
@@ -127,7 +130,7 @@ test "groups and diets are checked for misspellings too" {
 }
 
 test "a diet rules out the members of its groups, at any depth" {
-  expect sources([
+  expect sources_without_log([
     "allergens: animal, seafood, shrimp, soy",
     "group animal: seafood",
     "group seafood: shrimp",

@@ -143,6 +143,6 @@ pub fn named_by(statement: Statement) -> List<Name> {
     :recipe(name, ingredients) =>
       [name] + ingredients.flat_map(each => [each.name] + each.alternatives)
     :allergens(_) | :group(_, _) | :diets(_) | :diet(_, _) | :equipment(_) => []
-    :substitute(_, _) | :use(_, _, _) | :clean(_, _) => []
+    :substitute(_, _) | :use(_, _, _) | :clean(_, _) | :no_equipment_used => []
   }
 }

@@ -23,6 +23,8 @@ fn check(text: Str) -> CommandResult {
   run_command("pantry k")
 }
 
+fn check_without_log(text: Str) -> CommandResult { check("{text}\nno equipment used") }
+
 fn unsupported(report_text: Str) -> CommandResult {
   CommandResult { exit_code: 1, stdout: "{report_text}\n" }
 }
@@ -31,15 +33,16 @@ fn refused(message: Str) -> CommandResult { CommandResult { exit_code: 2, stderr
 
 test "a menu that the records support passes" with scenarios {
   with_tool(() => {
-    expect check("recipe mash: potato, butter\nmenu mash: free of egg") == CommandResult {
-      stdout: "supported   mash: free of egg (k:2)\n{no_log}\n1 claim: 1 supported, 0 unsupported\n",
-    }
+    expect check_without_log("recipe mash: potato, butter\nmenu mash: free of egg")
+      == CommandResult {
+        stdout: "supported   mash: free of egg (k:2)\n{no_log}\n1 claim: 1 supported, 0 unsupported\n",
+      }
   })
 }
 
 test "an unsupported claim comes with the path from the product to the plate" with scenarios {
   with_tool(() => {
-    expect check("""
+    expect check_without_log("""
       recipe mash: potato, butter
       recipe Pie: mash
       menu Pie: free of soy, free of milk
@@ -60,45 +63,47 @@ test "an unsupported claim comes with the path from the product to the plate" wi
 
 test "contains, may contain and unknown stay distinct" with scenarios {
   with_tool(() => {
-    expect check("menu bun: free of egg, free of sesame, free of soy") == unsupported("""
-      UNSUPPORTED bun: free of egg (k:1)
-        contains egg
-          bun is declared: contains egg (pantry:4)
+    expect check_without_log("menu bun: free of egg, free of sesame, free of soy")
+      == unsupported("""
+        UNSUPPORTED bun: free of egg (k:1)
+          contains egg
+            bun is declared: contains egg (pantry:4)
 
-      UNSUPPORTED bun: free of sesame (k:1)
-        may contain sesame
-          bun is declared: may contain sesame (pantry:4)
+        UNSUPPORTED bun: free of sesame (k:1)
+          may contain sesame
+            bun is declared: may contain sesame (pantry:4)
 
-      UNSUPPORTED bun: free of soy (k:1)
-        unknown as to soy
-          bun is declared: unknown soy (pantry:4)
+        UNSUPPORTED bun: free of soy (k:1)
+          unknown as to soy
+            bun is declared: unknown soy (pantry:4)
 
-      {no_log}
-      3 claims: 0 supported, 3 unsupported
-      """)
+        {no_log}
+        3 claims: 0 supported, 3 unsupported
+        """)
   })
 }
 
 test "every ingredient with no declaration is reported" with scenarios {
   with_tool(() => {
-    expect check("recipe fries: potato, spice mix, oil\nmenu fries: free of egg") == unsupported("""
-      UNSUPPORTED fries: free of egg (k:2)
-        unknown
-          spice mix has no declaration (pantry:6)
-          -> goes into fries (k:1)
-        unknown
-          oil has no declaration and no recipe (k:1)
-          -> goes into fries (k:1)
+    expect check_without_log("recipe fries: potato, spice mix, oil\nmenu fries: free of egg")
+      == unsupported("""
+        UNSUPPORTED fries: free of egg (k:2)
+          unknown
+            spice mix has no declaration (pantry:6)
+            -> goes into fries (k:1)
+          unknown
+            oil has no declaration and no recipe (k:1)
+            -> goes into fries (k:1)
 
-      {no_log}
-      1 claim: 0 supported, 1 unsupported
-      """)
+        {no_log}
+        1 claim: 0 supported, 1 unsupported
+        """)
   })
 }
 
 test "every permitted substitute is considered" with scenarios {
   with_tool(() => {
-    expect check("""
+    expect check_without_log("""
       recipe mash: potato, butter or margarine
       substitute for potato: yam
       menu mash: free of soy
@@ -121,7 +126,7 @@ test "every permitted substitute is considered" with scenarios {
 
 test "a diet's allergens share one path, and a declared group hides its members" with scenarios {
   with_tool(() => {
-    expect check("""
+    expect check_without_log("""
       allergens: nuts, almond, pecan
       group nuts: almond, pecan
       diet plain: free of milk, egg, sesame, soy
@@ -147,7 +152,7 @@ test "a diet's allergens share one path, and a declared group hides its members"
 
 test "a declared group doesn't put in doubt what the label goes on to answer" with scenarios {
   with_tool(() => {
-    expect check("""
+    expect check_without_log("""
       allergens: gluten, wheat, spelt, barley, rye
       group gluten: wheat, barley, rye
       group wheat: spelt
@@ -247,7 +252,7 @@ test "only a food that's used in the minute of a cleaning carries contact past i
 
 test "further lines add to the diets, and a diet needn't be on the menu" with scenarios {
   with_tool(() => {
-    expect check("""
+    expect check_without_log("""
       allergens: pork
       diets: vegan
       diet vegan: free of egg
@@ -339,7 +344,7 @@ test "the example in README.md" with scenarios {
 
 test "a reader that goes away ends the tool with 141" with scenarios {
   with_tool(() => {
-    write_file("k", "menu potato: free of egg")
+    write_file("k", "menu potato: free of egg\nno equipment used")
     process = start_command("pantry k")
     process.close_output()
     expect process.wait_for_exit(1m) == 141

@@ -27,6 +27,7 @@ pub type Statement =
   | equipment(List<Name>)
   | use(at: Minute, equipment: Name, foods: List<Name>)
   | clean(at: Minute, equipment: Name)
+  | no_equipment_used
   | menu(dish: Name, claims: List<Claim>)
 
 pub data Record { statement: Statement, citation: Citation }
@@ -115,6 +116,8 @@ fn parse_minute(date: Str, clock: Str) -> Minute? {
 }
 
 fn parse_statement(text: Str) -> Statement {
+  if after_words(text, "no equipment used") == "" { return :no_equipment_used }
+
   (head, some(body)) = text.cut(':') else fail bad_line("expected a colon, as in `recipe NAME: …`")
   if after_words(head, "allergens") == "" {
     :allergens(body.split(',').map(name => parse_allergen_name(name)))

@@ -27,6 +27,7 @@ test "case and spacing don't matter" {
   expect parse_line("\tRECIPE  Fish\u{a0}Stock :Cod ,  water ")
     == :recipe(named("Fish Stock"), [only("Cod"), only("water")])
   expect parse_line("Menu soup: Free Of milk") == :menu(named("soup"), [:free_of(named("milk"))])
+  expect parse_line(" No  Equipment\tUsed ") == :no_equipment_used
   expect parse_name("CRE\u{300}ME").key == parse_name("crème").key
 }
 
@@ -80,6 +81,9 @@ test "a line that can't be read is refused" {
     "2027-01-07 10:00 clean fryer: badly",
     "2027-01-07 10:00 use fryer",
     "2027-01-07 10:00 use fryer:",
+    "no equipment",
+    "no equipment used but the fryer",
+    "no equipment used: fryer",
     "allergens extra: milk",
     "product salt:",
     "product salt: contains",

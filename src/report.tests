@@ -45,6 +45,7 @@ fn random_world(seed: u64) -> World {
     world.add_entry(Entry { minute: rng.below(minutes), station: stations[rng.below(2)], foods })
   }
 
+  if world.log.all(entry => entry.foods.is_empty()) { world.lines.push("no equipment used") }
   for food in 0..food_count {
     for wording in menu_claims { world.lines.push("menu f{food}: {wording}") }
   }
@@ -379,6 +380,7 @@ test "every label on nested groups leaves unknown just what it doesn't answer" {
       group ab: abc
       product p: contains nothing{labels.map(label => "; {label.kind} {label.allergen}").join("")}
       menu p: free of {claimed}
+      no equipment used
       """)
 
     unanswered = names.filter(name => {

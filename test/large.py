@@ -27,12 +27,12 @@ base = ["allergens: milk, egg", "product butter: contains milk"]
 # No depth of nesting dilutes an allergen.
 depth = 100_000
 recipes = ["recipe r0: butter"] + [f"recipe r{n}: r{n - 1}" for n in range(1, depth)]
-menu = [f"menu r{depth - 1}: free of milk, free of egg"]
+menu = [f"menu r{depth - 1}: free of milk, free of egg", "no equipment used"]
 report = check("deep", base + recipes + menu, "2 claims: 1 supported, 1 unsupported")
 assert report.count("-> goes into") == depth
 
 # There are 2^999 paths here, and one is reported.
-lines = base + ["recipe a0: butter", "recipe b0: butter", "menu a999: free of milk"]
+lines = base + ["recipe a0: butter", "recipe b0: butter", "menu a999: free of milk", "no equipment used"]
 lines += [f"recipe {side}{n}: a{n - 1}, b{n - 1}" for n in range(1, 1000) for side in "ab"]
 report = check("diamonds", lines, "1 claim: 0 supported, 1 unsupported")
 assert report.count("-> goes into") == 1000

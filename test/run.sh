@@ -19,6 +19,7 @@ expect_text() {
 }
 
 printf 'allergens: milk, egg\nproduct butter: contains milk\nrecipe roux: butter\n' > kitchen
+echo 'no equipment used' >> kitchen
 echo 'menu roux: free of egg' > true-menu
 expect_exit 0 "$PROGRAM" kitchen true-menu
 expect_text out '1 supported, 0 unsupported'
