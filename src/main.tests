@@ -12,6 +12,7 @@ const pantry = """
 
 const example: [(Str, [u8])] = embed "../example/"
 const no_log = "note: no use of equipment is recorded, so no contact was traced"
+const log_needed = "menucheck: there's no `use` line, so give the log, or write `no equipment used`"
 
 fn with_tool(scene: fn()) {
   scenarios.run(main, autostart: false, files: [("pantry", pantry)], scene)
@@ -339,6 +340,13 @@ test "the example in README.md" with scenarios {
           -> may leave traces on fryer at 2027-01-07 11:30 (log.txt:8)
           -> may pass to fries at 2027-01-07 11:45 (log.txt:9)
       """)
+  })
+}
+
+test "the example is refused without its log" with scenarios {
+  with_tool(() => {
+    for (name, contents) in example { write_file(name, contents) }
+    expect run_command("suppliers.txt recipes.txt menu.txt") == refused(log_needed)
   })
 }
 
