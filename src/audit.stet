@@ -5,7 +5,7 @@ import ./findings { Kitchen, Place }
 import ./foods { has_no_stray }
 import ./glossary { Glossary, is_ruled_out_by }
 import ./harm { Built, is_safe }
-import ./logs { equipment_logs }
+import ./logs { equipment_logs, has_use, says_none_used }
 import ./menu { MenuClaim, menu_claims }
 import ./network { Link, Network }
 import ./places { Places }
@@ -52,6 +52,9 @@ pub fn Audit.new(records: [Record]) -> Audit {
         if each.promise is :diet(name) { diets.is_defined(records, name.key) }
       }
   }
+
+  // No claim gets a verdict unless the records have a use or say that there was none, and not both.
+  claim if succeeds { has_use(records) != says_none_used(records) }
 
   diets.check_names(records)
 

@@ -6,6 +6,14 @@ import ./network { Minute }
 import ./places { Places }
 import ./records { Mistake, Name, Record, check_each }
 
+pub spec fn has_use(records: [Record]) -> Bool {
+  any record in records { record.statement is :use(_, _, _) }
+}
+
+pub spec fn says_none_used(records: [Record]) -> Bool {
+  any record in records { record.statement is :no_equipment_used }
+}
+
 // The record logs this use of the equipment `key`, with all of its foods.
 pub spec fn is_use_of(use: Use, record: Record, key: Text, places: Places) -> Bool {
   record.statement is :use(at, name, names)
