@@ -17,10 +17,14 @@ None.
    - a misspelled new `product` or `recipe` line beside the old one
 8. Misspelling a diet's name in any one line never makes a claim supported, unless it spells another
    listed diet.
+9. No claim gets a verdict unless the records have a use of equipment or say that none was used, and
+   never both.
 
 ## Other rules
 - Any mistake in the records stops the check, with its file and line. Mistakes are reported in rounds,
-  so correcting those may bring up others. Records with no `menu` line are refused too.
+  so correcting those may bring up others. After that, records with no `menu` line are refused, and then
+  those with neither a `use` line nor `no equipment used`. Equipment or cleanings alone aren't enough.
+- `no equipment used` may be repeated. If there's also a `use` line, each one is a mistake.
 - An allergen, a diet or a piece of equipment has to be listed in a line of its kind. A food in the log,
   or one that has a kitchen-wide substitute, has to be in use: a product, a recipe, an ingredient or a
   dish on the menu, or else a substitute for a food that's in use. So `substitute for` lines can't vouch

@@ -5,7 +5,7 @@ import ./findings { Kitchen, Place }
 import ./foods { has_no_stray }
 import ./glossary { Glossary, is_ruled_out_by }
 import ./harm { Built, is_safe }
-import ./logs { equipment_logs, has_use, says_none_used }
+import ./logs { check_none_used, equipment_logs, has_use, says_none_used }
 import ./menu { MenuClaim, menu_claims }
 import ./network { Link, Network }
 import ./places { Places }
@@ -14,6 +14,12 @@ import ./records { Mistake, Mistakes, Record }
 
 // `notes` point out gaps in the records, which the verdicts alone wouldn't show.
 pub data Audit { kitchen: Kitchen, claims: List<MenuClaim>, notes: List<Text> }
+
+// Leaving out the menu's file, or the log's, mustn't look like a pass.
+pub table Missing | message: Str {
+  menu            | "there's no `menu` line, so there's nothing to check"
+  log             | "there's no `use` line, so give the log, or write `no equipment used`"
+}
 
 // The records may be in any order.
 pub fn Audit.new(records: [Record]) -> Audit {
@@ -56,6 +62,8 @@ pub fn Audit.new(records: [Record]) -> Audit {
   // No claim gets a verdict unless the records have a use or say that there was none, and not both.
   claim if succeeds { has_use(records) != says_none_used(records) }
 
+  claim if succeeds { not result.claims.is_empty() }
+
   diets.check_names(records)
 
   // Each pass looks up names that the passes before it have added.
@@ -65,6 +73,12 @@ pub fn Audit.new(records: [Record]) -> Audit {
   by_equipment = equipment_logs(records, food_places)
   links = food_links(records, food_places)
   if circular_recipe(links, food_places) is some(mistake) { fail Mistakes { all: [mistake] } }
+  check_none_used(records)
+
+  if claims.is_empty() { fail Missing.menu }
+  if not records.any(record => record.statement is :use(_, _, _) | :no_equipment_used) {
+    fail Missing.log
+  }
 
   spec of_foods = links
   all_logs = by_equipment.values()

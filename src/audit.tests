@@ -7,8 +7,14 @@ fn audit_of(lines: List<Str>) -> Audit {
   Audit(parsed)
 }
 
+// Returns the mistakes in the lines, which needn't have a menu or a log.
 fn mistakes(lines: List<Str>) -> List<Text> {
-  _ = audit_of(lines) catch e { return e.all.map(each => "{each.citation}: {each.message}") }
+  _ = audit_of(lines) catch e {
+    if e is Mistakes(found) {
+      return found.all.map(each => "{each.citation}: {each.message}")
+    }
+  }
+
   []
 }
 

@@ -4,7 +4,7 @@ import ./equipment { Cleaning, Log, Use }
 import ./foods
 import ./network { Minute }
 import ./places { Places }
-import ./records { Mistake, Name, Record, check_each }
+import ./records { Mistake, Mistakes, Name, Record, check_each }
 
 pub spec fn has_use(records: [Record]) -> Bool {
   any record in records { record.statement is :use(_, _, _) }
@@ -48,6 +48,18 @@ pub spec fn are_recorded(logs: Map<Text, Log>, records: [Record], places: Places
       and every cleaning in log.cleanings {
         any record in records { is_cleaning(record, key, cleaning.at) }
       }
+  }
+}
+
+// If `no equipment used` could linger in a standing file, it would hide a forgotten log.
+pub fn check_none_used(records: [Record]) {
+  claim fails == (has_use(records) and says_none_used(records))
+
+  use = records.first_where(record => record.statement is :use(_, _, _)) else return
+  message = "`no equipment used` can't stand beside the `use` line at {use.citation}"
+  denials = records.filter(record => record.statement is :no_equipment_used)
+  if not denials.is_empty() {
+    fail Mistakes { all: denials.map(denial => Mistake { citation: denial.citation, message }) }
   }
 }
 

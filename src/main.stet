@@ -4,7 +4,7 @@
 import cli
 import io
 import printf
-import ./audit { Audit }
+import ./audit { Audit, Missing }
 import ./records { Mistake, Mistakes, Record }
 import ./report
 
@@ -82,17 +82,12 @@ fn run(options: Options) -> Outcome {
   checked = read_audit(options.files) catch e {
     match e {
       io.Error(error) => io.print_error("menucheck: {error.unquoted()}")
+      Missing(missing) => io.print_error("menucheck: {missing.message}")
       Mistakes(mistakes) => for mistake in mistakes.all {
         io.print_error("{mistake.citation}: {mistake.message}")
       }
     }
 
-    return :not_checked
-  }
-
-  // Leaving out the menu's file mustn't look like a pass.
-  if checked.claims.is_empty() {
-    io.print_error("menucheck: there's no `menu` line, so there's nothing to check")
     return :not_checked
   }
 

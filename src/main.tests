@@ -350,6 +350,31 @@ test "the example is refused without its log" with scenarios {
   })
 }
 
+test "equipment and cleanings alone aren't a log" with scenarios {
+  with_tool(() => {
+    for log in ["", "equipment: pan", "equipment: pan\n2027-01-07 08:00 clean pan"] {
+      text = "menu potato: free of milk\n{log}"
+      expect check(text) == refused(log_needed)
+      for times in 1..=2 {
+        expect check(text + "\nno equipment used".repeat(times)) == CommandResult {
+          stdout: "supported   potato: free of milk (k:1)\n{no_log}\n1 claim: 1 supported, 0 unsupported\n",
+        }
+      }
+    }
+  })
+}
+
+test "each `no equipment used` is a mistake if any file has a use" with scenarios {
+  with_tool(() => {
+    write_file("k", "no equipment used\nmenu potato: free of milk\nno equipment used")
+    write_file("log", "equipment: fryer\n2027-01-07 11:45 use fryer: potato")
+    message = "`no equipment used` can't stand beside the `use` line at log:2"
+    for files in ["pantry k log", "log k pantry"] {
+      expect run_command(files) == refused("k:1: {message}\nk:3: {message}")
+    }
+  })
+}
+
 test "a reader that goes away ends the tool with 141" with scenarios {
   with_tool(() => {
     write_file("k", "menu potato: free of egg\nno equipment used")

@@ -433,7 +433,7 @@ test "damaged records are checked or refused, and never crash the program" (
   index = Int(position) % chars.size
   if replacement is some(char) { chars[index] = char } else { chars.truncate(index) }
   _ = report_on(chars.map(char => "{char}").join("")) catch e {
-    expect not e.all.is_empty()
+    if e is records.Mistakes(mistakes) { expect not mistakes.all.is_empty() }
     return
   }
 }
