@@ -1,5 +1,6 @@
 // Turns the log of a piece of equipment into links. Each stretch from one cleaning to the next is a
 // place of its own, so nothing that's left in one stretch can be picked up in another.
+import time
 import ./citations { Citation }
 import ./findings { Place }
 import ./network { Link, Minute }
@@ -190,8 +191,21 @@ pub fn notes(logs: [Log]) -> List<Text> {
     return ["no use of equipment is recorded, so no contact was traced"]
   }
 
-  logs.flat_map(log => log.notes())
+  var all = logs.flat_map(log => log.notes())
+  if dates_note(logs) is some(note) { all.push(note) }
+  all
 }
+
+// The records can't show that a recipe changed from one day to the next.
+fn dates_note(logs: [Log]) -> Text? {
+  times = logs.flat_map(log => log.uses.map(use => use.at))
+  earliest = date_of(try times.min())
+  latest = date_of(try times.max())
+  if earliest == latest { return none }
+  "uses from {earliest} to {latest} are all read with the same recipes and declarations"
+}
+
+fn date_of(minute: Minute) -> time.Date { time.date(Moment.from_seconds(minute * 60)) }
 
 fn Log.notes(self) -> List<Text> {
   if @uses.is_empty() { return ["no use of {@name} is recorded ({@citation})"] }

@@ -198,6 +198,7 @@ test "contact is traced through equipment, and then up through recipes" with sce
 
         note: a cleaning of grill doesn't count, as it's in the same minute as a use (k:5)
         note: no use of wok is recorded (k:1)
+        note: uses from 2027-01-06 to 2027-01-07 are all read with the same recipes and declarations
         1 claim: 0 supported, 1 unsupported
         """)
   })
@@ -248,6 +249,31 @@ test "only a food that's used in the minute of a cleaning carries contact past i
         note: a cleaning of pan doesn't count, as it's in the same minute as a use (k:3)
         1 claim: 0 supported, 1 unsupported
         """)
+  })
+}
+
+test "uses on several dates get a last note, and the verdicts stay" with scenarios {
+  with_tool(() => {
+    expect check("""
+      recipe stock: potato
+      equipment: pot, pan, wok
+      2027-01-07 09:00 use pot: potato
+      2027-01-04 20:00 clean pot
+      2027-01-04 20:00 clean pan
+      2027-01-05 15:00 use pan: margarine
+      2027-01-06 15:00 use pot: stock
+      2027-01-08 06:00 clean pot
+      menu potato: free of milk
+      """)
+      == CommandResult {
+        stdout: """
+          supported   potato: free of milk (k:9)
+          note: no use of wok is recorded (k:2)
+          note: uses from 2027-01-05 to 2027-01-07 are all read with the same recipes and declarations
+          1 claim: 1 supported, 0 unsupported
+
+          """,
+      }
   })
 }
 

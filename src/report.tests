@@ -399,6 +399,39 @@ test "every label on nested groups leaves unknown just what it doesn't answer" {
   }
 }
 
+test "the note on dates spans all the uses, and no cleaning" {
+  times: List<Text> = [
+    "0001-01-01 00:00",
+    "1969-12-31 23:59",
+    "1970-01-01 00:00",
+    "2027-01-06 23:59",
+    "2027-01-07 00:00",
+    "2027-01-07 23:59",
+    "9999-12-31 23:59",
+  ]
+
+  used: List<Text> = [each(times), each(times), each(times)]
+  printed = report_on("""
+    allergens: milk
+    equipment: pot, pan
+    2027-01-06 22:00 clean pot
+    {used[0]} use pot: rice
+    {used[1]} use pot: rice
+    {used[2]} use pan: rice
+    menu rice: free of milk
+    """)
+
+  dates = used.map(at => at.cut(' ').0).sorted()
+  notes = printed.lines().filter(line => line.starts_with("note:"))
+  if dates[0] == dates[2] {
+    expect notes.is_empty()
+  } else {
+    expect notes == [
+      "note: uses from {dates[0]} to {dates[2]} are all read with the same recipes and declarations",
+    ]
+  }
+}
+
 // Returns whether each claim is supported, in the menu's order.
 fn verdicts(report_text: Str) -> List<Bool> {
   report_text.lines()
