@@ -88,6 +88,7 @@ fn Lists.new(records: [Record]) -> Lists {
   spec var done = 0
   spec var added = 0
   check_each(records, record => {
+    // Until there's a mistake, the lists say just what the records that are done say.
     invariant added <= done <= records.size
       and if added == done { lists.agrees_with(records[..done]) }
 
