@@ -1,7 +1,10 @@
 # Notes
 
 ## Open questions about the spec
-None.
+1. **Is a stray `#` a typo under rule 7?** It's taken not to be, since it can't be told from a record
+   that was commented out on purpose. So a `#` before a `use`, `group`, `substitute for` or second `diet`
+   line can leave a claim supported, just as deleting that line can. The alternative is to refuse a
+   comment that reads as a record.
 
 ## Rules that must always hold
 1. A claim is never called supported if something that it rules out can reach the plate, however small
