@@ -1,10 +1,10 @@
 # Notes
 
 ## Open questions about the spec
-1. **Is a stray `#` a typo under rule 7?** It's taken not to be, since it can't be told from a record
-   that was commented out on purpose. So a `#` before a `use`, `group`, `substitute for` or second `diet`
-   line can leave a claim supported, just as deleting that line can. The alternative is to refuse a
-   comment that reads as a record.
+1. **What does `substitute for stock: stock` mean once stock has a `make` line?** A kitchen-wide substitute
+   means every batch, discarded or not, but rule 11 says that a discarded batch can't count against a
+   later one without another food in between. Rule 11 is kept: as its own substitute, a food means just
+   its `recipe` line. In a circle of two or more foods, its discarded batches do count.
 
 ## Rules that must always hold
 1. A claim is never called supported if something that it rules out can reach the plate, however small
@@ -18,10 +18,16 @@
    two exceptions:
    - a typo that gives another real name, date or time, or is the same in two records
    - a misspelled new `product` or `recipe` line beside the old one
+
+   A leading `#` makes a comment, and is never a typo.
 8. Misspelling a diet's name in any one line never makes a claim supported, unless it spells another
    listed diet.
 9. No claim gets a verdict unless the records have a use of equipment or say that none was used, and
    never both.
+10. What went into a batch or touched it counts until a recorded discard, and still counts afterward in
+    whatever it had reached.
+11. A discarded batch never counts against a later one, except by way of equipment or another food.
+12. Records with no `make` or `discard` get the same report as they did before there were batches.
 
 ## Other rules
 - Any mistake in the records stops the check, with its file and line. Mistakes are reported in rounds,
@@ -35,18 +41,33 @@
 - A `diet` line whose diet isn't listed is a mistake, even if there's no `diets` line. A listed diet that
   has no `diet` line is a mistake at the line that lists it, whether or not the menu uses it.
 - A food has one `product` or `recipe` line at most. Further lines of any other kind add to the first.
-- A recipe needs an ingredient, and can't be made from itself, even by way of its own `or`. Kitchen-wide
-  substitutes may go in a circle.
+- A recipe or a batch's list needs an ingredient. No food can be made from itself, even by way of an
+  `or`, judged over all lists and recipes together. If it takes a list to close the circle, the mistake
+  is at that `make` line. Kitchen-wide substitutes may go in a circle.
 - A substitute's own substitute may be used. A kitchen-wide substitute is considered wherever its food
-  is named: in a recipe, as another substitute, in the log and on the menu.
+  is named: in a recipe or a batch's list, as another substitute, in the log and on the menu. It doesn't
+  excuse a line that names a food with none on hand.
 - A declaration needs a `contains` part, even if that's `contains nothing`. It's free of every tracked
   allergen that it doesn't name, even one that was first tracked after it was written.
 - Groups may hold groups. A product that declares a group is unknown as to each of its members, unless
   it also names that member, or says that it contains something in that member.
 - Contact passes from a food to the recipes that use it, and never down to its own ingredients or
   substitutes.
-- A food keeps the contact that it picked up, because the log doesn't tell batches apart. Every plate is
-  taken to be served after the whole log.
+- A food with no `make` line keeps the contact that it picked up. Every plate is taken to be served after
+  the whole log.
+- `make` starts a batch of one food, which needs a `recipe` line. A list replaces that recipe for this
+  batch alone, and its names are ingredients like any other. The batch takes in what its ingredients
+  carry in that minute, and nothing later. It's on hand from that minute through the minute of the food's
+  next discard, and a second `make` adds to what's on hand. A `make` isn't a use of equipment.
+- `discard` says that all of each food is gone. It's harmless if none is on hand, and a mistake if the
+  food has no `make` line. It doesn't count for a food that's made in the same minute, not even for that
+  food's earlier batches.
+- Once a food has a `make` line, its name means:
+  - in a `use` or as a batch's ingredient, all its batches on hand in that minute, and on the menu, all
+    that are left after the whole log. If there are none, that line is a mistake that names the food.
+  - after `or` in a batch, the same, or its `recipe` line if none is on hand.
+  - in a recipe that's read without a `make`, or as a kitchen-wide substitute, its `recipe` line and every
+    batch, discarded or not, though no path goes back in time.
 - Equipment is unknown before its first cleaning, so food that uses it then supports no claim. That path
   starts at the equipment, since no product is known.
 - The order of lines isn't trusted within a minute. Uses in one minute all touch each other. A use in
@@ -58,6 +79,9 @@
 - Allergens in a finding are printed with their case folded, so "Eiweiß" is "eiweiss".
 - Claims are reported in the menu's order. Each source gets one path, the shortest of its most direct
   kind, so correcting that one may bring up another.
+- A step into a batch gives the time and cites the `make` line. A batch's own ingredient is "contains".
 - The report has a note for each cleaning that doesn't count, and for equipment with no recorded use.
+  After those comes one for each discard that doesn't count, in the order written.
 - If the uses have more than one date, the last note gives the earliest and the latest, on any equipment.
-  The dates of cleanings don't count, and the note changes no verdict or exit code.
+  The dates of cleanings, makes and discards don't count, and the note changes no verdict or exit code.
+  If any `make` has a list, it ends ", except for batches with their own ingredients".
