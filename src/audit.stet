@@ -1,4 +1,5 @@
 // Joins the records by their names, into a kitchen and the claims that its menu makes.
+import ./batches
 import ./diets
 import ./equipment { Log }
 import ./findings { Kitchen, Place }
@@ -69,6 +70,7 @@ pub fn Audit.new(records: [Record]) -> Audit {
   // Each pass looks up names that the passes before it have added.
   terms = Glossary(records)
   food_places = Places(records, terms)
+  batches.check_names(records, food_places)
   claims = menu_claims(records, food_places, terms)
   by_equipment = equipment_logs(records, food_places)
   links = food_links(records, food_places)

@@ -207,3 +207,47 @@ test "a misspelled food or piece of equipment in the log is refused" {
   lines = with_log(["10:00 use frier: fries", "10:00 use fryer: frys", "11:00 clean gril"])
   expect mistakes(lines.map(line => line[..])).size == 3
 }
+
+// Adds a day's log to a kitchen that has stock and soup. The first entry is on line 11.
+fn with_batches(entries: List<Str>, others: List<Str> = []) -> List<Text> {
+  kitchen: List<Text> = [
+    "allergens: milk",
+    "product butter: contains milk",
+    "product carrot: contains nothing",
+    "product rice: contains nothing",
+    "recipe stock: carrot",
+    "recipe soup: stock",
+    "equipment: pot, pan",
+    "2027-01-07 05:00 clean pot",
+    "2027-01-07 05:00 clean pan",
+    "2027-01-07 06:00 use pan: carrot",
+  ]
+
+  kitchen + entries.map(entry => "2027-01-07 {entry}") + others.map(line => "{line}")
+}
+
+fn batch_mistakes(entries: List<Str>, others: List<Str> = []) -> List<Text> {
+  lines = with_batches(entries, others)
+  mistakes(lines.map(line => line[..]))
+}
+
+test "a batch needs a recipe line, even if it has a list" {
+  food = each("stok", "butter", "salt")
+  expect batch_mistakes(["09:00 make {food}{each("", ": carrot")}"], ["recipe brine: salt"])
+    == ["k:11: \"{food}\" has no `recipe` line"]
+}
+
+test "a discard needs a make line, but nothing on hand" {
+  food = each("stok", "soup", "butter")
+  expect batch_mistakes(["09:00 make stock", "10:00 discard stock, {food}"])
+    == ["k:12: \"{food}\" has no `make` line"]
+  expect batch_mistakes(["08:00 discard stock", "08:30 discard Stock", "09:00 make stock"])
+    .is_empty()
+}
+
+test "a name in a batch's list may have a substitute, and be in the log" {
+  expect batch_mistakes(
+    ["09:00 make stock: leek or onion", "10:00 use pot: leek, onion"],
+    ["substitute for onion: shallot"],
+  ).is_empty()
+}

@@ -2,17 +2,23 @@
 // name is a mistake: if that name were misspelled, the real food would miss its substitutes.
 import graph
 import ./citations { Citation }
-import ./records { Mistake, Name, Record, Statement }
+import ./records { Ingredient, Mistake, Name, Record, Statement }
 
 part proofs/foods
+
+// The list has this key as an ingredient, or after an `or`.
+pub spec fn is_in_list(ingredients: [Ingredient], key: Text) -> Bool {
+  any each in ingredients {
+    each.name.key == key or any other in each.alternatives { other.key == key }
+  }
+}
 
 // The statement has this key as a product, a recipe, an ingredient or a dish.
 pub spec fn names_food(statement: Statement, key: Text) -> Bool {
   match statement {
     :product(name, _) | :menu(name, _) => name.key == key
-    :recipe(name, ingredients) => name.key == key or any each in ingredients {
-      each.name.key == key or any other in each.alternatives { other.key == key }
-    }
+    :recipe(name, ingredients) => name.key == key or is_in_list(ingredients, key)
+    :make(_, _, some(ingredients)) => is_in_list(ingredients, key)
     else => false
   }
 }
@@ -140,9 +146,14 @@ pub fn named_by(statement: Statement) -> List<Name> {
 
   match statement {
     :product(name, _) | :menu(name, _) => [name]
-    :recipe(name, ingredients) =>
-      [name] + ingredients.flat_map(each => [each.name] + each.alternatives)
+    :recipe(name, ingredients) => [name] + names_in(ingredients)
+    :make(_, _, some(ingredients)) => names_in(ingredients)
+    :make(_, _, none) | :discard(_, _) => []
     :allergens(_) | :group(_, _) | :diets(_) | :diet(_, _) | :equipment(_) => []
     :substitute(_, _) | :use(_, _, _) | :clean(_, _) | :no_equipment_used => []
   }
+}
+
+fn names_in(ingredients: [Ingredient]) -> List<Name> {
+  ingredients.flat_map(each => [each.name] + each.alternatives)
 }

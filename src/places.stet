@@ -134,3 +134,7 @@ pub fn Places.of(self, name: Name) -> Size {
 
   @by_key.get(name.key) else panic("every food that's in use has a place")
 }
+
+pub fn Places.has_recipe(self, name: Name) -> Bool {
+  @by_key.get(name.key) is some(place) and @all[place].contents is :recipe
+}

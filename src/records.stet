@@ -27,6 +27,8 @@ pub type Statement =
   | equipment(List<Name>)
   | use(at: Minute, equipment: Name, foods: List<Name>)
   | clean(at: Minute, equipment: Name)
+  | make(at: Minute, food: Name, list: List<Ingredient>?)  // with no list, it follows the recipe
+  | discard(at: Minute, foods: List<Name>)
   | no_equipment_used
   | menu(dish: Name, claims: List<Claim>)
 
@@ -104,8 +106,15 @@ fn parse_log_entry(text: Str) -> Statement {
   } else if after_words(action else "", "use") is some(rest)
       and rest.cut(':') is (equipment, some(foods)) {
     :use(at, parse_name(equipment), parse_names(foods))
+  } else if after_words(action else "", "make") is some(rest) {
+    (food, list) = rest.cut(':')
+    :make(at, parse_name(food), if list is some(items) { parse_ingredients(items) } else { none })
+  } else if after_words(action else "", "discard") is some(foods) {
+    :discard(at, parse_names(foods))
   } else {
-    fail bad_line("expected `use EQUIPMENT: FOOD, …` or `clean EQUIPMENT` after the time")
+    fail bad_line(
+      "expected `use EQUIPMENT: FOOD, …`, `clean EQUIPMENT`, `make FOOD` or `discard FOOD, …` after the time"
+    )
   }
 }
 
@@ -133,7 +142,7 @@ fn parse_statement(text: Str) -> Statement {
   } else if after_words(head, "product") is some(name) {
     :product(parse_name(name), parse_declaration(body))
   } else if after_words(head, "recipe") is some(name) {
-    :recipe(parse_name(name), body.split(',').map(item => parse_ingredient(item)))
+    :recipe(parse_name(name), parse_ingredients(body))
   } else if after_words(head, "substitute for") is some(name) {
     :substitute(parse_name(name), parse_names(body))
   } else if after_words(head, "menu") is some(dish) {
@@ -188,6 +197,10 @@ fn parse_diet_name(text: Str) -> Name {
 }
 
 fn is_or(word: Str) -> Bool { word.equals_no_case_ascii("or") }
+
+fn parse_ingredients(text: Str) -> List<Ingredient> {
+  text.split(',').map(item => parse_ingredient(item))
+}
 
 fn parse_ingredient(text: Str) -> Ingredient {
   words = text.words().list()

@@ -48,6 +48,16 @@ test "a log entry has a date and a time" {
     == :use(-1, named("wok"), [named("rice"), named("egg")])
 }
 
+test "a batch may have a list of its own, and a discard may have several foods" {
+  fat = Ingredient { name: named("butter"), alternatives: [named("oil")] }
+  list: List<Ingredient> = [only("carrot"), fat]
+  expect parse_line("1970-01-01 00:05 make fish stock") == :make(5, named("fish stock"), none)
+  expect parse_line("1970-01-01 00:05 Make stock : carrot, butter or oil")
+    == :make(5, named("stock"), list)
+  expect parse_line("1970-01-01 00:05 DISCARD stock, soup")
+    == :discard(5, [named("stock"), named("soup")])
+}
+
 test "a line that can't be read is refused" {
   line = each(
     "salt",
@@ -81,6 +91,17 @@ test "a line that can't be read is refused" {
     "2027-01-07 10:00 clean fryer: badly",
     "2027-01-07 10:00 use fryer",
     "2027-01-07 10:00 use fryer:",
+    "make stock: carrot",
+    "2027-01-07 10:00 make",
+    "2027-01-07 10:00 make: carrot",
+    "2027-01-07 10:00 make stock:",
+    "2027-01-07 10:00 make stock, soup",
+    "2027-01-07 10:00 make stock: carrot or",
+    "2027-01-07 10:00 make stock: carrot: butter",
+    "2027-01-07 10:00 discard",
+    "2027-01-07 10:00 discard stock,",
+    "2027-01-07 10:00 discard stock: half",
+    "2027-01-07 10:00 discard stock or soup",
     "no equipment",
     "no equipment used but the fryer",
     "no equipment used: fryer",
@@ -105,8 +126,8 @@ fn is_accepted(line: Str) -> Bool {
 }
 
 test "a name that can be given means the same wherever it's used, even if it has keywords" {
-  words =
-    "x or free of contains nothing may contain unknown no declaration use clean for".words().list()
+  words = "x or free of contains nothing may contain unknown no declaration use clean for make discard".words()
+    .list()
   text = "{each(words)}{each("", " of", " contain", " declaration")}{each("", " x")}"
   name = named(text)
   if is_accepted("diets: {text}") or is_accepted("diet {text}: free of x") {
@@ -129,6 +150,8 @@ test "a name that can be given means the same wherever it's used, even if it has
     expect parse_line("menu {text}: x") == :menu(name, [:diet(named("x"))])
     expect parse_line("1970-01-01 00:00 use {text}: {text}") == :use(0, name, [name])
     expect parse_line("1970-01-01 00:00 clean {text}") == :clean(0, name)
+    expect parse_line("1970-01-01 00:00 make {text}") == :make(0, name, none)
+    expect parse_line("1970-01-01 00:00 discard {text}") == :discard(0, [name])
   }
 }
 
