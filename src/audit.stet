@@ -1,5 +1,5 @@
 // Joins the records by their names, into a kitchen and the claims that its menu makes.
-import ./batches
+import ./batches { Batches }
 import ./diets
 import ./equipment { Log }
 import ./findings { Kitchen, Place }
@@ -10,7 +10,7 @@ import ./logs { check_none_used, equipment_logs, has_use, says_none_used }
 import ./menu { MenuClaim, menu_claims }
 import ./network { Link, Network }
 import ./places { Places }
-import ./recipes { circular_recipe, food_links }
+import ./recipes { Cookbook, circular_recipe, food_links }
 import ./records { Mistake, Mistakes, Record }
 
 // `notes` point out gaps in the records, which the verdicts alone wouldn't show.
@@ -70,11 +70,13 @@ pub fn Audit.new(records: [Record]) -> Audit {
   // Each pass looks up names that the passes before it have added.
   terms = Glossary(records)
   food_places = Places(records, terms)
-  batches.check_names(records, food_places)
+  food_batches = Batches(records, food_places)
   claims = menu_claims(records, food_places, terms)
   by_equipment = equipment_logs(records, food_places)
+  cookbook = Cookbook(records)
   links = food_links(records, food_places)
   if circular_recipe(links, food_places) is some(mistake) { fail Mistakes { all: [mistake] } }
+  food_batches.check_on_hand(records, food_places, cookbook)
   check_none_used(records)
 
   if claims.is_empty() { fail Missing.menu }

@@ -251,3 +251,29 @@ test "a name in a batch's list may have a substitute, and be in the log" {
     ["substitute for onion: shallot"],
   ).is_empty()
 }
+
+test "a batch is on hand from its minute through the minute of the next discard" {
+  log: List<Str> = ["09:00 make stock", "12:00 discard stock", "15:00 make stock"]
+  action = each("use pot: rice, stock", "make soup", "make soup: rice, stock or carrot")
+  for clock in ["09:00", "12:00", "15:00", "23:59"] {
+    expect batch_mistakes(log + ["{clock} {action}"]).is_empty()
+  }
+
+  for clock in ["08:59", "12:01", "14:59"] {
+    expect batch_mistakes(log + ["{clock} {action}"])
+      == [`k:14: no batch of "stock" is on hand in that minute`]
+  }
+}
+
+test "a dish needs a batch that's left after the whole log, even if it has a substitute" {
+  others: List<Str> = ["menu stock: free of milk", "substitute for stock: carrot"]
+  expect batch_mistakes(["09:00 make stock", "23:59 discard stock"], others)
+    == [`k:13: no batch of "stock" is left after the whole log`]
+  expect batch_mistakes(["09:00 make stock", "09:00 discard stock"], others).is_empty()
+}
+
+test "a food needn't be on hand after `or`, or for a recipe that isn't followed" {
+  log: List<Str> = ["09:00 make stock", "12:00 discard stock"]
+  expect batch_mistakes(log + [each("13:00 make soup: rice or stock", "13:00 use pot: soup")])
+    .is_empty()
+}

@@ -3,7 +3,7 @@
 import time
 import ./citations { Citation }
 import ./findings { Place }
-import ./network { Link, Minute }
+import ./network { Link, Minute, count_before }
 
 // `foods` are places.
 pub data Use { at: Minute, foods: List<Size>, citation: Citation }
@@ -244,17 +244,6 @@ fn stretches(uses: [Minute], cleanings: [Minute]) -> List<Span> {
 
   sorted = cleanings.sorted()
   uses.map(use => Span { first: count_before(sorted, use), last: count_before(sorted, use + 1) })
-}
-
-fn count_before(sorted: [Minute], minute: Minute) -> Size {
-  proved require every i in 0..sorted.size {
-    every j in i..sorted.size { sorted[i] <= sorted[j] }
-  }
-
-  claim result <= sorted.size
-  claim every i, each in sorted { (each < minute) == (i < result) }
-
-  sorted.partition_point(each => each < minute)
 }
 
 expect stretches([5, 15, 16, 25], [20, 10]) == [0, 1, 1, 2].map(at => Span { first: at, last: at })

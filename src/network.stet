@@ -8,6 +8,17 @@ part proofs/network
 // Minutes since the start of 1970, by the kitchen's own clock.
 pub type Minute = Int
 
+pub fn count_before(sorted: [Minute], minute: Minute) -> Size {
+  proved require every i in 0..sorted.size {
+    every j in i..sorted.size { sorted[i] <= sorted[j] }
+  }
+
+  claim result <= sorted.size
+  claim every i, each in sorted { (each < minute) == (i < result) }
+
+  sorted.partition_point(each => each < minute)
+}
+
 // How an allergen gets from one place to the next.
 pub type Passage =
   | ingredient

@@ -59,6 +59,24 @@ pub spec fn is_linked(record: Record, places: Places, links: [Link]) -> Bool {
   }
 }
 
+// The ingredients of each `recipe` line, by its food's key.
+pub type Cookbook { recipes: Map<Text, List<Ingredient>> }
+
+pub fn Cookbook.new(records: [Record]) -> Cookbook {
+  var recipes = Map<Text, List<Ingredient>>()
+  for record in records {
+    if record.statement is :recipe(name, ingredients) { recipes[name.key] = ingredients }
+  }
+
+  Cookbook { recipes }
+}
+
+// A batch's own list replaces the recipe.
+pub fn Cookbook.ingredients(self, food: Name, list: List<Ingredient>?) -> [Ingredient] {
+  if list is some(own) { return own }
+  @recipes.get(food.key) else panic("every food that's made has a recipe")
+}
+
 // The recipes' links come first, so that a search prefers them.
 pub fn food_links(records: [Record], places: Places) -> List<Link> {
   claim every record in records { is_linked(record, places, result) }
