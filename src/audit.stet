@@ -74,7 +74,7 @@ pub fn Audit.new(records: [Record]) -> Audit {
   claims = menu_claims(records, food_places, terms)
   by_equipment = equipment_logs(records, food_places)
   cookbook = Cookbook(records)
-  links = food_links(records, food_places)
+  links = food_links(records, food_places, cookbook)
   if circular_recipe(links, food_places) is some(mistake) { fail Mistakes { all: [mistake] } }
   food_batches.check_on_hand(records, food_places, cookbook)
   check_none_used(records)

@@ -277,3 +277,13 @@ test "a food needn't be on hand after `or`, or for a recipe that isn't followed"
   expect batch_mistakes(log + [each("13:00 make soup: rice or stock", "13:00 use pot: soup")])
     .is_empty()
 }
+
+test "no food can be made from itself, over all lists and recipes together" {
+  advice = "record an earlier batch under a name of its own"
+  expect batch_mistakes(["09:00 make stock", "10:00 make stock: carrot or stock"])
+    == ["k:12: stock uses stock: {advice}"]
+  expect batch_mistakes(["09:00 make stock: soup", "09:00 make soup"])
+    == ["k:11: stock uses soup uses stock: {advice}"]
+  expect batch_mistakes(["09:00 make soup: rice", "10:00 make stock: soup"])
+    == ["k:12: stock uses soup uses stock: {advice}"]
+}

@@ -26,12 +26,12 @@ fn risks(contents: List<Contents>, links: List<(Size, Size, Passage)>) -> List<(
 
 test "another allergen, or a product that isn't used, leaves a claim supported" {
   contents: List<Contents> = [:recipe, labeled(:contains, "egg"), labeled(:contains, "milk")]
-  expect risks(contents, [(1, 0, :ingredient)]).is_empty()
+  expect risks(contents, [(1, 0, :ingredient(none))]).is_empty()
 }
 
 test "what has no declaration never supports a claim" {
   contents = each(Contents.undeclared, Contents.unrecorded, Contents.uncleaned)
-  expect risks([:recipe, contents], [(1, 0, :ingredient)]) == [(1, :unknown)]
+  expect risks([:recipe, contents], [(1, 0, :ingredient(none))]) == [(1, :unknown)]
   expect risks([contents], []) == [(0, :unknown)]
 }
 
@@ -41,9 +41,9 @@ test "each source is reported once, by its most direct kind of path" {
     (2, 0, :picked_up(1)),
     (3, 0, :substitute),
     (4, 0, :substitute),
-    (1, 0, :ingredient),
-    (4, 1, :ingredient),
-    (5, 1, :ingredient),
+    (1, 0, :ingredient(none)),
+    (4, 1, :ingredient(none)),
+    (5, 1, :ingredient(none)),
   ]
 
   expect risks([:recipe, :recipe, milk, milk, milk, labeled(:may_contain, "milk")], links)

@@ -409,3 +409,27 @@ test "a reader that goes away ends the tool with 141" with scenarios {
     expect process.wait_for_exit(1m) == 141
   })
 }
+
+test "a step into a batch gives the time and cites the make line" with scenarios {
+  with_tool(() => {
+    expect check_without_log("""
+      recipe mash: potato
+      2027-01-06 09:00 make mash: potato, butter or margarine
+      menu mash: free of milk, free of soy
+      """)
+      == unsupported("""
+        UNSUPPORTED mash: free of milk (k:3)
+          contains milk
+            butter is declared: contains milk (pantry:2)
+            -> goes into mash at 2027-01-06 09:00 (k:2)
+
+        UNSUPPORTED mash: free of soy (k:3)
+          contains soy if a substitute is used
+            margarine is declared: contains soy (pantry:3)
+            -> may go into mash in place of butter at 2027-01-06 09:00 (k:2)
+
+        {no_log}
+        2 claims: 0 supported, 2 unsupported
+        """)
+  })
+}

@@ -19,39 +19,41 @@ pub fn count_before(sorted: [Minute], minute: Minute) -> Size {
   sorted.partition_point(each => each < minute)
 }
 
-// How an allergen gets from one place to the next.
+// How an allergen gets from one place to the next. `made` is when a batch took it in, and is none
+// for a recipe that's read without a `make`.
 pub type Passage =
-  | ingredient
-  | alternative(original: Size)  // goes into a recipe in place of one of its ingredients
-  | substitute                   // may stand in for a food anywhere in the kitchen
-  | left_on(Minute)              // from a food to equipment
-  | picked_up(Minute)            // from equipment to a food
+  | ingredient(made: Minute?)
+  | alternative(original: Size, made: Minute?)  // goes in instead of one of the ingredients
+  | substitute                                  // may stand in for a food anywhere in the kitchen
+  | left_on(Minute)                             // from a food to equipment
+  | picked_up(Minute)                           // from equipment to a food
 
 // What a path may pass through. Each of these allows all that the one before it does.
 pub type Reach = ingredients | substitutes | contact
 
 pub table allows(reach: Reach, passage: Passage) -> Bool {
-  _            | :ingredient                    => true
-  :substitutes | :alternative(_) or :substitute => true
-  :contact     | _                              => true
-  _            | _                              => false
+  _            | :ingredient(_)                    => true
+  :substitutes | :alternative(_, _) or :substitute => true
+  :contact     | _                                 => true
+  _            | _                                 => false
 }
 
 // The claims about paths rely on this table, so they would miss a passage that it left out.
 claim every passage: Passage {
   allows(:contact, passage)
     and allows(:substitutes, passage) == (passage is not :left_on(_) | :picked_up(_))
-    and allows(:ingredients, passage) == (passage is :ingredient)
+    and allows(:ingredients, passage) == (passage is :ingredient(_))
 }
 
 pub data Link { from: Size, to: Size, passage: Passage, citation: Citation }
 
 // Returns none for a link of a recipe or a substitute, which holds at all times.
 pub fn Link.time(self) -> Minute? {
-  claim (result is none) == allows(:substitutes, @passage)
+  claim (result is none) == (@passage is :ingredient(none) | :alternative(_, none) | :substitute)
 
   match @passage {
-    :ingredient | :alternative(_) | :substitute => none
+    :ingredient(made) | :alternative(_, made) => made
+    :substitute => none
     :left_on(minute) | :picked_up(minute) => minute
   }
 }

@@ -14,14 +14,18 @@ fn stops(links: [Link], source: Size) -> List<Size>? {
 }
 
 test "ingredients are carried up through nested recipes, and never down" {
-  links = [link(2, 1, :ingredient), link(1, 0, :ingredient), link(0, 3, :ingredient)]
+  links = [
+    link(2, 1, :ingredient(none)),
+    link(1, 0, :ingredient(none)),
+    link(0, 3, :ingredient(none)),
+  ]
   expect stops(links, 2) == [2, 1]
   expect stops(links, 3) is none
   expect all_paths(links, :ingredients).keys() == [0, 1, 2]
 }
 
 test "a search passes only through what its reach allows" {
-  links = [link(1, 0, :substitute), link(2, 0, :alternative(4)), link(3, 0, :picked_up(5))]
+  links = [link(1, 0, :substitute), link(2, 0, :alternative(4, none)), link(3, 0, :picked_up(5))]
   expect all_paths(links, :ingredients).keys() == [0]
   expect all_paths(links, :substitutes).keys() == [0, 1, 2]
   expect all_paths(links, :contact).keys() == [0, 1, 2, 3]
@@ -36,7 +40,7 @@ test "contact goes forward in time, or stays in the same minute" {
 test "a longer path is followed if it allows a later time" {
   links = [
     link(1, 0, :picked_up(10)),
-    link(2, 0, :ingredient),
+    link(2, 0, :ingredient(none)),
     link(1, 2, :picked_up(20)),
     link(3, 1, :left_on(15)),
     link(4, 1, :left_on(5)),
@@ -47,6 +51,6 @@ test "a longer path is followed if it allows a later time" {
 }
 
 test "foods that stand in for each other don't trap the search" {
-  links = [link(1, 0, :ingredient), link(2, 1, :substitute), link(1, 2, :substitute)]
+  links = [link(1, 0, :ingredient(none)), link(2, 1, :substitute), link(1, 2, :substitute)]
   expect stops(links, 2) == [2, 1]
 }

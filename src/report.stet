@@ -129,13 +129,15 @@ table label_words(presence: Presence) -> Str {
 
 fn step_text(kitchen: Kitchen, link: Link) -> Text {
   to = kitchen.places[link.to].name
-  match link.passage {
-    :ingredient => "goes into {to}"
-    :alternative(original) => "may go into {to} in place of {kitchen.places[original].name}"
+  words = match link.passage {
+    :ingredient(_) => "goes into {to}"
+    :alternative(original, _) => "may go into {to} in place of {kitchen.places[original].name}"
     :substitute => "may be used in place of {to}"
-    :left_on(minute) => "may leave traces on {to} at {minute_text(minute)}"
-    :picked_up(minute) => "may pass to {to} at {minute_text(minute)}"
+    :left_on(_) => "may leave traces on {to}"
+    :picked_up(_) => "may pass to {to}"
   }
+
+  if link.time() is some(minute) { "{words} at {minute_text(minute)}" } else { words }
 }
 
 fn minute_text(minute: Minute) -> Text {
