@@ -71,7 +71,7 @@ pub fn Audit.new(records: [Record]) -> Audit {
   terms = Glossary(records)
   food_places = Places(records, terms)
   food_batches = Batches(records, food_places)
-  claims = menu_claims(records, food_places, terms)
+  claims = menu_claims(records, food_places, food_batches, terms)
   by_equipment = equipment_logs(records, food_places)
   cookbook = Cookbook(records)
   links = food_links(records, food_places, cookbook)
@@ -86,7 +86,7 @@ pub fn Audit.new(records: [Record]) -> Audit {
 
   spec of_foods = links
   all_logs = by_equipment.values()
-  kitchen = with_contact(food_places.all, links, all_logs)
+  kitchen = with_contact(food_batches, links, all_logs)
   prove every each in claims {
     if kitchen.supports(each.plate, each.ruled_out) {
       is_safe(records, each.dish.key, each.ruled_out)
@@ -124,18 +124,18 @@ spec fn is_made_of(
 }
 
 // Adds the equipment to the foods' places and links.
-fn with_contact(food_places: [Place], take of_foods: List<Link>, all_logs: [Log]) -> Kitchen {
+fn with_contact(food_batches: Batches, take of_foods: List<Link>, all_logs: [Log]) -> Kitchen {
   claim any links: List<Link> {
-    is_made_of(result, links, food_places, old of_foods, all_logs)
+    is_made_of(result, links, food_batches.places, old of_foods, all_logs)
   }
 
-  var all_places = copy food_places, links = of_foods
+  var all_places = copy food_batches.places, links = of_foods
   for done, log in all_logs {
     invariant every each in all_logs[..done] { each.is_traced(all_places, links) }
 
     log.add_contact(edit all_places, edit links)
   }
 
-  network = Network(all_places.size, links)
+  network = Network(all_places.size, food_batches.route(links))
   Kitchen { places: all_places, network }
 }

@@ -287,3 +287,46 @@ test "no food can be made from itself, over all lists and recipes together" {
   expect batch_mistakes(["09:00 make soup: rice", "10:00 make stock: soup"])
     == ["k:12: stock uses soup uses stock: {advice}"]
 }
+
+// Names the sources that stand against the claim that the dish is free of milk.
+fn milk_in(dish: Str, entries: List<Str>, others: List<Str> = []) -> List<Text> {
+  lines = with_batches(entries, others) + ["menu {dish}: free of milk"]
+  sources(lines.map(line => line[..]))
+}
+
+test "a discarded batch counts against a later one only by way of equipment or another food" {
+  log: List<Str> = ["09:00 make stock: butter", "12:00 discard stock", "13:00 make stock"]
+  expect milk_in("stock", log).is_empty()
+  expect milk_in("stock", log + ["12:00 use pot: stock", "13:00 use pan: stock"]).is_empty()
+  expect milk_in("stock", log + ["12:00 use pot: stock", "13:00 use pot: stock"]) == ["butter"]
+  expect milk_in("stock", log, ["substitute for stock: soup"]) == ["butter"]
+}
+
+test "as its own substitute, a food means its recipe and no discarded batch" {
+  own: List<Str> = [
+    "recipe roux: butter",
+    "substitute for roux: roux",
+    "substitute for stock: stock",
+  ]
+  expect milk_in(
+    "stock",
+    ["09:00 make stock: butter", "12:00 discard stock", "13:00 make stock"],
+    own,
+  ).is_empty()
+  expect milk_in("roux", ["09:00 make roux: rice"], own) == ["butter"]
+}
+
+test "a kitchen-wide substitute is considered wherever a food with batches is named" {
+  substitute: List<Str> = ["substitute for stock: butter"]
+  log: List<Str> = ["07:00 make stock", "08:00 discard stock", "09:00 make stock"]
+  expect milk_in("stock", log, substitute) == ["butter"]
+  expect milk_in("soup", log, substitute) == ["butter"]
+  expect milk_in("soup", log + ["09:00 make soup"], substitute) == ["butter"]
+  expect milk_in("soup", log + ["08:30 make soup: rice or stock"], substitute) == ["butter"]
+  expect milk_in("rice", log + ["07:30 use pot: stock, rice"], substitute) == ["butter"]
+}
+
+test "a recipe with no make takes in no batch that's made later" {
+  expect milk_in("rice", ["09:00 make stock: butter", "08:59 use pot: soup, rice"]).is_empty()
+  expect milk_in("rice", ["09:00 make stock: butter", "09:00 use pot: soup, rice"]) == ["butter"]
+}

@@ -1,4 +1,5 @@
 // Lists the claims that the menu makes, each with its plate and all that it rules out.
+import ./batches { Batches, serving_time }
 import ./citations { Citation }
 import ./diets
 import ./glossary { Glossary, is_ruled_out_by }
@@ -33,21 +34,32 @@ pub spec fn is_listed(record: Record, claims: [MenuClaim]) -> Bool {
 }
 
 // The claim will be checked against its own dish, for all that its words rule out.
-pub spec fn MenuClaim.is_faithful(self, records: [Record], places: Places) -> Bool {
+pub spec fn MenuClaim.is_faithful(
+  self,
+  records: [Record],
+  places: Places,
+  batches: Batches,
+) -> Bool {
   opaque
-  places.by_key.get(@dish.key) == @plate
+  places.by_key.get(@dish.key) is some(food)
+    and batches.place_at(food, serving_time) == @plate
     and is_ruled_out_by(records, @promise, @ruled_out)
     and if @promise is :diet(name) { diets.is_defined(records, name.key) }
 }
 
-pub fn menu_claims(records: [Record], places: Places, glossary: Glossary) -> List<MenuClaim> {
+pub fn menu_claims(
+  records: [Record],
+  places: Places,
+  batches: Batches,
+  glossary: Glossary,
+) -> List<MenuClaim> {
   claim if succeeds {
     every record in records { is_listed(record, result) }
   }
 
   claim if succeeds {
     every each in result {
-      each.is_faithful(glossary.records, places)
+      each.is_faithful(glossary.records, places, batches)
         and any record in records { each.is_made_by(record) }
     }
   }
@@ -67,18 +79,23 @@ pub fn menu_claims(records: [Record], places: Places, glossary: Glossary) -> Lis
     // Without this step, the invariant takes a long search.
     prove done < records.size and record == records[done]
     spec done += 1
-    claims.append(claims_in(record, places, glossary))
+    claims.append(claims_in(record, places, batches, glossary))
     spec added += 1
   })
 
   claims
 }
 
-fn claims_in(record: Record, places: Places, glossary: Glossary) -> List<MenuClaim> {
+fn claims_in(
+  record: Record,
+  places: Places,
+  batches: Batches,
+  glossary: Glossary,
+) -> List<MenuClaim> {
   claim if succeeds { is_listed(record, result) }
   claim if succeeds {
     every each in result {
-      each.is_faithful(glossary.records, places) and each.is_made_by(record)
+      each.is_faithful(glossary.records, places, batches) and each.is_made_by(record)
     }
   }
 
@@ -86,7 +103,7 @@ fn claims_in(record: Record, places: Places, glossary: Glossary) -> List<MenuCla
   promises.map(promise => MenuClaim {
     dish,
     promise,
-    plate: places.of(dish),
+    plate: batches.place_at(places.of(dish), serving_time),
     ruled_out: glossary.ruled_out_by(promise, record.citation),
     citation: record.citation,
   })
