@@ -106,7 +106,14 @@ pub fn Audit.new(records: [Record]) -> Audit {
     }
   }
 
-  Audit { kitchen, claims, notes: equipment.notes(all_logs) }
+  Audit { kitchen, claims, notes: notes(records, food_places, all_logs) }
+}
+
+fn notes(records: [Record], food_places: Places, all_logs: [Log]) -> List<Text> {
+  var all = equipment.notes(all_logs) + batches.notes(records, food_places)
+  has_lists = records.any(record => record.statement is :make(_, _, some(_)))
+  if equipment.dates_note(all_logs, has_lists) is some(note) { all.push(note) }
+  all
 }
 
 // The kitchen has all of `links`, which include the foods' own and those of each log.

@@ -142,3 +142,20 @@ fn Batches.other_ends(self, link: Link) -> List<Size> {
     :left_on(_) => []
   }
 }
+
+// Returns a note for each discard that doesn't count, in the order written.
+pub fn notes(records: [Record], places: Places) -> List<Text> {
+  busy = Set.of(records.filter_map(record => {
+    if record.statement is :make(at, name, _) { (places.of(name), at) } else { none }
+  }))
+
+  records.flat_map(record => {
+    :discard(at, names) = record.statement else return List<Text>()
+    names
+      .map(name => places.of(name))
+      .filter(food => busy.has((food, at)))
+      .map(
+        food => "a discard of {places.all[food].name} doesn't count, as it's in the same minute as a make ({record.citation})"
+      )
+  })
+}

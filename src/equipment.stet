@@ -191,18 +191,17 @@ pub fn notes(logs: [Log]) -> List<Text> {
     return ["no use of equipment is recorded, so no contact was traced"]
   }
 
-  var all = logs.flat_map(log => log.notes())
-  if dates_note(logs) is some(note) { all.push(note) }
-  all
+  logs.flat_map(log => log.notes())
 }
 
 // The records can't show that a recipe changed from one day to the next.
-fn dates_note(logs: [Log]) -> Text? {
+pub fn dates_note(logs: [Log], has_lists: Bool) -> Text? {
   times = logs.flat_map(log => log.uses.map(use => use.at))
   earliest = date_of(try times.min())
   latest = date_of(try times.max())
   if earliest == latest { return none }
-  "uses from {earliest} to {latest} are all read with the same recipes and declarations"
+  exception = if has_lists { ", except for batches with their own ingredients" } else { "" }
+  "uses from {earliest} to {latest} are all read with the same recipes and declarations{exception}"
 }
 
 fn date_of(minute: Minute) -> time.Date { time.date(Moment.from_seconds(minute * 60)) }

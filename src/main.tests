@@ -634,3 +634,118 @@ test "a dish that's all gone is refused" with scenarios {
       == refused(`k:8: no batch of "soup" is left after the whole log`)
   })
 }
+
+test "a discarded batch still counts in the pot that it was in" with scenarios {
+  with_tool(() => {
+    expect check_alone("""
+      allergens: milk
+      product butter: contains milk
+      product carrot: contains nothing
+      product rice: contains nothing
+      recipe stock: carrot
+      equipment: pot, pan
+      2027-01-06 08:00 clean pot
+      2027-01-06 09:00 make stock: carrot, butter
+      2027-01-06 09:00 use pot: stock
+      2027-01-06 22:00 discard stock
+      2027-01-07 08:00 clean pan
+      2027-01-07 09:00 make stock
+      2027-01-07 09:05 use pan: stock
+      2027-01-07 10:00 use pot: rice
+      menu stock: free of milk
+      menu rice: free of milk
+      """)
+      == unsupported("""
+        supported   stock: free of milk (k:15)
+        UNSUPPORTED rice: free of milk (k:16)
+          may contain milk by contact
+            butter is declared: contains milk (k:2)
+            -> goes into stock at 2027-01-06 09:00 (k:8)
+            -> may leave traces on pot at 2027-01-06 09:00 (k:9)
+            -> may pass to rice at 2027-01-07 10:00 (k:14)
+
+        note: uses from 2027-01-06 to 2027-01-07 are all read with the same recipes and declarations, except for batches with their own ingredients
+        2 claims: 1 supported, 1 unsupported
+        """)
+  })
+}
+
+test "a discard in the minute of a make doesn't count, and gets a note" with scenarios {
+  with_tool(() => {
+    expect check_alone("""
+      allergens: milk
+      product butter: contains milk
+      product carrot: contains nothing
+      recipe stock: carrot
+      recipe glaze: carrot
+      no equipment used
+      2027-01-06 09:00 make stock: butter
+      2027-01-06 09:00 make glaze: butter
+      2027-01-07 09:00 discard glaze, stock
+      2027-01-07 09:00 make stock
+      2027-01-07 09:01 make glaze
+      2027-01-07 09:30 make glaze: mirin
+      menu stock: free of milk
+      menu glaze: free of milk
+      """)
+      == unsupported("""
+        UNSUPPORTED stock: free of milk (k:13)
+          contains milk
+            butter is declared: contains milk (k:2)
+            -> goes into stock at 2027-01-06 09:00 (k:7)
+
+        UNSUPPORTED glaze: free of milk (k:14)
+          unknown
+            mirin has no declaration and no recipe (k:12)
+            -> goes into glaze at 2027-01-07 09:30 (k:12)
+
+        note: no use of equipment is recorded, so no contact was traced
+        note: a discard of stock doesn't count, as it's in the same minute as a make (k:9)
+        2 claims: 0 supported, 2 unsupported
+        """)
+  })
+}
+
+test "notes on discards are in the order written, between those on equipment and on dates"
+    with scenarios {
+  with_tool(() => {
+    expect check("""
+      recipe Stock: potato
+      recipe soup: potato
+      equipment: pot, wok
+      2027-01-07 09:00 discard soup, stock
+      2027-01-06 09:00 discard stock, soup
+      2027-01-06 09:00 make stock
+      2027-01-07 09:00 make stock
+      2027-01-07 09:00 make soup
+      2027-01-04 08:00 clean pot
+      2027-01-04 09:00 use pot: potato
+      2027-01-05 09:00 use pot: potato
+      menu soup: free of milk
+      """)
+      == CommandResult {
+        stdout: """
+          supported   soup: free of milk (k:12)
+          note: no use of wok is recorded (k:3)
+          note: a discard of soup doesn't count, as it's in the same minute as a make (k:4)
+          note: a discard of Stock doesn't count, as it's in the same minute as a make (k:4)
+          note: a discard of Stock doesn't count, as it's in the same minute as a make (k:5)
+          note: uses from 2027-01-04 to 2027-01-05 are all read with the same recipes and declarations
+          1 claim: 1 supported, 0 unsupported
+
+          """,
+      }
+  })
+}
+
+test "makes and discards aren't uses of equipment" with scenarios {
+  with_tool(() => {
+    expect check("""
+      recipe mash: potato
+      2027-01-06 09:00 make mash
+      2027-01-07 09:00 discard mash
+      menu potato: free of milk
+      """)
+      == refused(log_needed)
+  })
+}
