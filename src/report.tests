@@ -19,17 +19,25 @@ data Entry { minute: Int, station: Text, foods: List<Int> }  // A cleaning has n
 // `words` are what the report should print for it, and `line` is the record that it should cite.
 data Flow { from: Int, to: Int, is_substitute: Bool, words: Text, line: Text = "" }
 
+// `flows` lead from the batch's ingredients, and have the words of a recipe's.
+data Batch { minute: Int, food: Int, flows: List<Flow>, line: Text }
+data Discard { minute: Int, food: Int }
+
 // What's in a food or on a station, each with the fewest steps by which it got there.
 type Sources = Map<Text, Int>
 
 data World {
   lines: List<Text> = [],
   labels: List<Label?> = [],  // Every product that's declared has one allergen.
-  flows: List<Flow> = [],
+  flows: List<Flow> = [],     // of the recipes
+  swaps: List<Flow> = [],     // of the kitchen-wide substitutes
   log: List<Entry> = [],
+  batches: List<Batch> = [],
+  discards: List<Discard> = [],
 }
 
-fn random_world(seed: u64) -> World {
+// The kitchen may name a food that has none on hand.
+fn careless_world(seed: u64, has_batches: Bool) -> World {
   var rng = random.new(seed), world = World {}
   world.lines = ["allergens: milk, nuts, almond", "group nuts: almond", "equipment: fryer, grill"]
   world.lines.append(["diets: plain", "diet plain: free of milk", "diet plain: free of almond"])
@@ -45,6 +53,7 @@ fn random_world(seed: u64) -> World {
     world.add_entry(Entry { minute: rng.below(minutes), station: stations[rng.below(2)], foods })
   }
 
+  if has_batches { world.add_batches(edit rng) }
   if world.log.all(entry => entry.foods.is_empty()) { world.lines.push("no equipment used") }
   for food in 0..food_count {
     for wording in menu_claims { world.lines.push("menu f{food}: {wording}") }
@@ -52,6 +61,32 @@ fn random_world(seed: u64) -> World {
 
   rng.shuffle(edit world.lines)
   world
+}
+
+fn random_world(seed: u64, has_batches: Bool) -> World {
+  var world = careless_world(seed, has_batches)
+
+  // Leaving out a batch may leave other lines with none on hand, or with nothing to discard.
+  loop {
+    world.discards = world.discards.filter(discard => world.is_batched(discard.food))
+    wrong = world.unstocked_lines()
+    world.lines = world.lines.filter(line => {
+      if line.contains(" discard ") { return world.discards.any(discard => discard.line() == line) }
+      not wrong.has(line) or line.starts_with("menu")
+    })
+
+    count = world.batches.size
+    world.batches.retain(batch => not wrong.has(batch.line))
+    world.log.retain(entry => not wrong.has(entry.line()))
+    if world.batches.size == count {
+      world.lines.retain(line => not wrong.has(line))
+      if world.log.all(entry => entry.foods.is_empty()) {
+        world.lines.push_unique("no equipment used")
+      }
+
+      return world
+    }
+  }
 }
 
 fn World.add_product(edit self, food: Int, edit rng: random.Rng) {
@@ -67,7 +102,38 @@ fn World.add_product(edit self, food: Int, edit rng: random.Rng) {
 }
 
 fn World.add_recipe(edit self, food: Int, edit rng: random.Rng) {
-  var line = "recipe f{food}: ", flows = List<Flow>(), original = 0
+  (list, flows) = random_list(food, edit rng)
+  line = "recipe f{food}: {list}"
+  @flows.append(flows.map(flow => Flow { ..flow, line }))
+  @lines.push(line)
+}
+
+fn World.add_batches(edit self, edit rng: random.Rng) {
+  for food in product_count + 1..food_count {
+    if rng.below(4) == 0 { continue }
+    for _ in 0..1 + rng.below(4) {
+      minute = rng.below(minutes)
+      var line = "{clock(minute)} make f{food}", flows = @flows.filter(flow => flow.to == food)
+      if rng.below(2) == 0 {
+        (list, own) = random_list(food, edit rng)
+        line.add(": {list}")
+        flows = own
+      }
+
+      @batches.push(Batch { minute, food, flows, line })
+      @lines.push(line)
+    }
+
+    for _ in 0..rng.below(4) {
+      discard = Discard { minute: rng.below(minutes), food }
+      @discards.push(discard)
+      @lines.push(discard.line())
+    }
+  }
+}
+
+fn random_list(food: Int, edit rng: random.Rng) -> (Text, List<Flow>) {
+  var line = "", flows = List<Flow>(), original = 0
   for index in 0..1 + rng.below(3) {
     from = rng.below(food)
     is_substitute = index > 0 and rng.below(2) == 0
@@ -86,8 +152,7 @@ fn World.add_recipe(edit self, food: Int, edit rng: random.Rng) {
     flows.push(Flow { from, to: food, is_substitute, words })
   }
 
-  @flows.append(flows.map(flow => Flow { ..flow, line }))
-  @lines.push(line)
+  (line, flows)
 }
 
 // Usually returns one food.
@@ -105,13 +170,17 @@ fn World.add_substitutes(edit self, edit rng: random.Rng) {
   line = "substitute for f{to}: {food_names(substitutes)}"
   words = "may be used in place of f{to}"
   for from in substitutes {
-    @flows.push(Flow { from, to, is_substitute: true, words, line })
+    @swaps.push(Flow { from, to, is_substitute: true, words, line })
   }
 
   @lines.push(line)
 }
 
-fn Entry.time(self) -> Text { "2027-01-07 10:0{@minute}" }
+fn clock(minute: Int) -> Text { "2027-01-07 10:0{minute}" }
+
+fn Discard.line(self) -> Text { "{clock(@minute)} discard f{@food}" }
+
+fn Entry.time(self) -> Text { clock(@minute) }
 
 fn Entry.line(self) -> Text {
   if @foods.is_empty() { return "{@time()} clean {@station}" }
@@ -127,44 +196,145 @@ fn World.is_cleaned_at(self, station: Str, minute: Int) -> Bool {
   @log.has(Entry { minute, station, foods: [] })
 }
 
-fn carry(from: Sources, edit to: Sources) {
-  for source, steps in from { to[source] = min(to.get(source) else steps + 1, steps + 1) }
+fn World.is_batched(self, food: Int) -> Bool { @batches.any(batch => batch.food == food) }
+
+// Returns whether the food is all gone at the end of some minute from `from` up to `to`.
+fn World.is_discarded(self, food: Int, from: Int, to: Int) -> Bool {
+  @discards.any(discard => {
+    discard.food == food
+      and from <= discard.minute < to
+      and not @batches.any(batch => batch.food == food and batch.minute == discard.minute)
+  })
 }
 
-// Returns, for each food, all that's in it.
+// Returns the indexes of the food's batches that are on hand. The plates are served at `minutes`.
+fn World.on_hand(self, food: Int, minute: Int) -> List<Int> {
+  var found = List<Int>()
+  for index, batch in @batches {
+    if batch.food == food
+        and batch.minute <= minute
+        and not @is_discarded(food, batch.minute, minute) {
+      found.push(index)
+    }
+  }
+
+  found
+}
+
+fn World.lacks(self, food: Int, minute: Int) -> Bool {
+  @is_batched(food) and @on_hand(food, minute).is_empty()
+}
+
+// Returns the lines that need a food when there's none on hand.
+fn World.unstocked_lines(self) -> List<Text> {
+  uses = @log.filter(entry => entry.foods.any(food => @lacks(food, entry.minute)))
+  makes = @batches.filter(batch => {
+    batch.flows.any(flow => not flow.is_substitute and @lacks(flow.from, batch.minute))
+  })
+
+  var lines = uses.map(entry => entry.line()) + makes.map(batch => batch.line)
+  for food in 0..food_count {
+    if @lacks(food, minutes) {
+      lines.append(menu_claims.map(wording => "menu f{food}: {wording}"))
+    }
+  }
+
+  lines
+}
+
+fn merge(from: Sources, edit to: Sources, more: Int = 0) {
+  for source, steps in from {
+    to[source] = min(to.get(source) else steps + more, steps + more)
+  }
+}
+
+fn carry(from: Sources, edit to: Sources) { merge(from, edit to, 1) }
+
+// What's in each thing so far. Every batch is kept by itself.
+data Day {
+  foods: List<Sources>,      // each product, and each recipe as it's written
+  stand_ins: List<Sources>,  // what each food's kitchen-wide substitutes bring
+  batches: List<Sources>,
+  residue: Map<Text, Sources>,
+}
+
+// Returns what's in all that the food's name means in this minute.
+fn World.named(self, day: Day, food: Int, minute: Int) -> Sources {
+  var all = day.stand_ins[food]
+  on_hand = @on_hand(food, minute)
+  if on_hand.is_empty() { merge(day.foods[food], edit all) }
+  for index in on_hand { merge(day.batches[index], edit all) }
+  all
+}
+
+// The same, when the time isn't known.
+fn World.named_untimed(self, day: Day, food: Int, with_batches: Bool = true) -> Sources {
+  var all = day.stand_ins[food]
+  merge(day.foods[food], edit all)
+  for index, batch in @batches {
+    if with_batches and batch.food == food { merge(day.batches[index], edit all) }
+  }
+
+  all
+}
+
+fn World.cook(self, edit day: Day, minute: Int, with_substitutes: Bool) {
+  for flow in @flows {
+    if with_substitutes or not flow.is_substitute {
+      carry(@named_untimed(day, flow.from), edit day.foods[flow.to])
+    }
+  }
+
+  for flow in @swaps {
+    if with_substitutes {
+      carry(@named_untimed(day, flow.from, flow.from != flow.to), edit day.stand_ins[flow.to])
+    }
+  }
+
+  for index, batch in @batches {
+    for flow in batch.flows {
+      if batch.minute == minute and (with_substitutes or not flow.is_substitute) {
+        carry(@named(day, flow.from, minute), edit day.batches[index])
+      }
+    }
+  }
+}
+
+fn World.touch(self, edit day: Day, entry: Entry) {
+  for food in entry.foods {
+    carry(@named(day, food, entry.minute), edit day.residue.get_or_insert(entry.station, Map()))
+    left = day.residue[entry.station]
+    if not @is_batched(food) { carry(left, edit day.foods[food]) }
+    for index in @on_hand(food, entry.minute) { carry(left, edit day.batches[index]) }
+  }
+}
+
+// Returns, for each food, all that's in it when it's served.
 fn World.carried(self, with_substitutes: Bool, with_contact: Bool) -> List<Sources> {
-  var foods = List.filled_by(food_count, food => Map.of_pairs([("f{food}", 0)]))
-  var residue = Map.of(stations, station => (station, Map.of_pairs([(station, 0)])))
+  var day = Day {
+    foods: List.filled_by(food_count, food => Map.of_pairs([("f{food}", 0)])),
+    stand_ins: List.filled(food_count, Map<Text, Int>()),
+    batches: List.filled(@batches.size, Map<Text, Int>()),
+    residue: Map.of(stations, station => (station, Map.of_pairs([(station, 0)]))),
+  }
 
   // A minute's uses are played both before its cleanings and after them.
   for half in 0..2 * minutes {
     minute = half / 2
     now = @log.filter(entry => with_contact and entry.minute == minute)
-    for station, edit left in residue {
+    for station, edit left in day.residue {
       if half % 2 == 1 and @is_cleaned_at(station, minute) { left = Map() }
     }
 
     loop {
-      before = (copy foods, copy residue)
-      for flow in @flows {
-        if with_substitutes or not flow.is_substitute {
-          carry(copy foods[flow.from], edit foods[flow.to])
-        }
-      }
-
-      for entry in now {
-        edit left = residue.get_or_insert(entry.station, Map())
-        for food in entry.foods {
-          carry(foods[food], edit left)
-          carry(left, edit foods[food])
-        }
-      }
-
-      if before.0 == foods and before.1 == residue { break }
+      before = copy day
+      @cook(edit day, minute, with_substitutes)
+      for entry in now { @touch(edit day, entry) }
+      if before == day { break }
     }
   }
 
-  foods
+  List.filled_by(food_count, food => @named(day, food, minutes))
 }
 
 // A label can only stand against one of the diet's two allergens.
@@ -194,6 +364,7 @@ fn World.expected(self) -> List<Text> {
   touched = @carried(with_substitutes: true, with_contact: true)
   var lines = List<Text>()
   for dish in 0..food_count {
+    if @lacks(dish, minutes) { continue }
     for wording in menu_claims {
       var reasons = List<Text>()
       for station in stations {
@@ -251,23 +422,51 @@ fn summary(report_text: Str) -> List<Text> {
 }
 
 test "every verdict, source, risk and total agrees with the model" {
+  set_time_limit(120s)
+  has_batches = each(false, true)
   for seed in 0..1000 {
-    world = random_world(u64(seed))
+    world = random_world(u64(seed), has_batches)
     report_text = report_on(world.lines.join("\n"))
     expected = world.expected()
     expect summary(report_text) == expected
+    total = world.lines.count(line => line.starts_with("menu"))
     supported = expected.count(line => line.ends_with(" is supported"))
     expect report_text.ends_with(
-      "\n36 claims: {supported} supported, {36 - supported} unsupported\n"
+      "\n{total} claims: {supported} supported, {total - supported} unsupported\n"
     )
+  }
+}
+
+test "the lines that are refused are just those that name a food with none on hand" {
+  for seed in 0..1000 {
+    world = careless_world(u64(seed), true)
+    var refused = List<Text>()
+    _ = report_on(world.lines.join("\n")) catch records.Mistakes(mistakes) {
+      refused = mistakes.all.map(mistake => world.lines[mistake.citation.line - 1])
+    }
+
+    expect refused.sorted() == world.unstocked_lines().sorted()
   }
 }
 
 // A line of the report, without its citation, and the record that it cites.
 data Cited { words: Text, record: Text }
 
+// How a path got into the food that it's in. It's `timed` if that was by a `make` or a `use`.
+type Arrival = written | timed | swapped
+
 // `kind` is 0 for a path of ingredients, 1 if it has a substitute, and 2 if it has contact.
-data Trail { place: Text, minute: Int = -1, kind: Int = 0 }
+data Trail { place: Text, minute: Int = -1, kind: Int = 0, arrival: Arrival = :written }
+
+// Returns whether the food's name in this minute means what the path has got into.
+fn World.is_named(self, trail: Trail, food: Int, minute: Int) -> Bool {
+  if trail.place != "f{food}" or minute < trail.minute { return false }
+  match trail.arrival {
+    :written => @on_hand(food, minute).is_empty()
+    :timed => not @is_discarded(food, trail.minute, minute)
+    :swapped => true
+  }
+}
 
 fn World.cited(self, printed: Str) -> Cited {
   (words, number) = printed.trim().trim_prefix("-> ").trim_suffix(")").cut_text(" (k:")
@@ -277,17 +476,28 @@ fn World.cited(self, printed: Str) -> Cited {
 
 // Returns where a printed step leads, or none unless the record that it cites allows that step now.
 fn World.follow(self, trail: Trail, step: Cited) -> Trail? {
-  for flow in @flows {
+  for flow in @flows + @swaps {
     if "f{flow.from}" == trail.place and step == Cited { words: flow.words, record: flow.line } {
       kind = max(trail.kind, if flow.is_substitute { 1 } else { 0 })
-      return Trail { ..trail, place: "f{flow.to}", kind }
+      arrival: Arrival = if @swaps.has(flow) { :swapped } else { :written }
+      return Trail { ..trail, place: "f{flow.to}", kind, arrival }
+    }
+  }
+
+  for batch in @batches {
+    for flow in batch.flows {
+      if @is_named(trail, flow.from, batch.minute)
+          and step == Cited { words: "{flow.words} at {clock(batch.minute)}", record: batch.line } {
+        kind = max(trail.kind, if flow.is_substitute { 1 } else { 0 })
+        return Trail { place: "f{batch.food}", minute: batch.minute, kind, arrival: :timed }
+      }
     }
   }
 
   for entry in @log {
     if entry.line() != step.record or entry.minute < trail.minute { continue }
     for food in entry.foods {
-      if trail.place == "f{food}"
+      if @is_named(trail, food, entry.minute)
           and step.words == "may leave traces on {entry.station} at {entry.time()}" {
         return Trail { place: entry.station, minute: entry.minute, kind: 2 }
       }
@@ -297,7 +507,7 @@ fn World.follow(self, trail: Trail, step: Cited) -> Trail? {
           if @is_cleaned_at(entry.station, minute) { return none }
         }
 
-        return Trail { place: "f{food}", minute: entry.minute, kind: 2 }
+        return Trail { place: "f{food}", minute: entry.minute, kind: 2, arrival: :timed }
       }
     }
   }
@@ -322,7 +532,7 @@ fn expect_source(source: Cited) {
 
 // `printed` has the source's line, and then the steps. `by_kind` has what's in the dish by each
 // kind of path.
-fn World.expect_path(self, printed: [Str], dish: Str, by_kind: [Sources]) {
+fn World.expect_path(self, printed: [Str], dish: Int, by_kind: [Sources]) {
   source = @cited(printed[0])
   expect_source(source)
   name = source.words.cut(' ').0
@@ -331,15 +541,17 @@ fn World.expect_path(self, printed: [Str], dish: Str, by_kind: [Sources]) {
     trail = @follow(trail, @cited(step)) else panic("no record allows this: {step}")
   }
 
-  expect trail.place == dish
+  expect @is_named(trail, dish, minutes)
   expect by_kind.find_where(sources => sources.has(name)) == trail.kind
   expect by_kind[trail.kind].get(name) == printed.size - 1
 }
 
 test "every printed path is a shortest one of its kind, and cites the records that allow it" {
+  set_time_limit(120s)
+  has_batches = each(false, true)
   var longest = 0
   for seed in 0..1000 {
-    world = random_world(u64(seed))
+    world = random_world(u64(seed), has_batches)
     by_kind = [world.carried(false, false), world.carried(true, false), world.carried(true, true)]
     report_text = report_on(world.lines.join("\n"))
     printed = report_text.lines()
@@ -353,7 +565,7 @@ test "every printed path is a shortest one of its kind, and cites the records th
       } else if line.starts_with("  ") and not line.starts_with("    ") {
         rest = printed[index + 1..]
         size = rest.find_where(next => not next.starts_with("    ")) else rest.size
-        world.expect_path(rest[..size], "f{dish}", by_kind.map(carried => carried[dish]))
+        world.expect_path(rest[..size], dish, by_kind.map(carried => carried[dish]))
         longest = max(longest, size - 1)
       }
     }
@@ -440,8 +652,10 @@ fn verdicts(report_text: Str) -> List<Bool> {
 }
 
 test "no misspelled word makes a claim look supported" {
+  set_time_limit(120s)
+  has_batches = each(false, true)
   for seed in 0..40 {
-    world = random_world(u64(seed))
+    world = random_world(u64(seed), has_batches)
     as_meant = verdicts(report_on(world.lines.join("\n")))
     for index, line in world.lines {
       for word in line.split_in(ascii_set(" ,:;")) {
@@ -459,10 +673,11 @@ test "no misspelled word makes a claim look supported" {
 
 test "damaged records are checked or refused, and never crash the program" (
   seed: u64,
+  has_batches: Bool,
   position: u16,
   replacement: Char?,
 ) {
-  var chars = random_world(seed).lines.join("\n").char_list()
+  var chars = random_world(seed, has_batches).lines.join("\n").char_list()
   index = Int(position) % chars.size
   if replacement is some(char) { chars[index] = char } else { chars.truncate(index) }
   _ = report_on(chars.map(char => "{char}").join("")) catch e {
