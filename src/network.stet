@@ -58,7 +58,28 @@ pub fn Link.time(self) -> Minute? {
   }
 }
 
-pub type Network { pub readonly links_into: List<List<Link>> }
+// All that a search needs of a link. A month's log has far more links than fit in the processor's
+// cache, and each claim may search them all, so this is kept small.
+data Step { from: Size, time: Minute?, needs: Reach }
+
+fn Link.step(self) -> Step {
+  claim result.from == @from and result.time == @time()
+  claim every reach: Reach { (Int(result.needs) <= Int(reach)) == allows(reach, @passage) }
+
+  needs: Reach = match @passage {
+    :ingredient(_) => :ingredients
+    :alternative(_, _) | :substitute => :substitutes
+    :left_on(_) | :picked_up(_) => :contact
+  }
+
+  Step { from: @from, time: @time(), needs }
+}
+
+pub type Network { pub readonly links_into: List<List<Link>>, steps_into: List<List<Step>> }
+  claim @steps_into.size == @links_into.size and every place, links in @links_into {
+    @steps_into[place].size == links.size
+      and every index, link in links { @steps_into[place][index] == link.step() }
+  }
   claim every place, links in @links_into {
     every link in links { link.to == place and link.from < @links_into.size }
   }
@@ -72,7 +93,8 @@ pub fn Network.new(place_count: Size, links: [Link]) -> Network {
   var links_into = List.filled(place_count, List<Link>())
   for link in links { links_into[link.to].push(link) }
 
-  Network { links_into }
+  steps_into = links_into.map(into => into.map(link => link.step()))
+  Network { links_into, steps_into }
 }
 
 pub spec fn Network.has(self, link: Link) -> Bool {
@@ -102,13 +124,13 @@ data Visit {
   distance: ProofOnly<Int>,  // how many links lead on to the plate
 }
 
-// The next link toward the plate, and the index of the visit that it leads to.
-data Onward { link: Link, visit: Size }
+// The index of the next visit toward the plate, and that of the link among those into its place.
+data Onward { visit: Size, link: Size }
 
 // Returns the time by which something has to be at the link's start, in order to be at its end by
 // `deadline`. Returns none if the link comes too late.
-fn deadline_before(link: Link, deadline: Minute) -> Minute? {
-  time = link.time() else return deadline
+fn deadline_before(link_time: Minute?, deadline: Minute) -> Minute? {
+  time = link_time else return deadline
   if time <= deadline { time } else { none }
 }
 
@@ -127,7 +149,7 @@ fn Network.search(self, plate: Size, reach: Reach) -> List<Visit> {
   var visits: List<Visit> = [
     Visit { place: plate, deadline: Int.max_value(), onward: none, distance: proof_only(0) },
   ]
-  var deadlines = Map<Size, Minute>()
+  var deadlines: List<Minute?> = List.filled(@links_into.size, none)
   deadlines[plate] = Int.max_value()
 
   var next = 0
@@ -144,23 +166,25 @@ fn Network.search(self, plate: Size, reach: Reach) -> List<Visit> {
     }
 
     visit = visits[next]
-    for done, link in @links_into[visit.place] {
+    for done, step in @steps_into[visit.place] {
       invariant every at in 0..visits.size { @is_linked(visits, at, plate, reach) }
-      invariant every place, deadline in deadlines {
-        any each in visits { each.place == place and each.deadline >= deadline }
+      invariant every place, known in deadlines {
+        if known is some(deadline) {
+          any each in visits { each.place == place and each.deadline >= deadline }
+        }
       }
 
       invariant every each in @links_into[visit.place][..done] {
         is_followed(visits, visit, each, reach)
       }
 
-      if not allows(reach, link.passage) { continue }
-      deadline = deadline_before(link, visit.deadline) else continue
-      if deadlines.get(link.from) is some(known) and known >= deadline { continue }
-      deadlines[link.from] = deadline
-      onward = Onward { link, visit: next }
+      if Int(step.needs) > Int(reach) { continue }
+      deadline = deadline_before(step.time, visit.deadline) else continue
+      if deadlines[step.from] is some(known) and known >= deadline { continue }
+      deadlines[step.from] = deadline
+      onward = Onward { visit: next, link: done }
       visits.push(Visit {
-        place: link.from,
+        place: step.from,
         deadline,
         onward,
         distance: proof_only(visit.distance + 1),
@@ -243,8 +267,8 @@ fn Network.path_from(self, visits: [Visit], start: Size, plate: Size, reach: Rea
       if link.time() is some(time) { time <= visits[at].deadline }
     }
 
-    path.push(onward.link)
     at = onward.visit
+    path.push(@links_into[visits[at].place][onward.link])
   }
 
   path

@@ -48,3 +48,34 @@ lines += [f"{at(n + 2)} use e{rng.randrange(20)}: r{n % 2000}" for n in range(50
 lines += [f"menu r{n}: free of milk, free of egg" for n in range(100)]
 report = check("busy", lines, "200 claims: 100 supported, 100 unsupported")
 assert report.count("may contain milk by contact") == 100
+
+
+# For a month, 350 foods are made, used and discarded daily. Only the first day's f0 has butter, and
+# every food is made from f0 in the end. The last day's batches are left for the menu.
+def month(is_cleaned_daily):
+    rng = random.Random(2)
+    lines = base + [f"product p{n}: contains nothing" for n in range(200)]
+    lines += [f"equipment: e{n}" for n in range(20)] + ["recipe f0: p0"]
+    for n in range(1, 350):
+        names = [f"p{p}" for p in rng.sample(range(200), 4)] + [f"f{rng.randrange(n)}" for _ in range(2)]
+        lines.append(f"recipe f{n}: " + ", ".join(names))
+    for day in range(31):
+        start = day * 24 * 60
+        if is_cleaned_daily or day == 0:
+            lines += [f"{at(start)} clean e{n}" for n in range(20)]
+        for n in range(350):
+            lines.append(f"{at(start + 300 + 2 * n)} make f{n}" + (": butter" if day == n == 0 else ""))
+            lines.append(f"{at(start + 301 + 2 * n)} use e{rng.randrange(20)}: f{n}")
+            if day < 30:
+                lines.append(f"{at(start + 1400)} discard f{n}")
+    return lines + [f"menu f{n}: free of milk, free of egg" for n in range(50, 350)]
+
+
+check("month", month(True) + ["menu butter: free of milk"], "601 claims: 600 supported, 1 unsupported")
+report = check("month uncleaned", month(False), "600 claims: 300 supported, 300 unsupported")
+assert report.count("may contain milk by contact") == 300
+
+# As a kitchen-wide substitute, a food means all of the month's batches.
+lines = month(True) + [f"substitute for f{n}: f{(n + 1) % 350}" for n in range(350)]
+report = check("month with substitutes", lines, "600 claims: 300 supported, 300 unsupported")
+assert report.count("contains milk if a substitute is used") == 300

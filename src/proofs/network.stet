@@ -10,11 +10,11 @@ spec fn Network.is_linked(self, visits: [Visit], at: Int, plate: Size, reach: Re
       none => visits[at].place == plate and visits[at].distance == 0
       some(onward) => onward.visit < at
         and visits[at].distance == visits[onward.visit].distance + 1
-        and @has(onward.link)
-        and allows(reach, onward.link.passage)
-        and onward.link.from == visits[at].place
-        and onward.link.to == visits[onward.visit].place
-        and deadline_before(onward.link, visits[onward.visit].deadline) == visits[at].deadline
+        and @links_into.get(visits[onward.visit].place) is some(links)
+        and links.get(onward.link) is some(link)
+        and allows(reach, link.passage)
+        and link.from == visits[at].place
+        and deadline_before(link.time(), visits[onward.visit].deadline) == visits[at].deadline
     }
 }
 
@@ -32,7 +32,8 @@ spec fn is_found(visits: [Visit], place: Size, deadline: Minute, distance: Int) 
 
 // If the link can be followed back from this visit, its start has been found no farther away.
 spec fn is_followed(visits: [Visit], visit: Visit, link: Link, reach: Reach) -> Bool {
-  if allows(reach, link.passage) and deadline_before(link, visit.deadline) is some(deadline) {
+  if allows(reach, link.passage)
+      and deadline_before(link.time(), visit.deadline) is some(deadline) {
     is_found(visits, link.from, deadline, visit.distance + 1)
   } else {
     true
