@@ -2,7 +2,7 @@
 import ./batches { Batches }
 import ./diets
 import ./equipment { Log }
-import ./findings { Kitchen, Place }
+import ./findings { Kitchen }
 import ./foods { has_no_stray }
 import ./glossary { Glossary, is_ruled_out_by }
 import ./harm { Built, is_safe }
@@ -49,6 +49,11 @@ pub fn Audit.new(records: [Record]) -> Audit {
     every record in records { has_no_stray(records, record.statement) }
   }
 
+  // Nothing is used, made into something or served unless some of it is on hand.
+  claim if succeeds {
+    every record in records { batches.is_supplied(records, record.statement) }
+  }
+
   // Wherever a diet is named, a `diets` line and a `diet` line both spell it that way. So no one
   // line can bring in a diet by misspelling another.
   claim if succeeds {
@@ -93,12 +98,24 @@ pub fn Audit.new(records: [Record]) -> Audit {
     }
   } by {
     prove every all_links: List<Link> {
-      if is_made_of(kitchen, all_links, food_places.all, of_foods, all_logs) {
+      if is_made_of(kitchen, all_links, food_batches, of_foods, all_logs) {
         is_safe(records, each.dish.key, each.ruled_out)
       }
     } by {
+      recipes.batches_stay_linked(records, food_places, of_foods, all_links)
+      prove food_places.all.is_prefix_of(kitchen.places)
+      prove every record in records { recipes.is_linked(record, food_places, all_links) }
+      prove food_places.by_key.get(each.dish.key) is some(food)
+        and food_batches.place_at(food, batches.serving_time) == each.plate
       harm.supported_is_safe(
-        Built { records, foods: food_places, logs: by_equipment, links: all_links, kitchen },
+        Built {
+          records,
+          foods: food_places,
+          batches: food_batches,
+          logs: by_equipment,
+          links: all_links,
+          kitchen,
+        },
         each.dish.key,
         each.plate,
         each.ruled_out,
@@ -120,20 +137,20 @@ fn notes(records: [Record], food_places: Places, all_logs: [Log]) -> List<Text> 
 spec fn is_made_of(
   kitchen: Kitchen,
   links: [Link],
-  food_places: [Place],
+  food_batches: Batches,
   of_foods: [Link],
   all_logs: [Log],
 ) -> Bool {
-  food_places.is_prefix_of(kitchen.places)
+  food_batches.places.is_prefix_of(kitchen.places)
     and of_foods.is_prefix_of(links)
     and (every log in all_logs { log.is_traced(kitchen.places, links) })
-    and every link in links { kitchen.network.has(link) }
+    and food_batches.are_routed(links, kitchen.network)
 }
 
 // Adds the equipment to the foods' places and links.
 fn with_contact(food_batches: Batches, take of_foods: List<Link>, all_logs: [Log]) -> Kitchen {
   claim any links: List<Link> {
-    is_made_of(result, links, food_batches.places, old of_foods, all_logs)
+    is_made_of(result, links, food_batches, old of_foods, all_logs)
   }
 
   var all_places = copy food_batches.places, links = of_foods

@@ -7,19 +7,79 @@
 // always named together and they go together, so nothing needs to tell them apart.
 import ./citations { Citation }
 import ./findings { Place }
-import ./network { Link, Minute, count_before }
+import ./network { Link, Minute, Network, count_before }
 import ./places { Places }
-import ./recipes { Cookbook }
-import ./records { Mistake, Name, Record, check_each }
+import ./recipes { Cookbook, is_in_batch }
+import ./records { Ingredient, Mistake, Name, Record, Statement, check_each }
+
+part proofs/batches
 
 // Every plate is served after the whole log.
 pub const serving_time: Minute = Int.max_value()
 
+pub spec fn is_made(records: [Record], food: Text, at: Minute) -> Bool {
+  any record in records {
+    record.statement is :make(minute, name, _) and minute == at and name.key == food
+  }
+}
+
+spec fn is_discarded(records: [Record], food: Text, at: Minute) -> Bool {
+  any record in records {
+    record.statement is :discard(minute, names)
+      and minute == at
+      and any name in names { name.key == food }
+  }
+}
+
+pub spec fn has_batches(records: [Record], food: Text) -> Bool {
+  any at: Minute { is_made(records, food, at) }
+}
+
+// A discard that counts comes in the minute `from` or later, and before the minute `to`.
+pub spec fn is_gone(records: [Record], food: Text, from: Minute, to: Minute) -> Bool {
+  any at: Minute {
+    from <= at < to and is_discarded(records, food, at) and not is_made(records, food, at)
+  }
+}
+
+// A batch of the food is made in the minute `made`, and is on hand in the minute `at`.
+pub spec fn is_on_hand(records: [Record], food: Text, made: Minute, at: Minute) -> Bool {
+  is_made(records, food, made) and made <= at and not is_gone(records, food, made, at)
+}
+
+pub spec fn has_any_on_hand(records: [Record], food: Text, at: Minute) -> Bool {
+  any made: Minute { is_on_hand(records, food, made, at) }
+}
+
+spec fn is_available(records: [Record], food: Text, at: Minute) -> Bool {
+  not has_batches(records, food) or has_any_on_hand(records, food, at)
+}
+
+// No food that the statement needs has batches without one on hand.
+pub spec fn is_supplied(records: [Record], statement: Statement) -> Bool {
+  match statement {
+    :use(at, _, names) => every name in names { is_available(records, name.key, at) }
+    :make(at, _, _) => every each: Ingredient {
+      if is_in_batch(records, statement, each) { is_available(records, each.name.key, at) }
+    }
+    :menu(dish, _) => is_available(records, dish.key, serving_time)
+    else => true
+  }
+}
+
 // When one food is made, and its discards that count. Both are in order. The places of its lots
 // come right after `recipe_place`.
 type Shelf { makes: List<Minute>, discards: List<Minute>, recipe_place: Size }
+  claim is_in_order(@makes) and is_in_order(@discards) and @recipe_place <= 1 << 48
 
 fn Shelf.new(makes: [Minute], discards: [Minute], recipe_place: Size) -> Shelf {
+  proved require recipe_place <= 1 << 48
+
+  claim every at: Minute {
+    result.makes.has(at) == makes.has(at)
+      and result.discards.has(at) == (discards.has(at) and not makes.has(at))
+  }
+
   busy = Set.of(makes)
   counted = discards.filter(at => not busy.has(at))
   Shelf { makes: makes.sorted(), discards: counted.sorted(), recipe_place }
@@ -27,10 +87,27 @@ fn Shelf.new(makes: [Minute], discards: [Minute], recipe_place: Size) -> Shelf {
 
 fn Shelf.place_count(self) -> Size { @discards.size + 2 }
 
+fn Shelf.all_places(self) -> List<Size> {
+  claim every place: Size {
+    result.has(place) == (@recipe_place <= place < @recipe_place + @place_count())
+  }
+
+  var all = List<Size>()
+  for place in @recipe_place..@recipe_place + @place_count() {
+    invariant every each: Size { all.has(each) == (@recipe_place <= each < place) }
+
+    all.push(place)
+  }
+
+  all
+}
+
 // A lot lasts through the minute of its discard.
 fn Shelf.lot(self, at: Minute) -> Size { @recipe_place + 1 + count_before(@discards, at) }
 
 fn Shelf.is_stocked(self, at: Minute) -> Bool {
+  claim result == any made in @makes { made <= at and not @is_emptied(made, at) }
+
   made = @makes.partition_point(each => each <= at)
   made > 0 and @lot(@makes[made - 1]) == @lot(at)
 }
@@ -41,18 +118,40 @@ pub type Batches {
 }
 
 pub fn Batches.new(records: [Record], places: Places) -> Batches {
-  var makes = Map<Text, List<Minute>>(), discards = Map<Text, List<Minute>>()
-  for record in records {
-    match record.statement {
-      :make(at, name, _) => makes.get_or_insert(name.key, []).push(at)
-      :discard(at, names) => for name in names { discards.get_or_insert(name.key, []).push(at) }
-      else => {}
-    }
+  claim if succeeds {
+    result.agrees_with(records, places) and places.all.is_prefix_of(result.places)
   }
 
-  check_each(records, record => check_names(record, places, makes))
+  makes = make_times(records)
+  discards = discard_times(records)
+
+  // A record that has a mistake is done, but hasn't passed.
+  spec var done = 0
+  spec var passed = 0
+  check_each(records, record => {
+    invariant passed <= done <= records.size
+      and if passed == done {
+        every earlier in records[..done] {
+          if earlier.statement is :make(_, name, _) { is_recipe(places, name.key) }
+        }
+      }
+
+    prove done < records.size and record == records[done]
+    spec done += 1
+    check_names(record, places, makes)
+    spec passed += 1
+  })
+
+  prove passed == done
+  prove every key, _ in makes { is_recipe(places, key) }
   var shelves = Map<Size, Shelf>(), all = copy places.all
   for key, times in makes {
+    invariant places.all.is_prefix_of(all)
+    invariant every other, place in places.by_key {
+      shelves.has(place) == (makes.has(other) and not _rest.has(other))
+        and if shelves.get(place) is some(shelf) { shelf.agrees_with(records, other) }
+    }
+
     food = places.by_key[key]
     shelf = Shelf(times, discards.get(key) else [], all.size)
     all.grow_by(shelf.place_count(), places.all[food])
@@ -62,8 +161,65 @@ pub fn Batches.new(records: [Record], places: Places) -> Batches {
   Batches { shelves, places: all }
 }
 
+fn make_times(records: [Record]) -> Map<Text, List<Minute>> {
+  claim every food: Text { result.has(food) == has_batches(records, food) }
+  claim every food: Text {
+    every at: Minute { is_made(records, food, at) == is_listed(result, food, at) }
+  }
+
+  var times = Map<Text, List<Minute>>()
+  for done, record in records {
+    invariant every food, _ in times { has_batches(records, food) }
+    invariant every food: Text {
+      every at: Minute {
+        is_made(records[..done], food, at) == is_listed(times, food, at)
+      }
+    }
+
+    :make(at, name, _) = record.statement else continue
+    prove is_made(records, name.key, at)
+    times.get_or_insert(name.key, []).push(at)
+  }
+
+  times
+}
+
+fn discard_times(records: [Record]) -> Map<Text, List<Minute>> {
+  claim every food: Text {
+    every at: Minute {
+      is_discarded(records, food, at) == is_listed(result, food, at)
+    }
+  }
+
+  var times = Map<Text, List<Minute>>()
+  for done, record in records {
+    invariant every food: Text {
+      every at: Minute {
+        is_discarded(records[..done], food, at) == is_listed(times, food, at)
+      }
+    }
+
+    :discard(minute, names) = record.statement else continue
+    for count, name in names {
+      invariant every food: Text {
+        every at: Minute {
+          is_listed(times, food, at)
+            == (is_discarded(records[..done], food, at)
+              or (at == minute and any each in names[..count] { each.key == food }))
+        }
+      }
+
+      times.get_or_insert(name.key, []).push(minute)
+    }
+  }
+
+  times
+}
+
 // If such a name were misspelled and passed over, the real food would miss a batch.
 fn check_names(record: Record, places: Places, makes: Map<Text, List<Minute>>) {
+  claim if succeeds and record.statement is :make(_, name, _) { is_recipe(places, name.key) }
+
   citation = record.citation
   match record.statement {
     :make(_, name, _) if not places.has_recipe(name) => fail Mistake {
@@ -82,10 +238,32 @@ fn check_names(record: Record, places: Places, makes: Map<Text, List<Minute>>) {
 // A line that names a food when there's none of it shows that a `make` is missing or mistimed, and
 // nothing says what was in that batch.
 pub fn Batches.check_on_hand(self, records: [Record], places: Places, cookbook: Cookbook) {
-  check_each(records, record => @check_line(record, places, cookbook))
+  proved require @agrees_with(records, places) and cookbook.records == records
+
+  claim succeeds == every record in records { is_supplied(records, record.statement) }
+
+  // A record that has a mistake is done, but hasn't passed.
+  spec var done = 0
+  spec var passed = 0
+  check_each(records, record => {
+    invariant passed <= done <= records.size
+      and (passed == done)
+        == every earlier in records[..done] { is_supplied(records, earlier.statement) }
+
+    prove done < records.size and record == records[done]
+    spec done += 1
+    @check_line(record, places, cookbook)
+    spec passed += 1
+  })
+
+  prove passed == done
 }
 
 fn Batches.check_line(self, record: Record, places: Places, cookbook: Cookbook) {
+  claim if @agrees_with(cookbook.records, places) {
+    succeeds == is_supplied(cookbook.records, record.statement)
+  }
+
   citation = record.citation
   match record.statement {
     :use(at, _, names) => for name in names { @check_food(name, at, citation, places) }
@@ -98,6 +276,10 @@ fn Batches.check_line(self, record: Record, places: Places, cookbook: Cookbook) 
 }
 
 fn Batches.check_food(self, name: Name, at: Minute, citation: Citation, places: Places) {
+  claim every records: List<Record> {
+    if @agrees_with(records, places) { succeeds == is_available(records, name.key, at) }
+  }
+
   if @shelves.get(places.of(name)) is some(shelf) and not shelf.is_stocked(at) {
     when = if at == serving_time { "left after the whole log" } else { "on hand in that minute" }
     fail Mistake { citation, message: "no batch of \"{name.text}\" is {when}" }
@@ -113,17 +295,27 @@ pub fn Batches.place_at(self, food: Size, at: Minute) -> Size {
 
 // The links that are given know only the foods' own places. Their order is kept.
 pub fn Batches.route(self, links: [Link]) -> List<Link> {
+  claim every each: Link {
+    result.has(each) == any link in links { @is_route_of(each, link) }
+  }
+
   var routed = List<Link>()
-  for link in links {
+  for done, link in links {
+    invariant every each: Link {
+      routed.has(each) == any earlier in links[..done] { @is_route_of(each, earlier) }
+    }
+
     from = @start(link)
     routed.push(Link { ..link, from })
-    for to in @other_ends(link) { routed.push(Link { ..link, from, to }) }
+    routed.append(@other_ends(link).map(to => Link { ..link, from, to }))
   }
 
   routed
 }
 
 fn Batches.start(self, link: Link) -> Size {
+  claim @starts_at(link, result)
+
   if link.passage is :picked_up(_) { return link.from }
   if link.time() is some(at) { return @place_at(link.from, at) }
 
@@ -134,11 +326,13 @@ fn Batches.start(self, link: Link) -> Size {
 
 // Returns the places that the link leads into, besides the food's own.
 fn Batches.other_ends(self, link: Link) -> List<Size> {
+  claim every to: Size { @ends_at(link, to) == (to == link.to or result.has(to)) }
+
   shelf = @shelves.get(link.to) else return []
   match link.passage {
     :ingredient(none) | :alternative(_, none) => [shelf.recipe_place]
-    :ingredient(some(at)) | :alternative(_, some(at)) | :picked_up(at) => [shelf.lot(at)]
-    :substitute => List.filled_by(shelf.place_count(), index => shelf.recipe_place + index)
+    :ingredient(some(at)) | :alternative(_, some(at)) | :picked_up(at) => [@place_at(link.to, at)]
+    :substitute => shelf.all_places()
     :left_on(_) => []
   }
 }

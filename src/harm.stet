@@ -1,43 +1,63 @@
 // What must never happen to a guest, in terms of the records alone. Nothing here is run, and only
 // the proof knows of places and links. Foods, allergens and equipment are their names' keys.
+import ./batches { Batches, has_any_on_hand, is_on_hand, serving_time }
 import ./equipment { Log, has_contact, meets_uncleaned }
 import ./findings { Kitchen, is_known_free }
 import ./glossary { covers_claim }
 import ./logs { are_recorded, is_cleaning, is_logged }
 import ./network { Link, Minute }
 import ./places { Places, defines }
-import ./recipes { goes_into, is_linked, joins }
+import ./recipes { are_batches_linked, goes_into, goes_into_batch, has_link_at, is_linked, joins }
 import ./records { Name, Record }
 
 part proofs/harm
 
-// Nothing that's ruled out, and nothing unknown, can get into the dish.
-pub spec fn is_safe(records: [Record], dish: Text, ruled_out: Set<Text>) -> Bool {
+// The batch of a food that's made in the minute `made`. With none, it's the food as its `product`
+// or `recipe` line has it.
+data Portion { food: Text, made: Minute? }
+
+// The food's name means this portion in that minute.
+spec fn is_meant(records: [Record], portion: Portion, at: Minute) -> Bool {
   opaque
-  every depth: u32 {
-    not may_carry(records, ruled_out, dish, Int.max_value(), depth)
+  if portion.made is some(made) {
+    is_on_hand(records, portion.food, made, at)
+  } else {
+    not has_any_on_hand(records, portion.food, at)
   }
 }
 
-// By the `deadline`, the food may have something in it that's ruled out or unknown, which has come
-// through at most `depth` other foods.
+// Nothing that's ruled out, and nothing unknown, can get into the dish.
+pub spec fn is_safe(records: [Record], dish: Text, ruled_out: Set<Text>) -> Bool {
+  opaque
+  every portion: Portion {
+    every depth: u32 {
+      if portion.food == dish and is_meant(records, portion, serving_time) {
+        not may_carry(records, ruled_out, portion, serving_time, depth)
+      }
+    }
+  }
+}
+
+// By the `deadline`, the portion may have something in it that's ruled out or unknown, which has
+// come through at most `depth` other portions.
 spec fn may_carry(
   records: [Record],
   ruled_out: Set<Text>,
-  food: Text,
+  portion: Portion,
   deadline: Minute,
   depth: Int,
 ) -> Bool {
   decreases depth
 
-  if not is_declared_free(records, ruled_out, food) { return true }
-  if any at: Minute { at <= deadline and uses_uncleaned(records, food, at) } { return true }
+  if not is_declared_free(records, ruled_out, portion.food) { return true }
+  if any at: Minute { at <= deadline and uses_uncleaned(records, portion, at) } { return true }
   if depth <= 0 { return false }
-  any other: Text {
-    (is_part(records, other, food) and may_carry(records, ruled_out, other, deadline, depth - 1))
-      or any left: Minute {
-        is_touched(records, other, left, food, deadline)
-          and may_carry(records, ruled_out, other, left, depth - 1)
+  any other: Portion {
+    (is_part(records, other, portion) and may_carry(records, ruled_out, other, deadline, depth - 1))
+      or any at: Minute {
+        (is_taken_in(records, other, at, portion, deadline)
+            or is_touched(records, other, at, portion, deadline))
+          and may_carry(records, ruled_out, other, at, depth - 1)
       }
   }
 }
@@ -63,25 +83,45 @@ spec fn is_harmless(records: [Record], ruled_out: Set<Text>, allergen: Name) -> 
   }
 }
 
-// `other` is an ingredient of the food, or a substitute in it or for it.
-spec fn is_part(records: [Record], other: Text, food: Text) -> Bool {
-  any record in records { goes_into(record.statement, other, food) }
-}
-
-spec fn uses_uncleaned(records: [Record], food: Text, at: Minute) -> Bool {
+// `other` is a kitchen-wide substitute for the food, or is in a recipe that's read without a
+// `make`. The time isn't known, so it may be any batch, as long as it's of another food.
+spec fn is_part(records: [Record], other: Portion, portion: Portion) -> Bool {
   opaque
-  any station: Text {
-    is_used(records, station, food, at) and not is_cleaned(records, station, none, at)
+  (other.food != portion.food or other.made is none) and any record in records {
+    goes_into(record.statement, other.food, portion.food)
+      and (record.statement is :substitute(_, _) or portion.made is none)
   }
 }
 
-// `other` uses some equipment at the time `left`. The food uses it then or later, by the deadline,
-// with no cleaning in between.
+// The portion is a batch that's made from `other` at the time `at`, by the deadline.
+spec fn is_taken_in(
+  records: [Record],
+  other: Portion,
+  at: Minute,
+  portion: Portion,
+  deadline: Minute,
+) -> Bool {
+  opaque
+  portion.made == at
+    and at <= deadline
+    and goes_into_batch(records, other.food, portion.food, at)
+    and is_meant(records, other, at)
+}
+
+spec fn uses_uncleaned(records: [Record], portion: Portion, at: Minute) -> Bool {
+  opaque
+  any station: Text {
+    is_used(records, station, portion, at) and not is_cleaned(records, station, none, at)
+  }
+}
+
+// `other` uses some equipment at the time `left`. The portion uses it then or later, by the
+// deadline, with no cleaning in between.
 spec fn is_touched(
   records: [Record],
-  other: Text,
+  other: Portion,
   left: Minute,
-  food: Text,
+  portion: Portion,
   deadline: Minute,
 ) -> Bool {
   opaque
@@ -89,18 +129,18 @@ spec fn is_touched(
     any at: Minute {
       left <= at <= deadline
         and is_used(records, station, other, left)
-        and is_used(records, station, food, at)
+        and is_used(records, station, portion, at)
         and not is_cleaned(records, station, left, at)
     }
   }
 }
 
-spec fn is_used(records: [Record], station: Text, food: Text, at: Minute) -> Bool {
-  any record in records {
+spec fn is_used(records: [Record], station: Text, portion: Portion, at: Minute) -> Bool {
+  is_meant(records, portion, at) and any record in records {
     record.statement is :use(minute, name, foods)
       and minute == at
       and name.key == station
-      and any each in foods { each.key == food }
+      and any each in foods { each.key == portion.food }
   }
 }
 

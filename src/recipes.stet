@@ -17,23 +17,68 @@ pub spec fn goes_into(statement: Statement, from: Text, to: Text) -> Bool {
   }
 }
 
+spec fn is_in_recipe(records: [Record], food: Text, ingredient: Ingredient) -> Bool {
+  any record in records {
+    record.statement is :recipe(name, ingredients)
+      and name.key == food
+      and ingredients.has(ingredient)
+  }
+}
+
+// The statement is a `make` line whose list has this ingredient, or whose recipe does if it has no
+// list.
+pub spec fn is_in_batch(records: [Record], statement: Statement, ingredient: Ingredient) -> Bool {
+  match statement {
+    :make(_, _, some(list)) => list.has(ingredient)
+    :make(_, name, none) => is_in_recipe(records, name.key, ingredient)
+    else => false
+  }
+}
+
+// A batch of `to` that's made in this minute has the food `from` as an ingredient, or after an
+// `or`.
+pub spec fn goes_into_batch(records: [Record], from: Text, to: Text, at: Minute) -> Bool {
+  any record in records {
+    record.statement is :make(minute, name, _)
+      and minute == at
+      and name.key == to
+      and any each: Ingredient {
+        is_in_batch(records, record.statement, each)
+          and (each.name.key == from or any other in each.alternatives { other.key == from })
+      }
+  }
+}
+
 pub spec fn joins(link: Link, places: Places, from: Text, to: Text) -> Bool {
   places.by_key.get(from) == link.from and places.by_key.get(to) == link.to
 }
 
 // The link cites this record, and is of the kind that the record gives.
-pub spec fn is_link_of(link: Link, places: Places, cookbook: Cookbook, record: Record) -> Bool {
+pub spec fn is_link_of(link: Link, places: Places, record: Record) -> Bool {
   link.citation == record.citation and match record.statement {
     :recipe(name, ingredients) => any each in ingredients {
       is_ingredient_link(link, places, each, name, none)
-    }
-    :make(at, name, list) => any each in cookbook.ingredients(name, list) {
-      is_ingredient_link(link, places, each, name, at)
     }
     :substitute(name, substitutes) => link.passage is :substitute
       and any other in substitutes { joins(link, places, other.key, name.key) }
     else => false
   }
+}
+
+// The link cites this `make` line, and leads into its food at its time.
+pub spec fn is_batch_link_of(
+  link: Link,
+  places: Places,
+  records: [Record],
+  record: Record,
+) -> Bool {
+  opaque
+  link.citation == record.citation
+    and record.statement is :make(at, name, _)
+    and any each: Ingredient {
+      is_in_batch(records, record.statement, each)
+        and is_ingredient_link(link, places, each, name, at)
+    }
 }
 
 pub spec fn is_ingredient_link(
@@ -57,59 +102,155 @@ pub spec fn is_linked(record: Record, places: Places, links: [Link]) -> Bool {
   every from: Text {
     every to: Text {
       if goes_into(record.statement, from, to) {
-        any link in links { joins(link, places, from, to) and link.time() is none }
+        any link in links {
+          joins(link, places, from, to)
+            and link.time() is none
+            and (link.passage is :substitute) == (record.statement is :substitute(_, _))
+        }
       }
     }
   }
 }
 
+pub spec fn has_link_at(
+  links: [Link],
+  places: Places,
+  from: Text,
+  to: Text,
+  made: Minute?,
+) -> Bool {
+  any link in links {
+    joins(link, places, from, to)
+      and link.time() == made
+      and link.passage is :ingredient(_) | :alternative(_, _)
+  }
+}
+
+// The ingredient and each of its substitutes have a link into the food.
+spec fn is_taken(
+  links: [Link],
+  places: Places,
+  ingredient: Ingredient,
+  to: Text,
+  made: Minute?,
+) -> Bool {
+  has_link_at(links, places, ingredient.name.key, to, made)
+    and every other in ingredient.alternatives { has_link_at(links, places, other.key, to, made) }
+}
+
+// All that goes into a batch has a link, which holds at the time of its `make`.
+pub spec fn are_batches_linked(records: [Record], places: Places, links: [Link]) -> Bool {
+  opaque
+  every record in records {
+    every each: Ingredient {
+      if record.statement is :make(at, name, _) and is_in_batch(records, record.statement, each) {
+        is_taken(links, places, each, name.key, at)
+      }
+    }
+  }
+}
+
+pub proof fn batches_stay_linked(records: [Record], places: Places, links: [Link], more: [Link]) {
+  require are_batches_linked(records, places, links), every link in links { more.has(link) }
+  claim are_batches_linked(records, places, more)
+}
+
 // The ingredients of each `recipe` line, by its food's key.
-pub type Cookbook { recipes: Map<Text, List<Ingredient>> }
+pub type Cookbook {
+  recipes: Map<Text, List<Ingredient>>,
+  pub readonly records: ProofOnly<List<Record>>,
+}
+  claim has_recipes(@recipes, @records)
+
+spec fn has_recipes(recipes: Map<Text, List<Ingredient>>, records: [Record]) -> Bool {
+  every food: Text {
+    every each: Ingredient {
+      is_in_recipe(records, food, each) == (recipes.get(food) is some(list) and list.has(each))
+    }
+  }
+}
 
 pub fn Cookbook.new(records: [Record]) -> Cookbook {
+  claim result.records == records
+
   var recipes = Map<Text, List<Ingredient>>()
-  for record in records {
-    if record.statement is :recipe(name, ingredients) { recipes[name.key] = ingredients }
+  for done, record in records {
+    invariant has_recipes(recipes, records[..done])
+
+    :recipe(name, ingredients) = record.statement else continue
+    recipes.get_or_insert(name.key, []).extend(ingredients)
   }
 
-  Cookbook { recipes }
+  Cookbook { recipes, records: proof_only(records) }
 }
 
 // A batch's own list replaces the recipe.
 pub fn Cookbook.ingredients(self, food: Name, list: List<Ingredient>?) -> [Ingredient] {
+  claim every each: Ingredient {
+    result.has(each)
+      == if list is some(own) { own.has(each) } else { is_in_recipe(@records, food.key, each) }
+  }
+
   if list is some(own) { return own }
   @recipes.get(food.key) else panic("every food that's made has a recipe")
 }
 
-// The recipes' links come first, so that a search prefers them. With the latest batch first, it
-// needn't come back to an ingredient for a later deadline.
+// The recipes' links come first, so that a search prefers them.
 pub fn food_links(records: [Record], places: Places, cookbook: Cookbook) -> List<Link> {
+  proved require cookbook.records == records
+
   claim every record in records { is_linked(record, places, result) }
+  claim are_batches_linked(records, places, result)
   claim every link: Link {
-    result.has(link) == any record in records { is_link_of(link, places, cookbook, record) }
+    result.has(link) == any record in records {
+      is_link_of(link, places, record) or is_batch_link_of(link, places, records, record)
+    }
   }
 
   records.flat_map(record => recipe_links(record, places))
-    + records
-      .flat_map(record => batch_links(record, places, cookbook))
-      .sorted_by(link => -(link.time() else panic("a batch has a time")))
+    + all_batch_links(records, places, cookbook)
     + records.flat_map(record => substitute_links(record, places))
 }
 
 fn recipe_links(record: Record, places: Places) -> List<Link> {
   claim if record.statement is :recipe(_, _) { is_linked(record, places, result) }
   claim every link: Link {
-    every cookbook: Cookbook {
-      result.has(link)
-        == (record.statement is :recipe(_, _) and is_link_of(link, places, cookbook, record))
-    }
+    result.has(link) == (record.statement is :recipe(_, _) and is_link_of(link, places, record))
   }
 
   :recipe(name, ingredients) = record.statement else return []
   ingredients.flat_map(each => ingredient_links(each, name, none, record.citation, places))
 }
 
+fn all_batch_links(records: [Record], places: Places, cookbook: Cookbook) -> List<Link> {
+  proved require cookbook.records == records
+
+  claim are_batches_linked(records, places, result)
+  claim every link: Link {
+    result.has(link) == any record in records { is_batch_link_of(link, places, records, record) }
+  }
+
+  // With the latest batch first, a search needn't come back to an ingredient for a later deadline.
+  links = records.flat_map(record => batch_links(record, places, cookbook))
+  prove are_batches_linked(records, places, links)
+  spec before = links
+  sorted = links.sorted_by(link => -(link.time() else panic("a batch has a time")))
+  prove every link: Link { sorted.has(link) == before.has(link) }
+  sorted
+}
+
 fn batch_links(record: Record, places: Places, cookbook: Cookbook) -> List<Link> {
+  claim every each: Ingredient {
+    if record.statement is :make(at, name, _)
+        and is_in_batch(cookbook.records, record.statement, each) {
+      is_taken(result, places, each, name.key, at)
+    }
+  }
+
+  claim every link: Link {
+    result.has(link) == is_batch_link_of(link, places, cookbook.records, record)
+  }
+
   :make(at, name, list) = record.statement else return []
   cookbook.ingredients(name, list)
     .flat_map(each => ingredient_links(each, name, at, record.citation, places))
@@ -122,16 +263,7 @@ fn ingredient_links(
   citation: Citation,
   places: Places,
 ) -> List<Link> {
-  claim any link in result {
-    joins(link, places, ingredient.name.key, recipe.key) and link.time() == made
-  }
-
-  claim every other in ingredient.alternatives {
-    any link in result {
-      joins(link, places, other.key, recipe.key) and link.time() == made
-    }
-  }
-
+  claim is_taken(result, places, ingredient, recipe.key, made)
   claim every link: Link {
     result.has(link)
       == (link.citation == citation and is_ingredient_link(link, places, ingredient, recipe, made))
@@ -151,10 +283,7 @@ fn ingredient_links(
 fn substitute_links(record: Record, places: Places) -> List<Link> {
   claim if record.statement is :substitute(_, _) { is_linked(record, places, result) }
   claim every link: Link {
-    every cookbook: Cookbook {
-      result.has(link)
-        == (record.statement is :substitute(_, _) and is_link_of(link, places, cookbook, record))
-    }
+    result.has(link) == (record.statement is :substitute(_, _) and is_link_of(link, places, record))
   }
 
   :substitute(name, substitutes) = record.statement else return []

@@ -5,6 +5,7 @@ part of harm
 pub spec data Built {
   records: List<Record>,
   foods: Places,
+  batches: Batches,
   logs: Map<Text, Log>,
   links: List<Link>,
   kitchen: Kitchen,
@@ -16,10 +17,18 @@ pub spec fn Built.is_faithful(self) -> Bool {
   @foods.agrees_with(@records, @records)
     and @foods.all.is_prefix_of(@kitchen.places)
     and (every record in @records { is_linked(record, @foods, @links) })
+    and are_batches_linked(@records, @foods, @links)
+    and @batches.agrees_with(@records, @foods)
     and (every record in @records { is_logged(record, @logs, @foods) })
     and are_recorded(@logs, @records, @foods)
     and (every _, log in @logs { log.is_traced(@kitchen.places, @links) })
-    and every link in @links { @kitchen.network.has(link) }
+    and @batches.are_routed(@links, @kitchen.network)
+}
+
+// The place is the portion's, or the one that stands for all of its food.
+spec fn Built.holds(self, place: Size, portion: Portion) -> Bool {
+  @foods.by_key.get(portion.food) is some(food)
+    and (place == food or place == @batches.home(food, portion.made))
 }
 
 // Something that isn't known to be free has a path of at most `length` links to the place, which
@@ -108,75 +117,154 @@ proof fn cleanings_are_kept(built: Built, station: Text, log: Log, from: Minute?
   claim if log.is_cleaned(from, to) { is_cleaned(built.records, station, from, to) }
 }
 
-proof fn use_is_kept(built: Built, station: Text, food: Text, at: Minute) {
-  require built.is_faithful(), is_used(built.records, station, food, at)
+proof fn name_is_kept(built: Built, portion: Portion, food: Size, at: Minute) {
+  require built.is_faithful(), built.foods.by_key.get(portion.food) == food
+  require is_meant(built.records, portion, at)
+  claim built.batches.place_at(food, at) == built.batches.home(food, portion.made)
+
+  if portion.made is some(made) {
+    batches.name_means_batch(
+      built.batches, built.records, built.foods, portion.food, food, made, at,
+    )
+  } else {
+    batches.name_means_recipe(built.batches, built.records, built.foods, portion.food, food, at)
+  }
+}
+
+proof fn link_is_routed(built: Built, link: Link, from: Size, to: Size) {
+  require built.is_faithful(), built.links.has(link)
+  require built.batches.starts_at(link, from), built.batches.ends_at(link, to)
+  claim built.kitchen.network.has(Link { ..link, from, to })
+
+  prove built.batches.is_route_of(Link { ..link, from, to }, link)
+}
+
+proof fn link_is_followed(
+  built: Built,
+  ruled_out: Set<Text>,
+  link: Link,
+  from: Size,
+  to: Size,
+  before: Minute,
+  deadline: Minute,
+  length: Int,
+) {
+  require built.is_faithful(), built.links.has(link)
+  require built.batches.starts_at(link, from), built.batches.ends_at(link, to)
+  require is_reached(built.kitchen, ruled_out, from, before, length)
+  require length < 1 << 40, before <= deadline
+  require if link.time() is some(time) { before <= time <= deadline }
+  claim is_reached(built.kitchen, ruled_out, to, deadline, length + 1)
+
+  link_is_routed(built, link, from, to)
+  one_more_link(built.kitchen, ruled_out, Link { ..link, from, to }, before, deadline, length)
+}
+
+proof fn undeclared_is_reached(
+  built: Built,
+  ruled_out: Set<Text>,
+  portion: Portion,
+  place: Size,
+  deadline: Minute,
+  length: Int,
+) {
+  require built.is_faithful(), built.holds(place, portion), 0 <= length <= 1 << 40
+  require not is_declared_free(built.records, ruled_out, portion.food)
+  claim is_reached(built.kitchen, ruled_out, place, deadline, length)
+
+  spec food = built.foods.by_key[portion.food]
+  declaration_is_kept(built, ruled_out, portion.food, food)
+  batches.only_recipes_have_batches(
+    built.batches, built.records, built.foods, portion.food, food, portion.made,
+  )
+  prove built.kitchen.places[food] == built.foods.all[food]
+  prove place == food
+  reached_by(built.kitchen, ruled_out, place, [], place, deadline, length)
+}
+
+proof fn use_is_kept(built: Built, station: Text, portion: Portion, at: Minute) {
+  require built.is_faithful(), is_used(built.records, station, portion, at)
   claim built.logs.get(station) is some(log)
-    and built.foods.by_key.get(food) is some(place)
+    and built.foods.by_key.get(portion.food) is some(place)
     and any use in log.uses { use.at == at and use.foods.has(place) }
 }
 
 proof fn uncleaned_is_reached(
   built: Built,
   ruled_out: Set<Text>,
-  food: Text,
+  portion: Portion,
   place: Size,
   at: Minute,
   deadline: Minute,
   length: Int,
 ) {
-  require built.is_faithful(), built.foods.by_key.get(food) == place
-  require uses_uncleaned(built.records, food, at), at <= deadline, 1 <= length <= 1 << 40
+  require built.is_faithful(), built.holds(place, portion)
+  require uses_uncleaned(built.records, portion, at), at <= deadline, 1 <= length <= 1 << 40
   claim is_reached(built.kitchen, ruled_out, place, deadline, length)
 
+  spec food = built.foods.by_key[portion.food]
   prove every station: Text {
-    if is_used(built.records, station, food, at)
+    if is_used(built.records, station, portion, at)
         and not is_cleaned(built.records, station, none, at) {
-      meets_uncleaned(built.kitchen.places, built.links, place, at)
+      meets_uncleaned(built.kitchen.places, built.links, food, at)
     }
   } by {
-    use_is_kept(built, station, food, at)
+    use_is_kept(built, station, portion, at)
     cleanings_are_kept(built, station, built.logs[station], none, at)
   }
 
+  name_is_kept(built, portion, food, at)
   prove every link in built.links {
-    if link.to == place
+    if link.to == food
         and link.passage == :picked_up(at)
         and link.from < built.kitchen.places.size
         and built.kitchen.places[link.from].contents is :uncleaned {
       is_reached(built.kitchen, ruled_out, place, deadline, length)
     }
   } by {
-    reached_by(built.kitchen, ruled_out, link.from, [link], place, deadline, length)
+    link_is_routed(built, link, link.from, place)
+    reached_by(
+      built.kitchen,
+      ruled_out,
+      link.from,
+      [Link { ..link, to: place }],
+      place,
+      deadline,
+      length,
+    )
   }
 }
 
 proof fn touch_is_linked(
   built: Built,
-  other: Text,
+  other: Portion,
   left: Minute,
-  food: Text,
-  place: Size,
+  portion: Portion,
+  food: Size,
   deadline: Minute,
 ) {
-  require built.is_faithful(), built.foods.by_key.get(food) == place
-  require is_touched(built.records, other, left, food, deadline)
-  claim built.foods.by_key.get(other) is some(from) and any at: Minute {
-    left <= at <= deadline and has_contact(built.links, from, left, place, at)
+  require built.is_faithful(), built.foods.by_key.get(portion.food) == food
+  require is_touched(built.records, other, left, portion, deadline)
+  claim is_meant(built.records, other, left)
+  claim built.foods.by_key.get(other.food) is some(from) and any at: Minute {
+    left <= at <= deadline
+      and is_meant(built.records, portion, at)
+      and has_contact(built.links, from, left, food, at)
   }
 
   prove every station: Text {
     every at: Minute {
       if left <= at
           and is_used(built.records, station, other, left)
-          and is_used(built.records, station, food, at)
+          and is_used(built.records, station, portion, at)
           and not is_cleaned(built.records, station, left, at) {
-        built.foods.by_key.get(other) is some(from)
-          and has_contact(built.links, from, left, place, at)
+        built.foods.by_key.get(other.food) is some(from)
+          and has_contact(built.links, from, left, food, at)
       }
     }
   } by {
     use_is_kept(built, station, other, left)
-    use_is_kept(built, station, food, at)
+    use_is_kept(built, station, portion, at)
     cleanings_are_kept(built, station, built.logs[station], left, at)
   }
 }
@@ -188,13 +276,16 @@ proof fn contact_is_followed(
   left: Minute,
   to: Size,
   at: Minute,
+  place: Size,
   deadline: Minute,
   length: Int,
 ) {
   require built.is_faithful(), has_contact(built.links, from, left, to, at), left <= at <= deadline
-  require is_reached(built.kitchen, ruled_out, from, left, length), length + 2 <= 1 << 40
-  claim is_reached(built.kitchen, ruled_out, to, deadline, length + 2)
+  require is_reached(built.kitchen, ruled_out, built.batches.place_at(from, left), left, length)
+  require place == to or place == built.batches.place_at(to, at), length + 2 <= 1 << 40
+  claim is_reached(built.kitchen, ruled_out, place, deadline, length + 2)
 
+  spec start = built.batches.place_at(from, left)
   prove every first in built.links {
     every second in built.links {
       if first.from == from
@@ -202,111 +293,236 @@ proof fn contact_is_followed(
           and second.from == first.to
           and second.to == to
           and second.passage == :picked_up(at) {
-        is_reached(built.kitchen, ruled_out, to, deadline, length + 2)
+        is_reached(built.kitchen, ruled_out, place, deadline, length + 2)
       }
     }
   } by {
-    one_more_link(built.kitchen, ruled_out, first, left, left, length)
-    one_more_link(built.kitchen, ruled_out, second, left, deadline, length + 1)
+    link_is_followed(built, ruled_out, first, start, first.to, left, left, length)
+    link_is_followed(built, ruled_out, second, first.to, place, left, deadline, length + 1)
   }
 }
 
-proof fn part_is_linked(built: Built, other: Text, food: Text) {
-  require built.is_faithful(), is_part(built.records, other, food)
+// The portion has been reached, both at its own place and at its food's.
+spec fn Built.reaches(
+  self,
+  ruled_out: Set<Text>,
+  portion: Portion,
+  deadline: Minute,
+  length: Int,
+) -> Bool {
+  @foods.by_key.get(portion.food) is some(food)
+    and is_reached(@kitchen, ruled_out, food, deadline, length)
+    and is_reached(@kitchen, ruled_out, @batches.home(food, portion.made), deadline, length)
+}
+
+proof fn touch_is_followed(
+  built: Built,
+  ruled_out: Set<Text>,
+  other: Portion,
+  left: Minute,
+  portion: Portion,
+  place: Size,
+  deadline: Minute,
+  length: Int,
+) {
+  require built.is_faithful(), built.holds(place, portion), length + 2 <= 1 << 40
+  require is_touched(built.records, other, left, portion, deadline)
+  require built.reaches(ruled_out, other, left, length)
+  claim is_reached(built.kitchen, ruled_out, place, deadline, length + 2)
+
+  spec from = built.foods.by_key[other.food]
+  spec to = built.foods.by_key[portion.food]
+  touch_is_linked(built, other, left, portion, to, deadline)
+  name_is_kept(built, other, from, left)
+  prove every at: Minute {
+    if left <= at <= deadline
+        and is_meant(built.records, portion, at)
+        and has_contact(built.links, from, left, to, at) {
+      is_reached(built.kitchen, ruled_out, place, deadline, length + 2)
+    }
+  } by {
+    name_is_kept(built, portion, to, at)
+    contact_is_followed(built, ruled_out, from, left, to, at, place, deadline, length)
+  }
+}
+
+proof fn part_is_linked(built: Built, other: Portion, portion: Portion) {
+  require built.is_faithful(), is_part(built.records, other, portion)
   claim any link in built.links {
-    joins(link, built.foods, other, food)
+    joins(link, built.foods, other.food, portion.food)
       and link.time() is none
-      and built.kitchen.network.has(link)
+      and (link.passage is :substitute or portion.made is none)
   }
 }
 
-// By induction on the depth, whatever the records carry to a food has a path to that food's place.
+proof fn part_is_followed(
+  built: Built,
+  ruled_out: Set<Text>,
+  other: Portion,
+  portion: Portion,
+  place: Size,
+  deadline: Minute,
+  length: Int,
+) {
+  require built.is_faithful(), built.holds(place, portion), length < 1 << 40
+  require is_part(built.records, other, portion), built.reaches(ruled_out, other, deadline, length)
+  claim is_reached(built.kitchen, ruled_out, place, deadline, length + 1)
+
+  part_is_linked(built, other, portion)
+  prove every link in built.links {
+    if joins(link, built.foods, other.food, portion.food)
+        and link.time() is none
+        and (link.passage is :substitute or portion.made is none) {
+      is_reached(built.kitchen, ruled_out, place, deadline, length + 1)
+    }
+  } by {
+    if link.passage is :substitute {
+      batches.substitute_reaches_all(built.batches, link, portion.made)
+    }
+
+    spec from = if link.from == link.to { built.batches.home(link.from, none) } else { link.from }
+    link_is_followed(built, ruled_out, link, from, place, deadline, deadline, length)
+  }
+}
+
+proof fn batch_is_linked(
+  built: Built,
+  other: Portion,
+  at: Minute,
+  portion: Portion,
+  deadline: Minute,
+) {
+  require built.is_faithful(), is_taken_in(built.records, other, at, portion, deadline)
+  claim has_link_at(built.links, built.foods, other.food, portion.food, at)
+  claim is_meant(built.records, other, at)
+    and is_meant(built.records, portion, at)
+    and at <= deadline
+}
+
+proof fn batch_is_followed(
+  built: Built,
+  ruled_out: Set<Text>,
+  other: Portion,
+  at: Minute,
+  portion: Portion,
+  place: Size,
+  deadline: Minute,
+  length: Int,
+) {
+  require built.is_faithful(), built.holds(place, portion), length < 1 << 40
+  require is_taken_in(built.records, other, at, portion, deadline)
+  require built.reaches(ruled_out, other, at, length)
+  claim is_reached(built.kitchen, ruled_out, place, deadline, length + 1)
+
+  batch_is_linked(built, other, at, portion, deadline)
+  prove every link in built.links {
+    if joins(link, built.foods, other.food, portion.food)
+        and link.time() == at
+        and link.passage is :ingredient(_) | :alternative(_, _) {
+      is_reached(built.kitchen, ruled_out, place, deadline, length + 1)
+    }
+  } by {
+    name_is_kept(built, other, link.from, at)
+    name_is_kept(built, portion, link.to, at)
+    spec from = built.batches.place_at(link.from, at)
+    link_is_followed(built, ruled_out, link, from, place, at, deadline, length)
+  }
+}
+
+// By induction on the depth, whatever the records carry to a portion has a path to its places.
 proof fn carried_is_reached(
   built: Built,
   ruled_out: Set<Text>,
-  food: Text,
+  portion: Portion,
   place: Size,
   deadline: Minute,
   depth: Int,
 ) {
-  require built.is_faithful(), built.foods.by_key.get(food) == place, 0 <= depth < 1 << 32
-  require may_carry(built.records, ruled_out, food, deadline, depth)
+  require built.is_faithful(), built.holds(place, portion), 0 <= depth < 1 << 32
+  require may_carry(built.records, ruled_out, portion, deadline, depth)
   decreases depth
   claim is_reached(built.kitchen, ruled_out, place, deadline, 2 * depth + 1)
 
   spec is_found = is_reached(built.kitchen, ruled_out, place, deadline, 2 * depth + 1)
-  prove if not is_declared_free(built.records, ruled_out, food) { is_found } by {
-    declaration_is_kept(built, ruled_out, food, place)
-    reached_by(built.kitchen, ruled_out, place, [], place, deadline, 2 * depth + 1)
+  prove if not is_declared_free(built.records, ruled_out, portion.food) { is_found } by {
+    undeclared_is_reached(built, ruled_out, portion, place, deadline, 2 * depth + 1)
   }
 
   prove every at: Minute {
-    if at <= deadline and uses_uncleaned(built.records, food, at) { is_found }
+    if at <= deadline and uses_uncleaned(built.records, portion, at) { is_found }
   } by {
-    uncleaned_is_reached(built, ruled_out, food, place, at, deadline, 2 * depth + 1)
+    uncleaned_is_reached(built, ruled_out, portion, place, at, deadline, 2 * depth + 1)
   }
 
-  prove every other: Text {
+  prove every other: Portion {
+    every at: Minute {
+      if depth > 0
+          and built.foods.by_key.has(other.food)
+          and may_carry(built.records, ruled_out, other, at, depth - 1) {
+        built.reaches(ruled_out, other, at, 2 * depth - 1)
+      }
+    }
+  } by {
+    spec food = built.foods.by_key[other.food]
+    carried_is_reached(built, ruled_out, other, food, at, depth - 1)
+    carried_is_reached(built, ruled_out, other, built.batches.home(food, other.made), at, depth - 1)
+  }
+
+  prove every other: Portion {
     if depth > 0
-        and is_part(built.records, other, food)
+        and is_part(built.records, other, portion)
         and may_carry(built.records, ruled_out, other, deadline, depth - 1) {
       is_found
     }
   } by {
-    part_is_linked(built, other, food)
-    prove every link in built.links {
-      if joins(link, built.foods, other, food)
-          and link.time() is none
-          and built.kitchen.network.has(link) {
-        is_found
-      }
-    } by {
-      carried_is_reached(built, ruled_out, other, link.from, deadline, depth - 1)
-      one_more_link(built.kitchen, ruled_out, link, deadline, deadline, 2 * depth - 1)
-    }
+    part_is_linked(built, other, portion)
+    part_is_followed(built, ruled_out, other, portion, place, deadline, 2 * depth - 1)
   }
 
-  prove every other: Text {
+  prove every other: Portion {
+    every at: Minute {
+      if depth > 0
+          and is_taken_in(built.records, other, at, portion, deadline)
+          and may_carry(built.records, ruled_out, other, at, depth - 1) {
+        is_found
+      }
+    }
+  } by {
+    batch_is_linked(built, other, at, portion, deadline)
+    batch_is_followed(built, ruled_out, other, at, portion, place, deadline, 2 * depth - 1)
+  }
+
+  prove every other: Portion {
     every left: Minute {
       if depth > 0
-          and is_touched(built.records, other, left, food, deadline)
+          and is_touched(built.records, other, left, portion, deadline)
           and may_carry(built.records, ruled_out, other, left, depth - 1) {
         is_found
       }
     }
   } by {
-    touch_is_linked(built, other, left, food, place, deadline)
-    carried_is_reached(built, ruled_out, other, built.foods.by_key[other], left, depth - 1)
-    prove every at: Minute {
-      if left <= at <= deadline
-          and has_contact(built.links, built.foods.by_key[other], left, place, at) {
-        is_found
-      }
-    } by {
-      contact_is_followed(
-        built,
-        ruled_out,
-        built.foods.by_key[other],
-        left,
-        place,
-        at,
-        deadline,
-        2 * depth - 1,
-      )
-    }
+    touch_is_linked(built, other, left, portion, built.foods.by_key[portion.food], deadline)
+    touch_is_followed(built, ruled_out, other, left, portion, place, deadline, 2 * depth - 1)
   }
 }
 
 pub proof fn supported_is_safe(built: Built, dish: Text, plate: Size, ruled_out: Set<Text>) {
-  require built.is_faithful(), built.foods.by_key.get(dish) == plate
+  require built.is_faithful()
+  require built.foods.by_key.get(dish) is some(food)
+    and built.batches.place_at(food, serving_time) == plate
   require built.kitchen.supports(plate, ruled_out)
   claim is_safe(built.records, dish, ruled_out)
 
-  prove every depth: u32 {
-    if may_carry(built.records, ruled_out, dish, Int.max_value(), depth) {
-      is_reached(built.kitchen, ruled_out, plate, Int.max_value(), 2 * Int(depth) + 1)
+  prove every portion: Portion {
+    every depth: u32 {
+      if portion.food == dish
+          and is_meant(built.records, portion, serving_time)
+          and may_carry(built.records, ruled_out, portion, serving_time, depth) {
+        is_reached(built.kitchen, ruled_out, plate, serving_time, 2 * Int(depth) + 1)
+      }
     }
   } by {
-    carried_is_reached(built, ruled_out, dish, plate, Int.max_value(), depth)
+    name_is_kept(built, portion, built.foods.by_key[dish], serving_time)
+    carried_is_reached(built, ruled_out, portion, plate, serving_time, depth)
   }
 }

@@ -1,0 +1,137 @@
+// What it means for the shelves to hold just what the records say, and where links lead.
+part of batches
+
+spec fn is_in_order(times: [Minute]) -> Bool {
+  every i in 0..times.size {
+    every j in i..times.size { times[i] <= times[j] }
+  }
+}
+
+spec fn is_listed(times: Map<Text, List<Minute>>, food: Text, at: Minute) -> Bool {
+  times.get(food) is some(list) and list.has(at)
+}
+
+spec fn is_recipe(places: Places, food: Text) -> Bool {
+  places.by_key.get(food) is some(place) and places.all[place].contents is :recipe
+}
+
+spec fn Shelf.is_emptied(self, from: Minute, to: Minute) -> Bool {
+  any at in @discards { from <= at < to }
+}
+
+spec fn Shelf.agrees_with(self, records: [Record], food: Text) -> Bool {
+  every at: Minute {
+    @makes.has(at) == is_made(records, food, at)
+      and @discards.has(at) == (is_discarded(records, food, at) and not is_made(records, food, at))
+  }
+}
+
+pub spec fn Batches.agrees_with(self, records: [Record], places: Places) -> Bool {
+  opaque
+  every food, place in places.by_key {
+    if @shelves.get(place) is some(shelf) {
+      has_batches(records, food) and is_recipe(places, food) and shelf.agrees_with(records, food)
+    } else {
+      not has_batches(records, food)
+    }
+  }
+}
+
+// The place of the batch that's made in this minute, or with none, that of the food as it's
+// written.
+pub spec fn Batches.home(self, food: Size, made: Minute?) -> Size {
+  shelf = @shelves.get(food) else return food
+  if made is some(at) { shelf.lot(at) } else { shelf.recipe_place }
+}
+
+pub spec fn Batches.starts_at(self, link: Link, from: Size) -> Bool {
+  match link.passage {
+    :picked_up(_) => from == link.from
+    :ingredient(some(at)) | :alternative(_, some(at)) | :left_on(at) =>
+      from == @place_at(link.from, at)
+    else => from == if link.from == link.to { @home(link.from, none) } else { link.from }
+  }
+}
+
+pub spec fn Batches.ends_at(self, link: Link, to: Size) -> Bool {
+  to == link.to or match link.passage {
+    :left_on(_) => false
+    :ingredient(some(at)) | :alternative(_, some(at)) | :picked_up(at) =>
+      to == @place_at(link.to, at)
+    :substitute => @shelves.get(link.to) is some(shelf)
+      and shelf.recipe_place <= to <= shelf.recipe_place + shelf.discards.size + 1
+    else => to == @home(link.to, none)
+  }
+}
+
+// `routed` is the same step as `link`, between the places that its names mean.
+pub spec fn Batches.is_route_of(self, routed: Link, link: Link) -> Bool {
+  opaque
+  routed.passage == link.passage
+    and routed.citation == link.citation
+    and @starts_at(link, routed.from)
+    and @ends_at(link, routed.to)
+}
+
+pub spec fn Batches.are_routed(self, links: [Link], network: Network) -> Bool {
+  opaque
+  every link in links {
+    every routed: Link {
+      if @is_route_of(routed, link) { network.has(routed) }
+    }
+  }
+}
+
+proof fn lots_differ(shelf: Shelf, from: Minute, to: Minute) {
+  require from <= to
+  claim shelf.lot(from) <= shelf.lot(to)
+  claim (shelf.lot(from) != shelf.lot(to)) == shelf.is_emptied(from, to)
+}
+
+// A food's name leads to the place of a batch for just as long as that batch is on hand.
+pub proof fn name_means_batch(
+  batches: Batches,
+  records: [Record],
+  places: Places,
+  food: Text,
+  place: Size,
+  made: Minute,
+  at: Minute,
+) {
+  require batches.agrees_with(records, places), places.by_key.get(food) == place
+  require is_made(records, food, made), made <= at
+  claim (batches.place_at(place, at) == batches.home(place, made))
+    == is_on_hand(records, food, made, at)
+
+  lots_differ(batches.shelves[place], made, at)
+}
+
+pub proof fn name_means_recipe(
+  batches: Batches,
+  records: [Record],
+  places: Places,
+  food: Text,
+  place: Size,
+  at: Minute,
+) {
+  require batches.agrees_with(records, places), places.by_key.get(food) == place
+  claim (batches.place_at(place, at) == batches.home(place, none))
+    == not has_any_on_hand(records, food, at)
+}
+
+pub proof fn substitute_reaches_all(batches: Batches, link: Link, made: Minute?) {
+  require link.passage is :substitute
+  claim batches.ends_at(link, batches.home(link.to, made))
+}
+
+pub proof fn only_recipes_have_batches(
+  batches: Batches,
+  records: [Record],
+  places: Places,
+  food: Text,
+  place: Size,
+  made: Minute?,
+) {
+  require batches.agrees_with(records, places), places.by_key.get(food) == place
+  claim batches.home(place, made) == place or places.all[place].contents is :recipe
+}
