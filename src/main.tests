@@ -356,15 +356,23 @@ test "the example in README.md" with scenarios {
   with_tool(() => {
     for (name, contents) in example { write_file(name, contents) }
     result = run_command("suppliers.txt recipes.txt log.txt menu.txt")
-    expect result.exit_code == 1 and result.stdout.ends_with("2 supported, 3 unsupported\n")
+    expect result.exit_code == 1 and result.stdout.ends_with("3 supported, 3 unsupported\n")
     expect result.stdout.starts_with("""
       supported   fries: free of milk (menu.txt:1)
       UNSUPPORTED fries: free of shellfish (menu.txt:1)
         may contain shellfish by contact
           shrimp is declared: contains shellfish (suppliers.txt:7)
           -> goes into tempura (recipes.txt:2)
-          -> may leave traces on fryer at 2027-01-07 11:30 (log.txt:8)
-          -> may pass to fries at 2027-01-07 11:45 (log.txt:9)
+          -> may leave traces on fryer at 2027-01-07 11:30 (log.txt:16)
+          -> may pass to fries at 2027-01-07 11:45 (log.txt:17)
+      """)
+    expect result.stdout.contains("""
+        contains milk
+          butter is declared: contains milk (suppliers.txt:11)
+          -> goes into stock at 2027-01-06 09:00 (log.txt:5)
+          -> goes into soup at 2027-01-06 15:00 (log.txt:7)
+
+      supported   stock: vegan (menu.txt:4)
       """)
   })
 }
