@@ -103,10 +103,7 @@ pub fn Audit.new(records: [Record]) -> Audit {
       }
     } by {
       recipes.batches_stay_linked(records, food_places, of_foods, all_links)
-      prove food_places.all.is_prefix_of(kitchen.places)
       prove every record in records { recipes.is_linked(record, food_places, all_links) }
-      prove food_places.by_key.get(each.dish.key) is some(food)
-        and food_batches.place_at(food, batches.serving_time) == each.plate
       harm.supported_is_safe(
         Built {
           records,

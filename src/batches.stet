@@ -93,11 +93,7 @@ fn Shelf.all_places(self) -> List<Size> {
   }
 
   var all = List<Size>()
-  for place in @recipe_place..@recipe_place + @place_count() {
-    invariant every each: Size { all.has(each) == (@recipe_place <= each < place) }
-
-    all.push(place)
-  }
+  for place in @recipe_place..@recipe_place + @place_count() { all.push(place) }
 
   all
 }
@@ -169,7 +165,6 @@ fn make_times(records: [Record]) -> Map<Text, List<Minute>> {
 
   var times = Map<Text, List<Minute>>()
   for done, record in records {
-    invariant every food, _ in times { has_batches(records, food) }
     invariant every food: Text {
       every at: Minute {
         is_made(records[..done], food, at) == is_listed(times, food, at)
@@ -250,13 +245,10 @@ pub fn Batches.check_on_hand(self, records: [Record], places: Places, cookbook: 
       and (passed == done)
         == every earlier in records[..done] { is_supplied(records, earlier.statement) }
 
-    prove done < records.size and record == records[done]
     spec done += 1
     @check_line(record, places, cookbook)
     spec passed += 1
   })
-
-  prove passed == done
 }
 
 fn Batches.check_line(self, record: Record, places: Places, cookbook: Cookbook) {

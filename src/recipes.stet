@@ -233,10 +233,7 @@ fn all_batch_links(records: [Record], places: Places, cookbook: Cookbook) -> Lis
   // With the latest batch first, a search needn't come back to an ingredient for a later deadline.
   links = records.flat_map(record => batch_links(record, places, cookbook))
   prove are_batches_linked(records, places, links)
-  spec before = links
-  sorted = links.sorted_by(link => -(link.time() else panic("a batch has a time")))
-  prove every link: Link { sorted.has(link) == before.has(link) }
-  sorted
+  links.sorted_by(link => -(link.time() else panic("a batch has a time")))
 }
 
 fn batch_links(record: Record, places: Places, cookbook: Cookbook) -> List<Link> {

@@ -119,11 +119,6 @@ pub proof fn name_means_recipe(
     == not has_any_on_hand(records, food, at)
 }
 
-pub proof fn substitute_reaches_all(batches: Batches, link: Link, made: Minute?) {
-  require link.passage is :substitute
-  claim batches.ends_at(link, batches.home(link.to, made))
-}
-
 pub proof fn only_recipes_have_batches(
   batches: Batches,
   records: [Record],

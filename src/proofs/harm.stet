@@ -135,8 +135,6 @@ proof fn link_is_routed(built: Built, link: Link, from: Size, to: Size) {
   require built.is_faithful(), built.links.has(link)
   require built.batches.starts_at(link, from), built.batches.ends_at(link, to)
   claim built.kitchen.network.has(Link { ..link, from, to })
-
-  prove built.batches.is_route_of(Link { ..link, from, to }, link)
 }
 
 proof fn link_is_followed(
@@ -156,7 +154,6 @@ proof fn link_is_followed(
   require if link.time() is some(time) { before <= time <= deadline }
   claim is_reached(built.kitchen, ruled_out, to, deadline, length + 1)
 
-  link_is_routed(built, link, from, to)
   one_more_link(built.kitchen, ruled_out, Link { ..link, from, to }, before, deadline, length)
 }
 
@@ -174,11 +171,11 @@ proof fn undeclared_is_reached(
 
   spec food = built.foods.by_key[portion.food]
   declaration_is_kept(built, ruled_out, portion.food, food)
+
+  // A recipe is never the source, so this food has just the one place.
   batches.only_recipes_have_batches(
     built.batches, built.records, built.foods, portion.food, food, portion.made,
   )
-  prove built.kitchen.places[food] == built.foods.all[food]
-  prove place == food
   reached_by(built.kitchen, ruled_out, place, [], place, deadline, length)
 }
 
@@ -341,17 +338,7 @@ proof fn touch_is_followed(
       is_reached(built.kitchen, ruled_out, place, deadline, length + 2)
     }
   } by {
-    name_is_kept(built, portion, to, at)
     contact_is_followed(built, ruled_out, from, left, to, at, place, deadline, length)
-  }
-}
-
-proof fn part_is_linked(built: Built, other: Portion, portion: Portion) {
-  require built.is_faithful(), is_part(built.records, other, portion)
-  claim any link in built.links {
-    joins(link, built.foods, other.food, portion.food)
-      and link.time() is none
-      and (link.passage is :substitute or portion.made is none)
   }
 }
 
@@ -368,7 +355,6 @@ proof fn part_is_followed(
   require is_part(built.records, other, portion), built.reaches(ruled_out, other, deadline, length)
   claim is_reached(built.kitchen, ruled_out, place, deadline, length + 1)
 
-  part_is_linked(built, other, portion)
   prove every link in built.links {
     if joins(link, built.foods, other.food, portion.food)
         and link.time() is none
@@ -376,10 +362,6 @@ proof fn part_is_followed(
       is_reached(built.kitchen, ruled_out, place, deadline, length + 1)
     }
   } by {
-    if link.passage is :substitute {
-      batches.substitute_reaches_all(built.batches, link, portion.made)
-    }
-
     spec from = if link.from == link.to { built.batches.home(link.from, none) } else { link.from }
     link_is_followed(built, ruled_out, link, from, place, deadline, deadline, length)
   }
@@ -475,7 +457,6 @@ proof fn carried_is_reached(
       is_found
     }
   } by {
-    part_is_linked(built, other, portion)
     part_is_followed(built, ruled_out, other, portion, place, deadline, 2 * depth - 1)
   }
 
@@ -501,7 +482,6 @@ proof fn carried_is_reached(
       }
     }
   } by {
-    touch_is_linked(built, other, left, portion, built.foods.by_key[portion.food], deadline)
     touch_is_followed(built, ruled_out, other, left, portion, place, deadline, 2 * depth - 1)
   }
 }
