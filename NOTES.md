@@ -1,10 +1,10 @@
 # Notes
 
 ## Open questions about the spec
-1. **What does `substitute for stock: stock` mean once stock has a `make` line?** A kitchen-wide substitute
-   means every batch, discarded or not, but rule 11 says that a discarded batch can't count against a
-   later one without another food in between. Rule 11 is kept: as its own substitute, a food means just
-   its `recipe` line. In a circle of two or more foods, its discarded batches do count.
+1. **What if a food is discarded and made again during a long use?** The ticket asks only that it's on
+   hand at both times, and says that it's in the equipment throughout. So the line is accepted, and every
+   batch that's on hand in any of its minutes is taken to be in there. A cleaning during the use doesn't
+   count, even while none of the food is on hand. To have it count, log two uses.
 
 ## Rules that must always hold
 1. A claim is never called supported if something that it rules out can reach the plate, however small
@@ -28,6 +28,8 @@
     whatever it had reached.
 11. A discarded batch never counts against a later one, except by way of equipment or another food.
 12. Records with no `make` or `discard` get the same report as they did before there were batches.
+13. A long use finds every source that a use at its start and another at its end would find.
+14. Records with no long use get the same report as they did before a use could have an end.
 
 ## Other rules
 - Any mistake in the records stops the check, with its file and line. Mistakes are reported in rounds,
@@ -55,6 +57,10 @@
   substitutes.
 - A food with no `make` line keeps the contact that it picked up. Every plate is taken to be served after
   the whole log.
+- A long use is a `use` with an end, as in `11:30 to 12:10`. Its foods are in the equipment in every
+  minute from the first through the last, so they pick up and leave traces in each. An end with no date
+  is on the start's date. It's a mistake if the end can't be read or isn't later than the start, or if
+  it's on a `clean`, a `make` or a `discard`.
 - `make` starts a batch of one food, which needs a `recipe` line. A list replaces that recipe for this
   batch alone, and its names are ingredients like any other. The batch takes in what its ingredients
   carry in that minute, and nothing later. It's on hand from that minute through the minute of the food's
@@ -65,14 +71,17 @@
 - Once a food has a `make` line, its name means:
   - in a `use` or as a batch's ingredient, all its batches on hand in that minute, and on the menu, all
     that are left after the whole log. If there are none, that line is a mistake that names the food.
+  - in a long use, all its batches on hand in any minute of it. If there are none at the start, or none
+    at the end, that line is a mistake that names the food.
   - after `or` in a batch, the same, or its `recipe` line if none is on hand.
   - in a recipe that's read without a `make`, or as a kitchen-wide substitute, its `recipe` line and every
-    batch, discarded or not, though no path goes back in time.
+    batch, discarded or not, though no path goes back in time. As its own kitchen-wide substitute, it
+    means only its `recipe` line. In a circle of two or more foods, its discarded batches do count.
 - Equipment is unknown before its first cleaning, so food that uses it then supports no claim. That path
   starts at the equipment, since no product is known.
 - The order of lines isn't trusted within a minute. Uses in one minute all touch each other. A use in
   the same minute as a cleaning is taken to be on both sides of it, so its food carries everything past,
-  and the cleaning doesn't count.
+  and the cleaning doesn't count. That goes for a cleaning in any minute of a long use.
 - A cleaning removes everything. Times are YYYY-MM-DD HH:MM on one 24-hour clock, with no time zone.
 - Files are UTF-8, with no control characters but tabs. A name can't have a comma, a colon, a semicolon
   or the word "or". A diet's name can't begin with "free of", and no allergen is named "nothing".
@@ -80,8 +89,10 @@
 - Claims are reported in the menu's order. Each source gets one path, the shortest of its most direct
   kind, so correcting that one may bring up another.
 - A step into a batch gives the time and cites the `make` line. A batch's own ingredient is "contains".
+- A step that cites a long use gives both times, and the end's date only if it differs from the start's.
 - The report has a note for each cleaning that doesn't count, and for equipment with no recorded use.
   After those comes one for each discard that doesn't count, in the order written.
 - If the uses have more than one date, the last note gives the earliest and the latest, on any equipment.
-  The dates of cleanings, makes and discards don't count, and the note changes no verdict or exit code.
-  If any `make` has a list, it ends ", except for batches with their own ingredients".
+  Both dates of a long use count. Those of cleanings, makes and discards don't, and the note changes no
+  verdict or exit code. If any `make` has a list, it ends ", except for batches with their own
+  ingredients".
