@@ -309,7 +309,7 @@ fn Batches.start(self, link: Link) -> Size {
   claim @starts_at(link, result)
 
   if link.passage is :picked_up(_) { return link.from }
-  if link.time() is some(at) { return @place_at(link.from, at) }
+  if link.time() is some(time) { return @place_at(link.from, time.start) }
 
   // As its own substitute, a food would bring back its discarded batches.
   if link.from == link.to and @shelves.get(link.from) is some(shelf) { return shelf.recipe_place }
@@ -323,7 +323,8 @@ fn Batches.other_ends(self, link: Link) -> List<Size> {
   shelf = @shelves.get(link.to) else return []
   match link.passage {
     :ingredient(none) | :alternative(_, none) => [shelf.recipe_place]
-    :ingredient(some(at)) | :alternative(_, some(at)) | :picked_up(at) => [@place_at(link.to, at)]
+    :ingredient(some(at)) | :alternative(_, some(at)) => [@place_at(link.to, at)]
+    :picked_up(period) => [@place_at(link.to, period.start)]
     :substitute => shelf.all_places()
     :left_on(_) => []
   }

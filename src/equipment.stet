@@ -3,7 +3,7 @@
 import time
 import ./citations { Citation }
 import ./findings { Place }
-import ./network { Link, Minute, count_before }
+import ./network { Link, Minute, Period, count_before }
 
 // `foods` are places.
 pub data Use { at: Minute, foods: List<Size>, citation: Citation }
@@ -26,8 +26,8 @@ pub spec fn Log.is_cleaned(self, from: Minute?, to: Minute) -> Bool {
 // The link cites this use, and leads to or from one of its foods at its time.
 pub spec fn Use.gives(self, link: Link) -> Bool {
   link.citation == @citation and match link.passage {
-    :left_on(at) => at == @at and @foods.has(link.from)
-    :picked_up(at) => at == @at and @foods.has(link.to)
+    :left_on(period) => period == Period.at(@at) and @foods.has(link.from)
+    :picked_up(period) => period == Period.at(@at) and @foods.has(link.to)
     else => false
   }
 }
@@ -40,8 +40,10 @@ pub spec fn equipment_end(link: Link) -> Size {
 // What the food `from` leaves somewhere at one time, the food `to` picks up there at another.
 pub spec fn has_contact(links: [Link], from: Size, left: Minute, to: Size, picked: Minute) -> Bool {
   any first in links {
-    first.from == from and first.passage == :left_on(left) and any second in links {
-      second.from == first.to and second.to == to and second.passage == :picked_up(picked)
+    first.from == from and first.passage == :left_on(Period.at(left)) and any second in links {
+      second.from == first.to
+        and second.to == to
+        and second.passage == :picked_up(Period.at(picked))
     }
   }
 }
@@ -49,7 +51,7 @@ pub spec fn has_contact(links: [Link], from: Size, left: Minute, to: Size, picke
 pub spec fn meets_uncleaned(places: [Place], links: [Link], food: Size, at: Minute) -> Bool {
   any link in links {
     link.to == food
-      and link.passage == :picked_up(at)
+      and link.passage == :picked_up(Period.at(at))
       and link.from < places.size
       and places[link.from].contents is :uncleaned
   }
@@ -78,9 +80,9 @@ spec fn Log.stops_at_cleanings(self, links: [Link], first_place: Int) -> Bool {
   every first in links {
     equipment_end(first) >= first_place
       and first.time() is some(earlier)
-      and (equipment_end(first) != first_place or not @is_cleaned(none, earlier))
+      and (equipment_end(first) != first_place or not @is_cleaned(none, earlier.start))
       and every second in links {
-        if second.time() is some(later) and @is_cleaned(earlier, later) {
+        if second.time() is some(later) and @is_cleaned(earlier.end, later.start) {
           equipment_end(first) != equipment_end(second)
         }
       }
@@ -168,10 +170,10 @@ fn Log.contact_links(self, first_place: Size) -> List<Link> {
 spec fn Use.is_linked(self, links: [Link], place: Int) -> Bool {
   every food in @foods {
     (any link in links {
-      link.from == food and link.to == place and link.passage == :left_on(@at)
+      link.from == food and link.to == place and link.passage == :left_on(Period.at(@at))
     })
       and any link in links {
-        link.from == place and link.to == food and link.passage == :picked_up(@at)
+        link.from == place and link.to == food and link.passage == :picked_up(Period.at(@at))
       }
   }
 }
@@ -181,8 +183,8 @@ fn Use.links(self, place: Size) -> List<Link> {
   claim every link in result { @gives(link) and equipment_end(link) == place }
 
   @foods.flat_map(food => [
-    Link { from: food, to: place, passage: :left_on(@at), citation: @citation },
-    Link { from: place, to: food, passage: :picked_up(@at), citation: @citation },
+    Link { from: food, to: place, passage: :left_on(Period.at(@at)), citation: @citation },
+    Link { from: place, to: food, passage: :picked_up(Period.at(@at)), citation: @citation },
   ])
 }
 

@@ -1,5 +1,5 @@
 import ./allergens { Allergen }
-import ./network { Passage }
+import ./network { Passage, Period }
 
 fn citation() -> Citation { Citation { file: Frozen.of("test"), line: 1 } }
 
@@ -38,7 +38,7 @@ test "what has no declaration never supports a claim" {
 test "each source is reported once, by its most direct kind of path" {
   milk = labeled(:contains, "milk")
   links: List<(Size, Size, Passage)> = [
-    (2, 0, :picked_up(1)),
+    (2, 0, :picked_up(Period.at(1))),
     (3, 0, :substitute),
     (4, 0, :substitute),
     (1, 0, :ingredient(none)),

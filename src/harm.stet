@@ -5,7 +5,7 @@ import ./equipment { Log, has_contact, meets_uncleaned }
 import ./findings { Kitchen, is_known_free }
 import ./glossary { covers_claim }
 import ./logs { are_recorded, is_cleaning, is_logged }
-import ./network { Link, Minute }
+import ./network { Link, Minute, Period }
 import ./places { Places, defines }
 import ./recipes { are_batches_linked, goes_into, goes_into_batch, has_link_at, is_linked, joins }
 import ./records { Name, Record }

@@ -8,6 +8,15 @@ part proofs/network
 // Minutes since the start of 1970, by the kitchen's own clock.
 pub type Minute = Int
 
+// The minutes from `start` through `end`.
+pub data Period { start: Minute, end: Minute } where start <= end
+
+pub fn Period.at(minute: Minute) -> Period { Period { start: minute, end: minute } }
+
+pub spec fn Period.has(self, minute: Minute) -> Bool { @start <= minute <= @end }
+
+const all_times = Period { start: Int.min_value(), end: Int.max_value() }
+
 pub fn count_before(sorted: [Minute], minute: Minute) -> Size {
   proved require every i in 0..sorted.size {
     every j in i..sorted.size { sorted[i] <= sorted[j] }
@@ -25,8 +34,8 @@ pub type Passage =
   | ingredient(made: Minute?)
   | alternative(original: Size, made: Minute?)  // goes in instead of one of the ingredients
   | substitute                                  // may stand in for a food anywhere in the kitchen
-  | left_on(Minute)                             // from a food to equipment
-  | picked_up(Minute)                           // from equipment to a food
+  | left_on(Period)                             // from a food to equipment
+  | picked_up(Period)                           // from equipment to a food
 
 // What a path may pass through. Each of these allows all that the one before it does.
 pub type Reach = ingredients | substitutes | contact
@@ -47,23 +56,24 @@ claim every passage: Passage {
 
 pub data Link { from: Size, to: Size, passage: Passage, citation: Citation }
 
-// Returns none for a link of a recipe or a substitute, which holds at all times.
-pub fn Link.time(self) -> Minute? {
+// The link can be crossed in any minute of its period. Returns none for a link of a recipe or a
+// substitute, which holds at all times.
+pub fn Link.time(self) -> Period? {
   claim (result is none) == (@passage is :ingredient(none) | :alternative(_, none) | :substitute)
 
   match @passage {
-    :ingredient(made) | :alternative(_, made) => made
+    :ingredient(made) | :alternative(_, made) => Period.at(try made)
     :substitute => none
-    :left_on(minute) | :picked_up(minute) => minute
+    :left_on(period) | :picked_up(period) => period
   }
 }
 
 // All that a search needs of a link. A month's log has far more links than fit in the processor's
 // cache, and each claim may search them all, so this is kept small.
-data Step { from: Size, time: Minute?, needs: Reach }
+data Step { from: Size, time: Period, needs: Reach }
 
 fn Link.step(self) -> Step {
-  claim result.from == @from and result.time == @time()
+  claim result.from == @from and result.time == (@time() else all_times)
   claim every reach: Reach { (Int(result.needs) <= Int(reach)) == allows(reach, @passage) }
 
   needs: Reach = match @passage {
@@ -72,7 +82,7 @@ fn Link.step(self) -> Step {
     :left_on(_) | :picked_up(_) => :contact
   }
 
-  Step { from: @from, time: @time(), needs }
+  Step { from: @from, time: @time() else all_times, needs }
 }
 
 pub type Network { pub readonly links_into: List<List<Link>>, steps_into: List<List<Step>> }
@@ -101,7 +111,8 @@ pub spec fn Network.has(self, link: Link) -> Bool {
   link.to < @links_into.size and @links_into[link.to].has(link)
 }
 
-// A path is a chain of links that never goes back in time.
+// A path is a chain of links that never goes back in time: none is over before an earlier one
+// begins.
 pub spec fn Network.is_path(self, path: [Link], source: Size, plate: Size, reach: Reach) -> Bool {
   (if path.size == 0 { source } else { path[path.size - 1].to }) == plate
     and (every i, link in path {
@@ -111,7 +122,9 @@ pub spec fn Network.is_path(self, path: [Link], source: Size, plate: Size, reach
     })
     and every i in 0..path.size {
       every j in i + 1..path.size {
-        if path[i].time() is some(earlier) and path[j].time() is some(later) { earlier <= later }
+        if path[i].time() is some(earlier) and path[j].time() is some(later) {
+          earlier.start <= later.end
+        }
       }
     }
 }
@@ -129,9 +142,8 @@ data Onward { visit: Size, link: Size }
 
 // Returns the time by which something has to be at the link's start, in order to be at its end by
 // `deadline`. Returns none if the link comes too late.
-fn deadline_before(link_time: Minute?, deadline: Minute) -> Minute? {
-  time = link_time else return deadline
-  if time <= deadline { time } else { none }
+fn deadline_before(time: Period, deadline: Minute) -> Minute? {
+  if time.start <= deadline { min(time.end, deadline) } else { none }
 }
 
 // Searches breadth first, backward from the plate. A place is visited again if it's found with a
@@ -264,7 +276,7 @@ fn Network.path_from(self, visits: [Visit], start: Size, plate: Size, reach: Rea
     // The path so far ends at this visit, in time for every link that's still to come.
     invariant @is_path(path, visits[start].place, visits[at].place, reach)
     invariant every link in path {
-      if link.time() is some(time) { time <= visits[at].deadline }
+      if link.time() is some(time) { time.start <= visits[at].deadline }
     }
 
     at = onward.visit

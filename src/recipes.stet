@@ -121,8 +121,8 @@ pub spec fn has_link_at(
 ) -> Bool {
   any link in links {
     joins(link, places, from, to)
-      and link.time() == made
-      and link.passage is :ingredient(_) | :alternative(_, _)
+      and link.passage is :ingredient(at) | :alternative(_, at)
+      and at == made
   }
 }
 
@@ -233,7 +233,7 @@ fn all_batch_links(records: [Record], places: Places, cookbook: Cookbook) -> Lis
   // With the latest batch first, a search needn't come back to an ingredient for a later deadline.
   links = records.flat_map(record => batch_links(record, places, cookbook))
   prove are_batches_linked(records, places, links)
-  links.sorted_by(link => -(link.time() else panic("a batch has a time")))
+  links.sorted_by(link => -(link.time() else panic("a batch has a time")).end)
 }
 
 fn batch_links(record: Record, places: Places, cookbook: Cookbook) -> List<Link> {

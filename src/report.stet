@@ -137,7 +137,7 @@ fn step_text(kitchen: Kitchen, link: Link) -> Text {
     :picked_up(_) => "may pass to {to}"
   }
 
-  if link.time() is some(minute) { "{words} at {minute_text(minute)}" } else { words }
+  if link.time() is some(period) { "{words} at {minute_text(period.start)}" } else { words }
 }
 
 fn minute_text(minute: Minute) -> Text {

@@ -47,8 +47,8 @@ pub spec fn Batches.home(self, food: Size, made: Minute?) -> Size {
 pub spec fn Batches.starts_at(self, link: Link, from: Size) -> Bool {
   match link.passage {
     :picked_up(_) => from == link.from
-    :ingredient(some(at)) | :alternative(_, some(at)) | :left_on(at) =>
-      from == @place_at(link.from, at)
+    :ingredient(some(at)) | :alternative(_, some(at)) => from == @place_at(link.from, at)
+    :left_on(period) => from == @place_at(link.from, period.start)
     else => from == if link.from == link.to { @home(link.from, none) } else { link.from }
   }
 }
@@ -56,8 +56,8 @@ pub spec fn Batches.starts_at(self, link: Link, from: Size) -> Bool {
 pub spec fn Batches.ends_at(self, link: Link, to: Size) -> Bool {
   to == link.to or match link.passage {
     :left_on(_) => false
-    :ingredient(some(at)) | :alternative(_, some(at)) | :picked_up(at) =>
-      to == @place_at(link.to, at)
+    :ingredient(some(at)) | :alternative(_, some(at)) => to == @place_at(link.to, at)
+    :picked_up(period) => to == @place_at(link.to, period.start)
     :substitute => @shelves.get(link.to) is some(shelf)
       and shelf.recipe_place <= to <= shelf.recipe_place + shelf.discards.size + 1
     else => to == @home(link.to, none)

@@ -60,7 +60,7 @@ spec fn is_doubt(
     and not is_known_free(kitchen.places[source].contents, ruled_out)
     and kitchen.network.is_path(path, source, place, :contact)
     and every link in path {
-      if link.time() is some(time) { time <= deadline }
+      if link.time() is some(time) { time.start <= deadline }
     }
 }
 
@@ -88,7 +88,7 @@ proof fn one_more_link(
 ) {
   require is_reached(kitchen, ruled_out, link.from, before, length), kitchen.network.has(link)
   require length < 1 << 40, before <= deadline
-  require if link.time() is some(time) { before <= time <= deadline }
+  require if link.time() is some(time) { before <= time.end and time.start <= deadline }
   claim is_reached(kitchen, ruled_out, link.to, deadline, length + 1)
 
   prove every source: Size {
@@ -151,7 +151,7 @@ proof fn link_is_followed(
   require built.batches.starts_at(link, from), built.batches.ends_at(link, to)
   require is_reached(built.kitchen, ruled_out, from, before, length)
   require length < 1 << 40, before <= deadline
-  require if link.time() is some(time) { before <= time <= deadline }
+  require if link.time() is some(time) { before <= time.end and time.start <= deadline }
   claim is_reached(built.kitchen, ruled_out, to, deadline, length + 1)
 
   one_more_link(built.kitchen, ruled_out, Link { ..link, from, to }, before, deadline, length)
@@ -213,7 +213,7 @@ proof fn uncleaned_is_reached(
   name_is_kept(built, portion, food, at)
   prove every link in built.links {
     if link.to == food
-        and link.passage == :picked_up(at)
+        and link.passage == :picked_up(Period.at(at))
         and link.from < built.kitchen.places.size
         and built.kitchen.places[link.from].contents is :uncleaned {
       is_reached(built.kitchen, ruled_out, place, deadline, length)
@@ -286,10 +286,10 @@ proof fn contact_is_followed(
   prove every first in built.links {
     every second in built.links {
       if first.from == from
-          and first.passage == :left_on(left)
+          and first.passage == :left_on(Period.at(left))
           and second.from == first.to
           and second.to == to
-          and second.passage == :picked_up(at) {
+          and second.passage == :picked_up(Period.at(at)) {
         is_reached(built.kitchen, ruled_out, place, deadline, length + 2)
       }
     }
@@ -399,7 +399,7 @@ proof fn batch_is_followed(
   batch_is_linked(built, other, at, portion, deadline)
   prove every link in built.links {
     if joins(link, built.foods, other.food, portion.food)
-        and link.time() == at
+        and link.time() == Period.at(at)
         and link.passage is :ingredient(_) | :alternative(_, _) {
       is_reached(built.kitchen, ruled_out, place, deadline, length + 1)
     }

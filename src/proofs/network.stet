@@ -14,7 +14,8 @@ spec fn Network.is_linked(self, visits: [Visit], at: Int, plate: Size, reach: Re
         and links.get(onward.link) is some(link)
         and allows(reach, link.passage)
         and link.from == visits[at].place
-        and deadline_before(link.time(), visits[onward.visit].deadline) == visits[at].deadline
+        and deadline_before(link.time() else all_times, visits[onward.visit].deadline)
+          == visits[at].deadline
     }
 }
 
@@ -33,7 +34,7 @@ spec fn is_found(visits: [Visit], place: Size, deadline: Minute, distance: Int) 
 // If the link can be followed back from this visit, its start has been found no farther away.
 spec fn is_followed(visits: [Visit], visit: Visit, link: Link, reach: Reach) -> Bool {
   if allows(reach, link.passage)
-      and deadline_before(link.time(), visit.deadline) is some(deadline) {
+      and deadline_before(link.time() else all_times, visit.deadline) is some(deadline) {
     is_found(visits, link.from, deadline, visit.distance + 1)
   } else {
     true
@@ -65,7 +66,7 @@ proof fn path_is_found(
     visit.distance <= path.size - done
       and visit.place == (if done == 0 { source } else { path[done - 1].to })
       and every i in 0..done {
-        if path[i].time() is some(time) { time <= visit.deadline }
+        if path[i].time() is some(time) { time.start <= visit.deadline }
       }
   }
 
