@@ -203,6 +203,34 @@ test "contact doesn't pass from a dish down to its ingredients" {
   expect has_contact(["10:00 use grill: shrimp, potato"])
 }
 
+test "a long use picks up and leaves traces in each of its minutes, and in no other" {
+  for clock in ["09:59", "10:00", "11:00", "12:00", "12:01"] {
+    expect has_contact(["10:00 to 12:00 use fryer: fries", "{clock} use fryer: tempura"])
+      == (clock != "12:01")
+    expect has_contact(["10:00 to 12:00 use fryer: tempura", "{clock} use fryer: fries"])
+      == (clock != "09:59")
+  }
+}
+
+test "a food passes on during a long use only what it has picked up by then" {
+  moves: List<Str> = ["10:00 to 12:00 use grill: rosti", "10:00 to 12:00 use fryer: rosti"]
+  log = moves + ["11:00 use grill: shrimp"]
+  expect has_contact(log + ["11:00 use fryer: fries"])
+  expect not has_contact(log + ["10:59 use fryer: fries"])
+}
+
+test "no cleaning during a long use keeps its food from another" {
+  cleanings: List<Str> = ["10:30 clean fryer", "11:30 clean fryer"]
+  expect has_contact(cleanings + ["10:00 to 12:00 use fryer: fries", "11:00 use fryer: tempura"])
+  expect has_contact(cleanings + ["10:00 to 12:00 use fryer: tempura", "11:00 use fryer: fries"])
+
+  around = cleanings + ["09:00 use fryer: tempura", "13:00 use fryer: fries"]
+  expect has_contact(around + ["10:30 to 11:30 use fryer: rosti"])
+  expect not has_contact(
+    around + [each("10:31 to 11:30 use fryer: rosti", "10:30 to 11:29 use fryer: rosti")]
+  )
+}
+
 test "a misspelled food or piece of equipment in the log is refused" {
   lines = with_log(["10:00 use frier: fries", "10:00 use fryer: frys", "11:00 clean gril"])
   expect mistakes(lines.map(line => line[..])).size == 3

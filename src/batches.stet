@@ -58,7 +58,7 @@ spec fn is_available(records: [Record], food: Text, at: Minute) -> Bool {
 // No food that the statement needs has batches without one on hand.
 pub spec fn is_supplied(records: [Record], statement: Statement) -> Bool {
   match statement {
-    :use(at, _, names) => every name in names { is_available(records, name.key, at) }
+    :use(during, _, names) => every name in names { is_available(records, name.key, during.start) }
     :make(at, _, _) => every each: Ingredient {
       if is_in_batch(records, statement, each) { is_available(records, each.name.key, at) }
     }
@@ -258,7 +258,9 @@ fn Batches.check_line(self, record: Record, places: Places, cookbook: Cookbook) 
 
   citation = record.citation
   match record.statement {
-    :use(at, _, names) => for name in names { @check_food(name, at, citation, places) }
+    :use(during, _, names) => for name in names {
+      @check_food(name, during.start, citation, places)
+    }
     :make(at, food, list) => for each in cookbook.ingredients(food, list) {
       @check_food(each.name, at, citation, places)
     }

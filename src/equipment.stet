@@ -6,7 +6,7 @@ import ./findings { Place }
 import ./network { Link, Minute, Period, count_before }
 
 // `foods` are places.
-pub data Use { at: Minute, foods: List<Size>, citation: Citation }
+pub data Use { during: Period, foods: List<Size>, citation: Citation }
 pub data Cleaning { at: Minute, citation: Citation }
 
 pub data Log {
@@ -23,11 +23,16 @@ pub spec fn Log.is_cleaned(self, from: Minute?, to: Minute) -> Bool {
   }
 }
 
+// What's left on the equipment in some minute of `left` is still there in some minute of `picked`.
+pub spec fn Log.lingers(self, left: Period, picked: Period) -> Bool {
+  left.start <= picked.end and not @is_cleaned(left.end, picked.start)
+}
+
 // The link cites this use, and leads to or from one of its foods at its time.
 pub spec fn Use.gives(self, link: Link) -> Bool {
   link.citation == @citation and match link.passage {
-    :left_on(period) => period == Period.at(@at) and @foods.has(link.from)
-    :picked_up(period) => period == Period.at(@at) and @foods.has(link.to)
+    :left_on(period) => period == @during and @foods.has(link.from)
+    :picked_up(period) => period == @during and @foods.has(link.to)
     else => false
   }
 }
@@ -38,20 +43,18 @@ pub spec fn equipment_end(link: Link) -> Size {
 }
 
 // What the food `from` leaves somewhere at one time, the food `to` picks up there at another.
-pub spec fn has_contact(links: [Link], from: Size, left: Minute, to: Size, picked: Minute) -> Bool {
+pub spec fn has_contact(links: [Link], from: Size, left: Period, to: Size, picked: Period) -> Bool {
   any first in links {
-    first.from == from and first.passage == :left_on(Period.at(left)) and any second in links {
-      second.from == first.to
-        and second.to == to
-        and second.passage == :picked_up(Period.at(picked))
+    first.from == from and first.passage == :left_on(left) and any second in links {
+      second.from == first.to and second.to == to and second.passage == :picked_up(picked)
     }
   }
 }
 
-pub spec fn meets_uncleaned(places: [Place], links: [Link], food: Size, at: Minute) -> Bool {
+pub spec fn meets_uncleaned(places: [Place], links: [Link], food: Size, during: Period) -> Bool {
   any link in links {
     link.to == food
-      and link.passage == :picked_up(Period.at(at))
+      and link.passage == :picked_up(during)
       and link.from < places.size
       and places[link.from].contents is :uncleaned
   }
@@ -63,11 +66,11 @@ pub spec fn Log.is_traced(self, places: [Place], links: [Link]) -> Bool {
   opaque
   every later in @uses {
     every to in later.foods {
-      (@is_cleaned(none, later.at) or meets_uncleaned(places, links, to, later.at))
+      (@is_cleaned(none, later.during.start) or meets_uncleaned(places, links, to, later.during))
         and every earlier in @uses {
           every from in earlier.foods {
-            if earlier.at <= later.at and not @is_cleaned(earlier.at, later.at) {
-              has_contact(links, from, earlier.at, to, later.at)
+            if @lingers(earlier.during, later.during) {
+              has_contact(links, from, earlier.during, to, later.during)
             }
           }
         }
@@ -120,9 +123,9 @@ fn Log.contact_links(self, first_place: Size) -> List<Link> {
 
   // Nothing but a cleaning keeps a use from an earlier one, or from the first stretch.
   claim every later in @uses {
-    (@is_cleaned(none, later.at) or later.is_linked(result, first_place))
+    (@is_cleaned(none, later.during.start) or later.is_linked(result, first_place))
       and every earlier in @uses {
-        if earlier.at <= later.at and not @is_cleaned(earlier.at, later.at) {
+        if @lingers(earlier.during, later.during) {
           any place: Int {
             earlier.is_linked(result, place) and later.is_linked(result, place)
           }
@@ -131,19 +134,17 @@ fn Log.contact_links(self, first_place: Size) -> List<Link> {
   }
 
   // With the latest use first, a search needn't come back to a food for a later deadline.
-  uses = @uses.sorted_by(use => -use.at)
-  times = uses.map(use => use.at)
+  uses = @uses.sorted_by(use => -use.during.end)
+  times = uses.map(use => use.during)
   cleaning_times = @cleanings.map(each => each.at)
   spans = stretches(times, cleaning_times)
   prove every i, earlier in uses {
     every j, later in uses {
-      if earlier.at <= later.at {
-        (spans[i].last < spans[j].first) == @is_cleaned(earlier.at, later.at)
-      }
+      (spans[i].last < spans[j].first) == @is_cleaned(earlier.during.end, later.during.start)
     }
   }
 
-  prove every i, use in uses { (spans[i].first > 0) == @is_cleaned(none, use.at) }
+  prove every i, use in uses { (spans[i].first > 0) == @is_cleaned(none, use.during.start) }
 
   var links = List<Link>()
   for index, use in uses {
@@ -154,13 +155,13 @@ fn Log.contact_links(self, first_place: Size) -> List<Link> {
     }
 
     invariant every i in 0..index {
-      uses[i].is_linked(links, first_place + spans[i].first)
-        and uses[i].is_linked(links, first_place + spans[i].last)
+      every place in first_place + spans[i].first..=first_place + spans[i].last {
+        uses[i].is_linked(links, place)
+      }
     }
 
     Span { first, last } = spans[index]
-    links.append(use.links(first_place + first))
-    if last != first { links.append(use.links(first_place + last)) }
+    links.append(use.links(first_place + first, first_place + last))
   }
 
   links
@@ -170,21 +171,32 @@ fn Log.contact_links(self, first_place: Size) -> List<Link> {
 spec fn Use.is_linked(self, links: [Link], place: Int) -> Bool {
   every food in @foods {
     (any link in links {
-      link.from == food and link.to == place and link.passage == :left_on(Period.at(@at))
+      link.from == food and link.to == place and link.passage == :left_on(@during)
     })
       and any link in links {
-        link.from == place and link.to == food and link.passage == :picked_up(Period.at(@at))
+        link.from == place and link.to == food and link.passage == :picked_up(@during)
       }
   }
 }
 
-fn Use.links(self, place: Size) -> List<Link> {
+// Links the use to each of the places from `first` through `last`.
+fn Use.links(self, first: Size, last: Size) -> List<Link> {
+  claim every place in first..=last { @is_linked(result, place) }
+  claim every link in result { @gives(link) and first <= equipment_end(link) <= last }
+
+  var links = List<Link>()
+  for place in first..last + 1 { links.append(@links_at(place)) }
+
+  links
+}
+
+fn Use.links_at(self, place: Size) -> List<Link> {
   claim @is_linked(result, place)
   claim every link in result { @gives(link) and equipment_end(link) == place }
 
   @foods.flat_map(food => [
-    Link { from: food, to: place, passage: :left_on(Period.at(@at)), citation: @citation },
-    Link { from: place, to: food, passage: :picked_up(Period.at(@at)), citation: @citation },
+    Link { from: food, to: place, passage: :left_on(@during), citation: @citation },
+    Link { from: place, to: food, passage: :picked_up(@during), citation: @citation },
   ])
 }
 
@@ -198,7 +210,7 @@ pub fn notes(logs: [Log]) -> List<Text> {
 
 // The records can't show that a recipe changed from one day to the next.
 pub fn dates_note(logs: [Log], has_lists: Bool) -> Text? {
-  times = logs.flat_map(log => log.uses.map(use => use.at))
+  times = logs.flat_map(log => log.uses.map(use => use.during.start))
   earliest = date_of(try times.min())
   latest = date_of(try times.max())
   if earliest == latest { return none }
@@ -210,7 +222,7 @@ fn date_of(minute: Minute) -> time.Date { time.date(Moment.from_seconds(minute *
 
 fn Log.notes(self) -> List<Text> {
   if @uses.is_empty() { return ["no use of {@name} is recorded ({@citation})"] }
-  busy = Set.of(@uses.map(use => use.at))
+  busy = Set.of(@uses.map(use => use.during.start))
   @cleanings
     .filter(cleaning => busy.has(cleaning.at))
     .map(
@@ -218,38 +230,43 @@ fn Log.notes(self) -> List<Text> {
     )
 }
 
-// The stretches in which a use's minute begins and ends. They differ if there's a cleaning in that
-// minute. Either could have come first, so the use is taken to be on both sides of it.
+// The stretches in which a use begins and ends. They differ if there's a cleaning in any of its
+// minutes, and the use is then on both sides of it. That goes for its first minute and its last
+// too, since either could have come first.
 data Span { first: Size, last: Size }
 
-// Returns the span of each use. Stretch 0 is the time before the first cleaning. Neither list has
-// to be in order.
-fn stretches(uses: [Minute], cleanings: [Minute]) -> List<Span> {
+// Returns the span of each use. Stretch 0 is the time before the first cleaning, and the cleanings
+// of one minute count as one. Neither list has to be in order.
+fn stretches(uses: [Period], cleanings: [Minute]) -> List<Span> {
   claim result.size == uses.size
   claim every span in result { span.first <= span.last <= cleanings.size }
   claim every i, earlier in uses {
     every j, later in uses {
-      if earlier == later {
-        result[i] == result[j]
-      } else if earlier < later {
-        result[i].last <= result[j].first
-          and (result[i].last < result[j].first)
-            == any cleaning in cleanings { earlier < cleaning < later }
-      }
+      (result[i].last < result[j].first)
+        == any cleaning in cleanings { earlier.end < cleaning < later.start }
     }
   }
 
   claim every i, use in uses {
-    (result[i].first > 0) == any cleaning in cleanings { cleaning < use }
+    (result[i].first > 0) == any cleaning in cleanings { cleaning < use.start }
   }
 
-  sorted = cleanings.sorted()
-  uses.map(use => Span { first: count_before(sorted, use), last: count_before(sorted, use + 1) })
+  var sorted = cleanings.sorted()
+  sorted.dedup()
+  uses.map(use => Span {
+    first: count_before(sorted, use.start),
+    last: count_before(sorted, use.end + 1),
+  })
 }
 
-expect stretches([5, 15, 16, 25], [20, 10]) == [0, 1, 1, 2].map(at => Span { first: at, last: at })
-expect stretches([25, 5], []) == [Span { first: 0, last: 0 }; 2]
+expect stretches([5, 15, 16, 25].map(Period.at), [20, 10])
+  == [0, 1, 1, 2].map(at => Span { first: at, last: at })
+
+expect stretches([25, 5].map(Period.at), []) == [Span { first: 0, last: 0 }; 2]
 
 // The cleaning at 20 may have come before the use at 20, or after it.
-expect stretches([15, 20, 25], [10, 20])
+expect stretches([15, 20, 25].map(Period.at), [10, 20])
   == [Span { first: 1, last: 1 }, Span { first: 1, last: 2 }, Span { first: 2, last: 2 }]
+
+expect stretches([Period { start: 10, end: 30 }], [9, 10, 20, 20, 30, 31])
+  == [Span { first: 1, last: 4 }]

@@ -137,8 +137,8 @@ spec fn is_touched(
 
 spec fn is_used(records: [Record], station: Text, portion: Portion, at: Minute) -> Bool {
   is_meant(records, portion, at) and any record in records {
-    record.statement is :use(minute, name, foods)
-      and minute == at
+    record.statement is :use(during, name, foods)
+      and during.has(at)
       and name.key == station
       and any each in foods { each.key == portion.food }
   }

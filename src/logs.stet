@@ -16,9 +16,9 @@ pub spec fn says_none_used(records: [Record]) -> Bool {
 
 // The record logs this use of the equipment `key`, with all of its foods.
 pub spec fn is_use_of(use: Use, record: Record, key: Text, places: Places) -> Bool {
-  record.statement is :use(at, name, names)
+  record.statement is :use(during, name, names)
     and name.key == key
-    and use.at == at
+    and use.during == during
     and use.citation == record.citation
     and use.foods.size == names.size
     and every i, food in names { places.by_key.get(food.key) == use.foods[i] }
@@ -127,9 +127,9 @@ fn add_entry(edit logs: Map<Text, Log>, record: Record, places: Places) {
 
   citation = record.citation
   match record.statement {
-    :use(at, name, food_names) => {
+    :use(during, name, food_names) => {
       used = food_names.map(food => places.of(food))
-      log_of(edit logs, name, citation).uses.push(Use { at, foods: used, citation })
+      log_of(edit logs, name, citation).uses.push(Use { during, foods: used, citation })
     }
     :clean(at, name) => log_of(edit logs, name, citation).cleanings.push(Cleaning { at, citation })
     else => {}

@@ -757,3 +757,83 @@ test "makes and discards aren't uses of equipment" with scenarios {
       == refused(log_needed)
   })
 }
+
+test "a step that cites a long use gives both times" with scenarios {
+  with_tool(() => {
+    expect check_alone("""
+      allergens: shellfish
+      product shrimp: contains shellfish
+      product fries: contains nothing
+      product crisps: contains nothing
+      product tofu: contains nothing
+      equipment: fryer
+      2027-01-07 08:00 clean fryer
+      2027-01-07 11:00 to 11:29 use fryer: crisps
+      2027-01-07 11:30 to 12:10 use fryer: fries
+      2027-01-07 11:45 use fryer: shrimp
+      2027-01-07 12:11 clean fryer
+      2027-01-07 12:12 to 12:20 use fryer: tofu
+      menu crisps: free of shellfish
+      menu fries: free of shellfish
+      menu tofu: free of shellfish
+      """)
+      == unsupported("""
+        supported   crisps: free of shellfish (k:13)
+        UNSUPPORTED fries: free of shellfish (k:14)
+          may contain shellfish by contact
+            shrimp is declared: contains shellfish (k:2)
+            -> may leave traces on fryer at 2027-01-07 11:45 (k:10)
+            -> may pass to fries between 2027-01-07 11:30 and 12:10 (k:9)
+
+        supported   tofu: free of shellfish (k:15)
+        3 claims: 2 supported, 1 unsupported
+        """)
+  })
+}
+
+test "the end's date isn't printed if it's the start's, even if it was written" with scenarios {
+  with_tool(() => {
+    expect check_alone("""
+      allergens: milk
+      product rice: contains nothing
+      equipment: steamer
+      2027-01-07 09:00 to 2027-01-07 09:40 use steamer: rice
+      menu rice: free of milk
+      """)
+      == unsupported("""
+        UNSUPPORTED rice: free of milk (k:5)
+          unknown
+            steamer has no earlier cleaning on record (k:3)
+            -> may pass to rice between 2027-01-07 09:00 and 09:40 (k:4)
+
+        1 claim: 0 supported, 1 unsupported
+        """)
+  })
+}
+
+test "an end that's too early, can't be read or isn't on a use is a mistake at its line"
+    with scenarios {
+  with_tool(() => {
+    kitchen = "allergens: milk\nproduct rice: contains nothing\nequipment: pot"
+    menu = "menu rice: free of milk"
+    too_early = "the end has to be later than the start, and needs its date if that's another day"
+    expect check_alone(
+      "{kitchen}\n2027-01-06 21:00 clean pot\n2027-01-06 22:00 to 06:00 use pot: rice\n{menu}"
+    ) == refused("k:5: {too_early}")
+    expect check_alone(
+      "{kitchen}\n2027-01-07 08:00 clean pot\n2027-01-07 09:00 to 09:00 use pot: rice\n{menu}"
+    ) == refused("k:5: {too_early}")
+    expect check_alone(
+      "{kitchen}\n2027-01-07 08:00 to 08:15 clean pot\n2027-01-07 09:00 use pot: rice\n{menu}"
+    ) == refused("k:4: expected `use EQUIPMENT: FOOD, …`, since only a use may have an end")
+    expect check_alone("{kitchen}\n2027-01-07 09:00 to 9:30 use pot: rice\n{menu}")
+      == refused("k:4: expected an end after `to`, as in `12:10` or `2027-01-08 06:00`")
+  })
+}
+
+test "a long use can't stand beside `no equipment used`" with scenarios {
+  with_tool(() => {
+    expect check_without_log("equipment: pot\n2027-01-07 09:00 to 10:00 use pot: potato")
+      == refused("k:3: `no equipment used` can't stand beside the `use` line at k:2")
+  })
+}

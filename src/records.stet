@@ -4,7 +4,7 @@ import time
 import unicode
 import ./allergens { Presence }
 import ./citations { Citation }
-import ./network { Minute }
+import ./network { Minute, Period }
 
 // `text` is the name as it was written. Two names are the same if their keys are.
 pub data Name { text: Text, key: Text }
@@ -25,7 +25,7 @@ pub type Statement =
   | recipe(name: Name, ingredients: List<Ingredient>)
   | substitute(original: Name, substitutes: List<Name>)
   | equipment(List<Name>)
-  | use(at: Minute, equipment: Name, foods: List<Name>)
+  | use(during: Period, equipment: Name, foods: List<Name>)
   | clean(at: Minute, equipment: Name)
   | make(at: Minute, food: Name, list: List<Ingredient>?)  // with no list, it follows the recipe
   | discard(at: Minute, foods: List<Name>)
@@ -98,24 +98,55 @@ fn parse_line(line: Str) -> Statement? {
 
 fn parse_log_entry(text: Str) -> Statement {
   (date, after_date) = text.cut(' ')
-  (clock, action) = (after_date else "").cut(' ')
+  (clock, after_clock) = (after_date else "").cut(' ')
   at = parse_minute(date, clock)
     else fail bad_line("expected a date and a 24-hour time, as in `2027-01-07 09:30`")
-  if after_words(action else "", "clean") is some(equipment) {
+  action = after_clock else ""
+  if after_words(action, "to") is some(after_to) { return parse_long_use(at, date, after_to) }
+
+  if after_words(action, "clean") is some(equipment) {
     :clean(at, parse_name(equipment))
-  } else if after_words(action else "", "use") is some(rest)
-      and rest.cut(':') is (equipment, some(foods)) {
-    :use(at, parse_name(equipment), parse_names(foods))
-  } else if after_words(action else "", "make") is some(rest) {
+  } else if parse_use(Period.at(at), action) is some(use) {
+    use
+  } else if after_words(action, "make") is some(rest) {
     (food, list) = rest.cut(':')
     :make(at, parse_name(food), if list is some(items) { parse_ingredients(items) } else { none })
-  } else if after_words(action else "", "discard") is some(foods) {
+  } else if after_words(action, "discard") is some(foods) {
     :discard(at, parse_names(foods))
   } else {
     fail bad_line(
       "expected `use EQUIPMENT: FOOD, …`, `clean EQUIPMENT`, `make FOOD` or `discard FOOD, …` after the time"
     )
   }
+}
+
+// `text` is what follows the word `to`. An end with no date of its own is on the start's.
+fn parse_long_use(start: Minute, start_date: Str, text: Str) -> Statement {
+  (first, after_first) = text.cut(' ')
+  (date, from_clock) = if first.has(':') {
+    (start_date, text)
+  } else {
+    (first, after_first else "")
+  }
+
+  (clock, action) = from_clock.cut(' ')
+  end = parse_minute(date, clock)
+    else fail bad_line("expected an end after `to`, as in `12:10` or `2027-01-08 06:00`")
+  if end <= start {
+    fail bad_line(
+      "the end has to be later than the start, and needs its date if that's another day"
+    )
+  }
+
+  parse_use(Period { start, end }, action else "")
+    else fail bad_line("expected `use EQUIPMENT: FOOD, …`, since only a use may have an end")
+}
+
+// Returns none if the action doesn't have the form of a use.
+fn parse_use(during: Period, action: Str) -> Statement? {
+  (equipment, foods) = (try after_words(action, "use")).cut(':')
+  names = try foods
+  :use(during, parse_name(equipment), parse_names(names))
 }
 
 fn parse_minute(date: Str, clock: Str) -> Minute? {

@@ -45,7 +45,44 @@ test "only the whole word `or` separates substitutes" {
 test "a log entry has a date and a time" {
   expect parse_line("1970-01-02 01:05 clean fryer 2") == :clean(1505, named("fryer 2"))
   expect parse_line("1969-12-31 23:59 use wok: rice, egg")
-    == :use(-1, named("wok"), [named("rice"), named("egg")])
+    == :use(Period.at(-1), named("wok"), [named("rice"), named("egg")])
+}
+
+test "a use may have an end, which is on the start's date unless it has its own" {
+  rice: List<Name> = [named("rice")]
+  expect parse_line("1970-01-02 01:05 {each("to", "TO", "to 1970-01-02")} 01:06 use wok: rice")
+    == :use(Period { start: 1505, end: 1506 }, named("wok"), rice)
+  expect parse_line("1969-12-31 23:59  to\t1970-01-02 00:00 Use wok: rice")
+    == :use(Period { start: -1, end: 1440 }, named("wok"), rice)
+}
+
+test "an end is refused unless it can be read, is later than the start, and is on a use" {
+  rest = each(
+    "to",
+    "to 11:00",
+    "to 2027-01-08",
+    "to use pot: rice",
+    "to noon use pot: rice",
+    "to 24:00 use pot: rice",
+    "to 11:00:30 use pot: rice",
+    "to 11:00 pm use pot: rice",
+    "to 2027-01-08 use pot: rice",
+    "to 2027-01-08 6:00 use pot: rice",
+    "to 2027-02-30 11:00 use pot: rice",
+    "to 11:00 to 12:00 use pot: rice",
+    "to11:00 use pot: rice",
+    "to 10:00 use pot: rice",
+    "to 09:59 use pot: rice",
+    "to 2027-01-07 10:00 use pot: rice",
+    "to 2027-01-06 11:00 use pot: rice",
+    "to 11:00 use pot",
+    "to 11:00 clean pot",
+    "to 11:00 make stock",
+    "to 11:00 make stock: carrot",
+    "to 2027-01-08 06:00 discard stock",
+  )
+
+  expect parse_line("2027-01-07 10:00 {rest}") fails BadLine { .. }
 }
 
 test "a batch may have a list of its own, and a discard may have several foods" {
@@ -126,7 +163,7 @@ fn is_accepted(line: Str) -> Bool {
 }
 
 test "a name that can be given means the same wherever it's used, even if it has keywords" {
-  words = "x or free of contains nothing may contain unknown no declaration use clean for make discard".words()
+  words = "x or free of contains nothing may contain unknown no declaration use clean for make discard to".words()
     .list()
   text = "{each(words)}{each("", " of", " contain", " declaration")}{each("", " x")}"
   name = named(text)
@@ -148,7 +185,7 @@ test "a name that can be given means the same wherever it's used, even if it has
     expect parse_line("recipe {text}: {text}") == :recipe(name, [only(text)])
     expect parse_line("substitute for {text}: {text}") == :substitute(name, [name])
     expect parse_line("menu {text}: x") == :menu(name, [:diet(named("x"))])
-    expect parse_line("1970-01-01 00:00 use {text}: {text}") == :use(0, name, [name])
+    expect parse_line("1970-01-01 00:00 use {text}: {text}") == :use(Period.at(0), name, [name])
     expect parse_line("1970-01-01 00:00 clean {text}") == :clean(0, name)
     expect parse_line("1970-01-01 00:00 make {text}") == :make(0, name, none)
     expect parse_line("1970-01-01 00:00 discard {text}") == :discard(0, [name])

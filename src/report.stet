@@ -4,7 +4,7 @@ import ./allergens { Concern, Mention, Presence }
 import ./audit { Audit }
 import ./findings { Finding, Kitchen, Place, Risk, risk }
 import ./menu { MenuClaim }
-import ./network { Link, Minute }
+import ./network { Link, Minute, Period }
 
 pub spec fn unsupported_count(checked: Audit) -> Int {
   checked.claims.count(each => not checked.kitchen.supports(each.plate, each.ruled_out))
@@ -137,11 +137,20 @@ fn step_text(kitchen: Kitchen, link: Link) -> Text {
     :picked_up(_) => "may pass to {to}"
   }
 
-  if link.time() is some(period) { "{words} at {minute_text(period.start)}" } else { words }
+  if link.time() is some(period) { "{words} {period_text(period)}" } else { words }
 }
 
-fn minute_text(minute: Minute) -> Text {
+fn period_text(period: Period) -> Text {
+  (start_date, start_clock) = date_and_clock(period.start)
+  if period.start == period.end { return "at {start_date} {start_clock}" }
+
+  (end_date, end_clock) = date_and_clock(period.end)
+  end = if end_date == start_date { end_clock } else { "{end_date} {end_clock}" }
+  "between {start_date} {start_clock} and {end}"
+}
+
+fn date_and_clock(minute: Minute) -> (time.Date, Text) {
   moment = Moment.from_seconds(minute * 60)
   clock = time.time_of_day(moment)
-  "{time.date(moment)} {clock.hour.zero_pad(2)}:{clock.minute.zero_pad(2)}"
+  (time.date(moment), "{clock.hour.zero_pad(2)}:{clock.minute.zero_pad(2)}")
 }

@@ -183,7 +183,7 @@ proof fn use_is_kept(built: Built, station: Text, portion: Portion, at: Minute) 
   require built.is_faithful(), is_used(built.records, station, portion, at)
   claim built.logs.get(station) is some(log)
     and built.foods.by_key.get(portion.food) is some(place)
-    and any use in log.uses { use.at == at and use.foods.has(place) }
+    and any use in log.uses { use.during.has(at) and use.foods.has(place) }
 }
 
 proof fn uncleaned_is_reached(
@@ -203,7 +203,7 @@ proof fn uncleaned_is_reached(
   prove every station: Text {
     if is_used(built.records, station, portion, at)
         and not is_cleaned(built.records, station, none, at) {
-      meets_uncleaned(built.kitchen.places, built.links, food, at)
+      meets_uncleaned(built.kitchen.places, built.links, food, Period.at(at))
     }
   } by {
     use_is_kept(built, station, portion, at)
@@ -246,7 +246,7 @@ proof fn touch_is_linked(
   claim built.foods.by_key.get(other.food) is some(from) and any at: Minute {
     left <= at <= deadline
       and is_meant(built.records, portion, at)
-      and has_contact(built.links, from, left, food, at)
+      and has_contact(built.links, from, Period.at(left), food, Period.at(at))
   }
 
   prove every station: Text {
@@ -256,7 +256,7 @@ proof fn touch_is_linked(
           and is_used(built.records, station, portion, at)
           and not is_cleaned(built.records, station, left, at) {
         built.foods.by_key.get(other.food) is some(from)
-          and has_contact(built.links, from, left, food, at)
+          and has_contact(built.links, from, Period.at(left), food, Period.at(at))
       }
     }
   } by {
@@ -277,7 +277,9 @@ proof fn contact_is_followed(
   deadline: Minute,
   length: Int,
 ) {
-  require built.is_faithful(), has_contact(built.links, from, left, to, at), left <= at <= deadline
+  require built.is_faithful(),
+    has_contact(built.links, from, Period.at(left), to, Period.at(at)),
+    left <= at <= deadline
   require is_reached(built.kitchen, ruled_out, built.batches.place_at(from, left), left, length)
   require place == to or place == built.batches.place_at(to, at), length + 2 <= 1 << 40
   claim is_reached(built.kitchen, ruled_out, place, deadline, length + 2)
@@ -334,7 +336,7 @@ proof fn touch_is_followed(
   prove every at: Minute {
     if left <= at <= deadline
         and is_meant(built.records, portion, at)
-        and has_contact(built.links, from, left, to, at) {
+        and has_contact(built.links, from, Period.at(left), to, Period.at(at)) {
       is_reached(built.kitchen, ruled_out, place, deadline, length + 2)
     }
   } by {
