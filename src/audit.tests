@@ -293,6 +293,18 @@ test "a batch is on hand from its minute through the minute of the next discard"
   }
 }
 
+test "a long use needs its foods on hand at both times" {
+  log: List<Str> = ["09:00 make stock", "12:00 discard stock", "15:00 make stock"]
+  for times in ["09:00 to 12:00", "12:00 to 15:00", "15:00 to 2027-01-09 06:00"] {
+    expect batch_mistakes(log + ["{times} use pot: rice, stock"]).is_empty()
+  }
+
+  expect batch_mistakes(log + ["{each("08:59 to 12:00", "12:01 to 15:00")} use pot: rice, stock"])
+    == [`k:14: no batch of "stock" is on hand when the use starts`]
+  expect batch_mistakes(log + ["09:00 to {each("12:01", "14:59")} use pot: rice, stock"])
+    == [`k:14: no batch of "stock" is on hand when the use ends`]
+}
+
 test "a dish needs a batch that's left after the whole log, even if it has a substitute" {
   others: List<Str> = ["menu stock: free of milk", "substitute for stock: carrot"]
   expect batch_mistakes(["09:00 make stock", "23:59 discard stock"], others)
@@ -357,4 +369,35 @@ test "a kitchen-wide substitute is considered wherever a food with batches is na
 test "a recipe with no make takes in no batch that's made later" {
   expect milk_in("rice", ["09:00 make stock: butter", "08:59 use pot: soup, rice"]).is_empty()
   expect milk_in("rice", ["09:00 make stock: butter", "09:00 use pot: soup, rice"]) == ["butter"]
+}
+
+test "every batch that's on hand during a long use leaves traces, once it's made" {
+  makes: List<Str> = ["09:00 make stock", "11:00 make stock", "13:00 make stock"]
+  log = makes + ["10:00 discard stock", "12:00 discard stock", "09:00 to 13:00 use pot: stock"]
+  made = each("09:00", "11:00", "13:00")
+  for clock in ["08:59", "10:59", "12:59", "13:00"] {
+    found = milk_in("rice", log + ["{made} make stock: butter", "{clock} use pot: rice"])
+    expect found.is_empty() == (clock < made)
+  }
+
+  expect milk_in("rice", log + ["13:01 make stock: butter", "14:00 use pot: rice"]).is_empty()
+}
+
+test "every batch that's on hand during a long use picks up traces" {
+  makes: List<Str> = ["09:00 make stock", "11:00 make stock", "13:00 make stock"]
+  log = makes + ["10:00 discard stock", "12:00 discard stock", "09:00 to 13:00 use pot: stock"]
+  expect milk_in("soup", log + ["11:30 use pot: butter", "11:30 make soup"]) == ["butter"]
+  expect milk_in("soup", log + ["11:31 use pot: butter", "11:30 make soup"]).is_empty()
+  expect milk_in("stock", log + ["13:00 use pot: butter"]) == ["butter"]
+  expect milk_in(
+    "stock",
+    log + ["13:00 use pot: butter", "14:00 discard stock", "15:00 make stock"],
+  ).is_empty()
+}
+
+test "while none is on hand, a long use brings in no recipe, and no cleaning counts" {
+  log: List<Str> = ["09:00 to 13:00 use pot: roux", "10:00 discard roux", "13:00 make roux: rice"]
+  recipe: List<Str> = ["recipe roux: butter"]
+  expect milk_in("roux", log + ["09:00 make roux: rice"], recipe).is_empty()
+  expect milk_in("roux", log + ["09:00 make roux", "11:00 clean pot"], recipe) == ["butter"]
 }

@@ -7,7 +7,7 @@
 // always named together and they go together, so nothing needs to tell them apart.
 import ./citations { Citation }
 import ./findings { Place }
-import ./network { Link, Minute, Network, count_before }
+import ./network { Link, Minute, Network, Period, count_before }
 import ./places { Places }
 import ./recipes { Cookbook, is_in_batch }
 import ./records { Ingredient, Mistake, Name, Record, Statement, check_each }
@@ -58,7 +58,9 @@ spec fn is_available(records: [Record], food: Text, at: Minute) -> Bool {
 // No food that the statement needs has batches without one on hand.
 pub spec fn is_supplied(records: [Record], statement: Statement) -> Bool {
   match statement {
-    :use(during, _, names) => every name in names { is_available(records, name.key, during.start) }
+    :use(during, _, names) => every name in names {
+      is_available(records, name.key, during.start) and is_available(records, name.key, during.end)
+    }
     :make(at, _, _) => every each: Ingredient {
       if is_in_batch(records, statement, each) { is_available(records, each.name.key, at) }
     }
@@ -88,12 +90,14 @@ fn Shelf.new(makes: [Minute], discards: [Minute], recipe_place: Size) -> Shelf {
 fn Shelf.place_count(self) -> Size { @discards.size + 2 }
 
 fn Shelf.all_places(self) -> List<Size> {
-  claim every place: Size {
-    result.has(place) == (@recipe_place <= place < @recipe_place + @place_count())
-  }
+  places_between(@recipe_place, @recipe_place + @place_count())
+}
+
+fn places_between(start: Size, end: Size) -> List<Size> {
+  claim every place: Size { result.has(place) == (start <= place < end) }
 
   var all = List<Size>()
-  for place in @recipe_place..@recipe_place + @place_count() { all.push(place) }
+  for place in start..end { all.push(place) }
 
   all
 }
@@ -258,24 +262,38 @@ fn Batches.check_line(self, record: Record, places: Places, cookbook: Cookbook) 
 
   citation = record.citation
   match record.statement {
-    :use(during, _, names) => for name in names {
-      @check_food(name, during.start, citation, places)
-    }
+    :use(during, _, names) => for name in names { @check_use(name, during, citation, places) }
     :make(at, food, list) => for each in cookbook.ingredients(food, list) {
-      @check_food(each.name, at, citation, places)
+      @check_food(each.name, at, "on hand in that minute", citation, places)
     }
-    :menu(dish, _) => @check_food(dish, serving_time, citation, places)
+    :menu(dish, _) => @check_food(dish, serving_time, "left after the whole log", citation, places)
     else => {}
   }
 }
 
-fn Batches.check_food(self, name: Name, at: Minute, citation: Citation, places: Places) {
+fn Batches.check_use(self, name: Name, during: Period, citation: Citation, places: Places) {
+  claim every records: List<Record> {
+    if @agrees_with(records, places) {
+      succeeds
+        == (is_available(records, name.key, during.start)
+          and is_available(records, name.key, during.end))
+    }
+  }
+
+  if during.start == during.end {
+    @check_food(name, during.start, "on hand in that minute", citation, places)
+  } else {
+    @check_food(name, during.start, "on hand when the use starts", citation, places)
+    @check_food(name, during.end, "on hand when the use ends", citation, places)
+  }
+}
+
+fn Batches.check_food(self, name: Name, at: Minute, when: Str, citation: Citation, places: Places) {
   claim every records: List<Record> {
     if @agrees_with(records, places) { succeeds == is_available(records, name.key, at) }
   }
 
   if @shelves.get(places.of(name)) is some(shelf) and not shelf.is_stocked(at) {
-    when = if at == serving_time { "left after the whole log" } else { "on hand in that minute" }
     fail Mistake { citation, message: "no batch of \"{name.text}\" is {when}" }
   }
 }
@@ -285,6 +303,14 @@ fn Batches.check_food(self, name: Name, at: Minute, citation: Citation, places: 
 pub fn Batches.place_at(self, food: Size, at: Minute) -> Size {
   shelf = @shelves.get(food) else return food
   if shelf.is_stocked(at) { shelf.lot(at) } else { shelf.recipe_place }
+}
+
+// Returns the places of what the food's name means in a use. A long one may span several lots.
+fn Batches.places_during(self, food: Size, during: Period) -> List<Size> {
+  claim every place: Size { result.has(place) == @is_place_during(food, during, place) }
+
+  shelf = @shelves.get(food) else return [food]
+  places_between(shelf.lot(during.start), shelf.lot(during.end) + 1)
 }
 
 // The links that are given know only the foods' own places. Their order is kept.
@@ -299,23 +325,35 @@ pub fn Batches.route(self, links: [Link]) -> List<Link> {
       routed.has(each) == any earlier in links[..done] { @is_route_of(each, earlier) }
     }
 
-    from = @start(link)
-    routed.push(Link { ..link, from })
-    routed.append(@other_ends(link).map(to => Link { ..link, from, to }))
+    routed.append(@routes_of(link))
   }
 
   routed
 }
 
-fn Batches.start(self, link: Link) -> Size {
-  claim @starts_at(link, result)
+fn Batches.routes_of(self, link: Link) -> List<Link> {
+  claim every each: Link { result.has(each) == @is_route_of(each, link) }
 
-  if link.passage is :picked_up(_) { return link.from }
-  if link.time() is some(time) { return @place_at(link.from, time.start) }
+  ends = [link.to] + @other_ends(link)
+  @starts(link).flat_map(from => ends.map(to => Link { ..link, from, to }))
+}
 
-  // As its own substitute, a food would bring back its discarded batches.
-  if link.from == link.to and @shelves.get(link.from) is some(shelf) { return shelf.recipe_place }
-  link.from
+fn Batches.starts(self, link: Link) -> List<Size> {
+  claim every from: Size { @starts_at(link, from) == result.has(from) }
+
+  match link.passage {
+    :picked_up(_) => [link.from]
+    :left_on(during) => @places_during(link.from, during)
+    :ingredient(some(at)) | :alternative(_, some(at)) => [@place_at(link.from, at)]
+
+    // As its own substitute, a food would bring back its discarded batches.
+    :ingredient(none) | :alternative(_, none) | :substitute => if link.from == link.to
+        and @shelves.get(link.from) is some(shelf) {
+      [shelf.recipe_place]
+    } else {
+      [link.from]
+    }
+  }
 }
 
 // Returns the places that the link leads into, besides the food's own.
@@ -326,7 +364,7 @@ fn Batches.other_ends(self, link: Link) -> List<Size> {
   match link.passage {
     :ingredient(none) | :alternative(_, none) => [shelf.recipe_place]
     :ingredient(some(at)) | :alternative(_, some(at)) => [@place_at(link.to, at)]
-    :picked_up(period) => [@place_at(link.to, period.start)]
+    :picked_up(during) => @places_during(link.to, during)
     :substitute => shelf.all_places()
     :left_on(_) => []
   }

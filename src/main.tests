@@ -837,3 +837,53 @@ test "a long use can't stand beside `no equipment used`" with scenarios {
       == refused("k:3: `no equipment used` can't stand beside the `use` line at k:2")
   })
 }
+
+test "a batch takes in what its ingredient picked up during a long use" with scenarios {
+  with_tool(() => {
+    expect check_alone("""
+      allergens: sesame
+      product buns: contains sesame
+      product carrot: contains nothing
+      recipe roast: carrot
+      recipe soup: roast
+      equipment: oven
+      2027-01-07 08:00 clean oven
+      2027-01-07 09:00 make roast
+      2027-01-07 09:00 to 10:00 use oven: roast
+      2027-01-07 09:50 to 10:20 use oven: buns
+      2027-01-07 10:30 make soup
+      2027-01-07 10:30 discard roast
+      2027-01-07 11:00 make roast
+      menu soup: free of sesame
+      menu roast: free of sesame
+      """)
+      == unsupported("""
+        UNSUPPORTED soup: free of sesame (k:14)
+          may contain sesame by contact
+            buns is declared: contains sesame (k:2)
+            -> may leave traces on oven between 2027-01-07 09:50 and 10:20 (k:10)
+            -> may pass to roast between 2027-01-07 09:00 and 10:00 (k:9)
+            -> goes into soup at 2027-01-07 10:30 (k:11)
+
+        supported   roast: free of sesame (k:15)
+        2 claims: 1 supported, 1 unsupported
+        """)
+  })
+}
+
+test "a long use of a food that's gone by its end is refused" with scenarios {
+  with_tool(() => {
+    expect check_alone("""
+      allergens: milk
+      product rice: contains nothing
+      equipment: pot
+      recipe congee: rice
+      2027-01-07 08:00 clean pot
+      2027-01-07 09:00 make congee
+      2027-01-07 09:00 to 12:00 use pot: congee
+      2027-01-07 11:00 discard congee
+      menu rice: free of milk
+      """)
+      == refused(`k:7: no batch of "congee" is on hand when the use ends`)
+  })
+}

@@ -44,11 +44,16 @@ pub spec fn Batches.home(self, food: Size, made: Minute?) -> Size {
   if made is some(at) { shelf.lot(at) } else { shelf.recipe_place }
 }
 
+pub spec fn Batches.is_place_during(self, food: Size, during: Period, place: Size) -> Bool {
+  shelf = @shelves.get(food) else return place == food
+  shelf.lot(during.start) <= place <= shelf.lot(during.end)
+}
+
 pub spec fn Batches.starts_at(self, link: Link, from: Size) -> Bool {
   match link.passage {
     :picked_up(_) => from == link.from
     :ingredient(some(at)) | :alternative(_, some(at)) => from == @place_at(link.from, at)
-    :left_on(period) => from == @place_at(link.from, period.start)
+    :left_on(during) => @is_place_during(link.from, during, from)
     else => from == if link.from == link.to { @home(link.from, none) } else { link.from }
   }
 }
@@ -57,7 +62,7 @@ pub spec fn Batches.ends_at(self, link: Link, to: Size) -> Bool {
   to == link.to or match link.passage {
     :left_on(_) => false
     :ingredient(some(at)) | :alternative(_, some(at)) => to == @place_at(link.to, at)
-    :picked_up(period) => to == @place_at(link.to, period.start)
+    :picked_up(during) => @is_place_during(link.to, during, to)
     :substitute => @shelves.get(link.to) is some(shelf)
       and shelf.recipe_place <= to <= shelf.recipe_place + shelf.discards.size + 1
     else => to == @home(link.to, none)
