@@ -210,7 +210,7 @@ pub fn notes(logs: [Log]) -> List<Text> {
 
 // The records can't show that a recipe changed from one day to the next.
 pub fn dates_note(logs: [Log], has_lists: Bool) -> Text? {
-  times = logs.flat_map(log => log.uses.map(use => use.during.start))
+  times = logs.flat_map(log => log.uses.flat_map(use => [use.during.start, use.during.end]))
   earliest = date_of(try times.min())
   latest = date_of(try times.max())
   if earliest == latest { return none }
@@ -222,9 +222,12 @@ fn date_of(minute: Minute) -> time.Date { time.date(Moment.from_seconds(minute *
 
 fn Log.notes(self) -> List<Text> {
   if @uses.is_empty() { return ["no use of {@name} is recorded ({@citation})"] }
-  busy = Set.of(@uses.map(use => use.during.start))
+  starts = @uses.map(use => use.during.start).sorted()
+  ends = @uses.map(use => use.during.end).sorted()
+
+  // The equipment is in use in a minute if more uses have started by then than ended before it.
   @cleanings
-    .filter(cleaning => busy.has(cleaning.at))
+    .filter(cleaning => count_before(starts, cleaning.at + 1) > count_before(ends, cleaning.at))
     .map(
       cleaning => "a cleaning of {@name} doesn't count, as it's in the same minute as a use ({cleaning.citation})"
     )

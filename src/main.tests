@@ -887,3 +887,58 @@ test "a long use of a food that's gone by its end is refused" with scenarios {
       == refused(`k:7: no batch of "congee" is on hand when the use ends`)
   })
 }
+
+test "a use that runs overnight is cited with both dates, and both count for the note"
+    with scenarios {
+  with_tool(() => {
+    expect check_alone("""
+      allergens: fish
+      product bones: contains fish
+      product carrot: contains nothing
+      recipe stock: carrot
+      equipment: pot
+      2027-01-06 21:00 clean pot
+      2027-01-06 22:00 to 2027-01-07 06:00 use pot: stock, bones
+      menu stock: free of fish
+      """)
+      == unsupported("""
+        UNSUPPORTED stock: free of fish (k:8)
+          may contain fish by contact
+            bones is declared: contains fish (k:2)
+            -> may leave traces on pot between 2027-01-06 22:00 and 2027-01-07 06:00 (k:7)
+            -> may pass to stock between 2027-01-06 22:00 and 2027-01-07 06:00 (k:7)
+
+        note: uses from 2027-01-06 to 2027-01-07 are all read with the same recipes and declarations
+        1 claim: 0 supported, 1 unsupported
+        """)
+  })
+}
+
+test "a cleaning in any minute of a long use doesn't count, and gets a note" with scenarios {
+  with_tool(() => {
+    expect check("""
+      equipment: pan
+      2027-01-07 08:00 clean pan
+      2027-01-07 09:59 use pan: butter
+      2027-01-07 10:00 to 11:00 use pan: margarine
+      2027-01-07 10:30 clean pan
+      2027-01-07 11:00 clean pan
+      2027-01-07 12:00 use pan: potato
+      2027-01-07 12:01 clean pan
+      menu potato: free of milk
+      """)
+      == unsupported("""
+        UNSUPPORTED potato: free of milk (k:9)
+          may contain milk by contact
+            butter is declared: contains milk (pantry:2)
+            -> may leave traces on pan at 2027-01-07 09:59 (k:3)
+            -> may pass to margarine between 2027-01-07 10:00 and 11:00 (k:4)
+            -> may leave traces on pan between 2027-01-07 10:00 and 11:00 (k:4)
+            -> may pass to potato at 2027-01-07 12:00 (k:7)
+
+        note: a cleaning of pan doesn't count, as it's in the same minute as a use (k:5)
+        note: a cleaning of pan doesn't count, as it's in the same minute as a use (k:6)
+        1 claim: 0 supported, 1 unsupported
+        """)
+  })
+}
