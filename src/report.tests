@@ -14,7 +14,9 @@ const product_count = 4
 const food_count = 9
 
 data Label { kind: Text, allergen: Text }
-data Entry { minute: Int, station: Text, foods: List<Int> }  // A cleaning has no foods.
+
+// A cleaning has no foods, and only a long use has an `end`.
+data Entry { minute: Int, station: Text, foods: List<Int>, end: Int? = none }
 
 // `words` are what the report should print for it, and `line` is the record that it should cite.
 data Flow { from: Int, to: Int, is_substitute: Bool, words: Text, line: Text = "" }
@@ -37,7 +39,7 @@ data World {
 }
 
 // The kitchen may name a food that has none on hand.
-fn careless_world(seed: u64, has_batches: Bool) -> World {
+fn careless_world(seed: u64, has_batches: Bool, has_long_uses: Bool) -> World {
   var rng = random.new(seed), world = World {}
   world.lines = ["allergens: milk, nuts, almond", "group nuts: almond", "equipment: fryer, grill"]
   world.lines.append(["diets: plain", "diet plain: free of milk", "diet plain: free of almond"])
@@ -50,7 +52,13 @@ fn careless_world(seed: u64, has_batches: Bool) -> World {
 
   for _ in 0..rng.below(12) {
     foods = if rng.below(4) == 0 { List<Int>() } else { some_foods(edit rng) }
-    world.add_entry(Entry { minute: rng.below(minutes), station: stations[rng.below(2)], foods })
+    var entry = Entry { minute: rng.below(minutes), station: stations[rng.below(2)], foods }
+    if has_long_uses and not foods.is_empty() {
+      end = rng.below(minutes)
+      if end > entry.minute { entry.end = end }
+    }
+
+    world.add_entry(entry)
   }
 
   if has_batches { world.add_batches(edit rng) }
@@ -63,8 +71,8 @@ fn careless_world(seed: u64, has_batches: Bool) -> World {
   world
 }
 
-fn random_world(seed: u64, has_batches: Bool) -> World {
-  var world = careless_world(seed, has_batches)
+fn random_world(seed: u64, has_batches: Bool, has_long_uses: Bool) -> World {
+  var world = careless_world(seed, has_batches, has_long_uses)
 
   // Leaving out a batch may leave other lines with none on hand, or with nothing to discard.
   loop {
@@ -180,11 +188,20 @@ fn clock(minute: Int) -> Text { "2027-01-07 10:0{minute}" }
 
 fn Discard.line(self) -> Text { "{clock(@minute)} discard f{@food}" }
 
-fn Entry.time(self) -> Text { clock(@minute) }
+fn Entry.last(self) -> Int { @end else @minute }
+
+fn Entry.is_during(self, minute: Int) -> Bool { @minute <= minute <= @last() }
+
+// As a step gives it.
+fn Entry.time(self) -> Text {
+  end = @end else return "at {clock(@minute)}"
+  "between {clock(@minute)} and 10:0{end}"
+}
 
 fn Entry.line(self) -> Text {
-  if @foods.is_empty() { return "{@time()} clean {@station}" }
-  "{@time()} use {@station}: {food_names(@foods)}"
+  if @foods.is_empty() { return "{clock(@minute)} clean {@station}" }
+  until = if @end is some(end) { " to 10:0{end}" } else { "" }
+  "{clock(@minute)}{until} use {@station}: {food_names(@foods)}"
 }
 
 fn World.add_entry(edit self, entry: Entry) {
@@ -227,7 +244,9 @@ fn World.lacks(self, food: Int, minute: Int) -> Bool {
 
 // Returns the lines that need a food when there's none on hand.
 fn World.unstocked_lines(self) -> List<Text> {
-  uses = @log.filter(entry => entry.foods.any(food => @lacks(food, entry.minute)))
+  uses = @log.filter(
+    entry => entry.foods.any(food => @lacks(food, entry.minute) or @lacks(food, entry.last()))
+  )
   makes = @batches.filter(batch => {
     batch.flows.any(flow => not flow.is_substitute and @lacks(flow.from, batch.minute))
   })
@@ -300,12 +319,16 @@ fn World.cook(self, edit day: Day, minute: Int, with_substitutes: Bool) {
   }
 }
 
+// Plays one minute of a use, which has every batch that's on hand in any of its minutes.
 fn World.touch(self, edit day: Day, entry: Entry) {
   for food in entry.foods {
-    carry(@named(day, food, entry.minute), edit day.residue.get_or_insert(entry.station, Map()))
-    left = day.residue[entry.station]
-    if not @is_batched(food) { carry(left, edit day.foods[food]) }
-    for index in @on_hand(food, entry.minute) { carry(left, edit day.batches[index]) }
+    for minute in entry.minute..=entry.last() {
+      if @lacks(food, minute) { continue }
+      carry(@named(day, food, minute), edit day.residue.get_or_insert(entry.station, Map()))
+      left = day.residue[entry.station]
+      if not @is_batched(food) { carry(left, edit day.foods[food]) }
+      for index in @on_hand(food, minute) { carry(left, edit day.batches[index]) }
+    }
   }
 }
 
@@ -321,7 +344,7 @@ fn World.carried(self, with_substitutes: Bool, with_contact: Bool) -> List<Sourc
   // A minute's uses are played both before its cleanings and after them.
   for half in 0..2 * minutes {
     minute = half / 2
-    now = @log.filter(entry => with_contact and entry.minute == minute)
+    now = @log.filter(entry => with_contact and entry.is_during(minute))
     for station, edit left in day.residue {
       if half % 2 == 1 and @is_cleaned_at(station, minute) { left = Map() }
     }
@@ -424,8 +447,9 @@ fn summary(report_text: Str) -> List<Text> {
 test "every verdict, source, risk and total agrees with the model" {
   set_time_limit(120s)
   has_batches = each(false, true)
+  has_long_uses = each(false, true)
   for seed in 0..1000 {
-    world = random_world(u64(seed), has_batches)
+    world = random_world(u64(seed), has_batches, has_long_uses)
     report_text = report_on(world.lines.join("\n"))
     expected = world.expected()
     expect summary(report_text) == expected
@@ -438,8 +462,9 @@ test "every verdict, source, risk and total agrees with the model" {
 }
 
 test "the lines that are refused are just those that name a food with none on hand" {
+  has_long_uses = each(false, true)
   for seed in 0..1000 {
-    world = careless_world(u64(seed), true)
+    world = careless_world(u64(seed), true, has_long_uses)
     var refused = List<Text>()
     _ = report_on(world.lines.join("\n")) catch records.Mistakes(mistakes) {
       refused = mistakes.all.map(mistake => world.lines[mistake.citation.line - 1])
@@ -456,14 +481,24 @@ data Cited { words: Text, record: Text }
 type Arrival = written | timed | swapped
 
 // `kind` is 0 for a path of ingredients, 1 if it has a substitute, and 2 if it has contact.
-data Trail { place: Text, minute: Int = -1, kind: Int = 0, arrival: Arrival = :written }
+// `minute` is the earliest by which the path can have come this far. If its last step was a long
+// use, `end` is when that ends.
+data Trail {
+  place: Text,
+  minute: Int = -1,
+  end: Int? = none,
+  kind: Int = 0,
+  arrival: Arrival = :written,
+}
+
+fn Trail.last(self) -> Int { @end else @minute }
 
 // Returns whether the food's name in this minute means what the path has got into.
 fn World.is_named(self, trail: Trail, food: Int, minute: Int) -> Bool {
   if trail.place != "f{food}" or minute < trail.minute { return false }
   match trail.arrival {
     :written => @on_hand(food, minute).is_empty()
-    :timed => not @is_discarded(food, trail.minute, minute)
+    :timed => not @is_discarded(food, trail.last(), minute)
     :swapped => true
   }
 }
@@ -495,19 +530,20 @@ fn World.follow(self, trail: Trail, step: Cited) -> Trail? {
   }
 
   for entry in @log {
-    if entry.line() != step.record or entry.minute < trail.minute { continue }
+    if entry.line() != step.record or entry.last() < trail.minute { continue }
+    minute = max(entry.minute, trail.minute)
     for food in entry.foods {
-      if @is_named(trail, food, entry.minute)
-          and step.words == "may leave traces on {entry.station} at {entry.time()}" {
-        return Trail { place: entry.station, minute: entry.minute, kind: 2 }
+      if @is_named(trail, food, minute)
+          and step.words == "may leave traces on {entry.station} {entry.time()}" {
+        return Trail { place: entry.station, minute, end: entry.end, kind: 2 }
       }
 
-      if trail.place == entry.station and step.words == "may pass to f{food} at {entry.time()}" {
-        for minute in trail.minute + 1..entry.minute {
-          if @is_cleaned_at(entry.station, minute) { return none }
+      if trail.place == entry.station and step.words == "may pass to f{food} {entry.time()}" {
+        for between in trail.last() + 1..minute {
+          if @is_cleaned_at(entry.station, between) { return none }
         }
 
-        return Trail { place: "f{food}", minute: entry.minute, kind: 2, arrival: :timed }
+        return Trail { place: "f{food}", minute, end: entry.end, kind: 2, arrival: :timed }
       }
     }
   }
@@ -549,9 +585,10 @@ fn World.expect_path(self, printed: [Str], dish: Int, by_kind: [Sources]) {
 test "every printed path is a shortest one of its kind, and cites the records that allow it" {
   set_time_limit(120s)
   has_batches = each(false, true)
+  has_long_uses = each(false, true)
   var longest = 0
-  for seed in 0..1000 {
-    world = random_world(u64(seed), has_batches)
+  for seed in 0..3000 {
+    world = random_world(u64(seed), has_batches, has_long_uses)
     by_kind = [world.carried(false, false), world.carried(true, false), world.carried(true, true)]
     report_text = report_on(world.lines.join("\n"))
     printed = report_text.lines()
@@ -574,6 +611,74 @@ test "every printed path is a shortest one of its kind, and cites the records th
   }
 
   expect longest >= 8
+}
+
+// Returns each claim with each source that stands against it.
+fn found_sources(lines: [Text]) -> Set<Text> {
+  reasons = summary(report_on(lines.join("\n"))).filter_map(line => {
+    (subject, reason) = line.cut(',')
+    "{subject}, {(try reason).trim().cut(' ').0}"
+  })
+
+  Set.of(reasons)
+}
+
+// Returns the lines with each long use written as short ones: at its start and its end, or else in
+// every minute.
+fn World.with_short_uses(self, is_every_minute: Bool) -> List<Text> {
+  var lines = copy @lines
+  for entry in @log {
+    end = entry.end else continue
+    lines.retain(line => line != entry.line())
+    for minute in entry.minute..=end {
+      if is_every_minute or minute == entry.minute or minute == end {
+        lines.push(Entry { ..entry, minute, end: none }.line())
+      }
+    }
+  }
+
+  lines
+}
+
+test "a long use finds all that two uses would, and just what a use in each minute would" {
+  set_time_limit(120s)
+  has_batches = each(false, true)
+  var gains = 0
+  for seed in 0..1000 {
+    world = random_world(u64(seed), has_batches, true)
+    found = found_sources(world.lines)
+    by_two = found_sources(world.with_short_uses(is_every_minute: false))
+    expect by_two.difference(found).is_empty()
+    if found != by_two { gains += 1 }
+
+    // A short use would be refused in a minute with none on hand.
+    has_gap = world.log.any(entry => entry.foods.any(food => {
+      any minute in entry.minute..entry.last() { world.lacks(food, minute) }
+    }))
+
+    if not has_gap {
+      expect found == found_sources(world.with_short_uses(is_every_minute: true))
+    }
+  }
+
+  expect gains >= 10
+}
+
+test "the cleanings that get a note are just those in some minute of a use" {
+  for seed in 0..1000 {
+    world = random_world(u64(seed), false, true)
+    noted = report_on(world.lines.join("\n"))
+      .lines()
+      .filter(line => line.starts_with("note: a cleaning"))
+      .map(line => world.cited(line).record)
+    uses = world.log.filter(entry => not entry.foods.is_empty())
+    busy = world.log.filter(entry => {
+      entry.foods.is_empty()
+        and uses.any(use => use.station == entry.station and use.is_during(entry.minute))
+    })
+
+    expect noted.sorted() == busy.map(entry => entry.line()).sorted()
+  }
 }
 
 test "every label on nested groups leaves unknown just what it doesn't answer" {
@@ -654,8 +759,9 @@ fn verdicts(report_text: Str) -> List<Bool> {
 test "no misspelled word makes a claim look supported" {
   set_time_limit(120s)
   has_batches = each(false, true)
+  has_long_uses = each(false, true)
   for seed in 0..40 {
-    world = random_world(u64(seed), has_batches)
+    world = random_world(u64(seed), has_batches, has_long_uses)
     as_meant = verdicts(report_on(world.lines.join("\n")))
     for index, line in world.lines {
       for word in line.split_in(ascii_set(" ,:;")) {
@@ -674,10 +780,11 @@ test "no misspelled word makes a claim look supported" {
 test "damaged records are checked or refused, and never crash the program" (
   seed: u64,
   has_batches: Bool,
+  has_long_uses: Bool,
   position: u16,
   replacement: Char?,
 ) {
-  var chars = random_world(seed, has_batches).lines.join("\n").char_list()
+  var chars = random_world(seed, has_batches, has_long_uses).lines.join("\n").char_list()
   index = Int(position) % chars.size
   if replacement is some(char) { chars[index] = char } else { chars.truncate(index) }
   _ = report_on(chars.map(char => "{char}").join("")) catch e {
