@@ -46,7 +46,8 @@ for n in range(20):
     lines += [f"equipment: e{n}", f"{at(0)} clean e{n}", f"{at(1)} use e{n}: butter"]
 lines += [f"{at(n + 2)} use e{rng.randrange(20)}: r{n % 2000}" for n in range(50_000)]
 lines += [f"menu r{n}: free of milk, free of egg" for n in range(100)]
-report = check("busy", lines, "200 claims: 100 supported, 100 unsupported")
+busy = lines
+report = check("busy", busy, "200 claims: 100 supported, 100 unsupported")
 assert report.count("may contain milk by contact") == 100
 
 
@@ -79,3 +80,27 @@ assert report.count("may contain milk by contact") == 300
 lines = month(True) + [f"substitute for f{n}: f{(n + 1) % 350}" for n in range(350)]
 report = check("month with substitutes", lines, "600 claims: 300 supported, 300 unsupported")
 assert report.count("contains milk if a substitute is used") == 300
+
+
+# Rewrites each use of a recipe as one that lasts for so many minutes.
+def lengthened(lines, minutes):
+    def lengthen(line):
+        if " use " not in line or line.endswith("butter"):
+            return line
+        end = datetime.datetime.fromisoformat(line[:16]) + datetime.timedelta(minutes=minutes)
+        return f"{line[:16]} to {end:%Y-%m-%d %H:%M}{line[16:]}"
+
+    return [lengthen(line) for line in lines]
+
+
+# A use costs no more for the minutes that it lasts, even if it overlaps every other one.
+report = check("busy for years", lengthened(busy, 5_000_000), "200 claims: 100 supported, 100 unsupported")
+assert report.count("may contain milk by contact") == 100
+
+lines = lengthened(month(True), 6 * 60) + ["menu butter: free of milk"]
+check("month of long uses", lines, "601 claims: 600 supported, 1 unsupported")
+
+# One use runs through all of the month's discards and cleanings, and carries the butter past them.
+lines = month(True) + [f"{at(301)} to {at(30 * 24 * 60 + 301)} use e0: f0"]
+report = check("month in one use", lines, "600 claims: 300 supported, 300 unsupported")
+assert report.count("note: a cleaning of e0 doesn't count") == 30
