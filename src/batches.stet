@@ -51,6 +51,14 @@ pub spec fn has_any_on_hand(records: [Record], food: Text, at: Minute) -> Bool {
   any made: Minute { is_on_hand(records, food, made, at) }
 }
 
+// A use that names the food has the batch that's made in the minute `made`, if that's on hand in
+// any of its minutes. With none, it has the food as it's written, if that has no batches.
+pub spec fn is_in_use(records: [Record], food: Text, made: Minute?, during: Period) -> Bool {
+  opaque
+  minute = made else return not has_batches(records, food)
+  any at: Minute { during.has(at) and is_on_hand(records, food, minute, at) }
+}
+
 spec fn is_available(records: [Record], food: Text, at: Minute) -> Bool {
   not has_batches(records, food) or has_any_on_hand(records, food, at)
 }

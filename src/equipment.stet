@@ -164,6 +164,17 @@ fn Log.contact_links(self, first_place: Size) -> List<Link> {
     links.append(use.links(first_place + first, first_place + last))
   }
 
+  // Two uses that no cleaning keeps apart share the later of their first stretches.
+  prove every i, use in uses { use.is_linked(links, first_place + spans[i].first) }
+  prove every i, earlier in uses {
+    every j, later in uses {
+      if @lingers(earlier.during, later.during) {
+        earlier.is_linked(links, first_place + max(spans[i].first, spans[j].first))
+          and later.is_linked(links, first_place + max(spans[i].first, spans[j].first))
+      }
+    }
+  }
+
   links
 }
 
@@ -254,12 +265,46 @@ fn stretches(uses: [Period], cleanings: [Minute]) -> List<Span> {
     (result[i].first > 0) == any cleaning in cleanings { cleaning < use.start }
   }
 
-  var sorted = cleanings.sorted()
-  sorted.dedup()
-  uses.map(use => Span {
+  sorted = distinct_in_order(cleanings)
+  spans = uses.map(use => Span {
     first: count_before(sorted, use.start),
     last: count_before(sorted, use.end + 1),
   })
+
+  // Stretch `k` ends with the cleaning `sorted[k]`.
+  prove every i, use in uses {
+    every k, cleaning in sorted {
+      (cleaning < use.start) == (k < spans[i].first)
+        and (cleaning <= use.end) == (k < spans[i].last)
+    }
+  }
+
+  prove every i, earlier in uses {
+    every j, later in uses {
+      if spans[i].last < spans[j].first {
+        sorted.get(spans[i].last) is some(cleaning)
+          and cleanings.has(cleaning)
+          and earlier.end < cleaning < later.start
+      }
+    }
+  }
+
+  prove every i, use in uses {
+    if spans[i].first > 0 {
+      sorted.get(0) is some(cleaning) and cleanings.has(cleaning) and cleaning < use.start
+    }
+  }
+
+  spans
+}
+
+fn distinct_in_order(minutes: [Minute]) -> List<Minute> {
+  claim result.size <= minutes.size and result.is_sorted()
+  claim every minute: Minute { result.has(minute) == minutes.has(minute) }
+
+  var sorted = minutes.sorted()
+  sorted.dedup()
+  sorted
 }
 
 expect stretches([5, 15, 16, 25].map(Period.at), [20, 10])

@@ -1,6 +1,6 @@
 // What must never happen to a guest, in terms of the records alone. Nothing here is run, and only
 // the proof knows of places and links. Foods, allergens and equipment are their names' keys.
-import ./batches { Batches, has_any_on_hand, is_on_hand, serving_time }
+import ./batches { Batches, has_any_on_hand, is_in_use, is_on_hand, serving_time }
 import ./equipment { Log, has_contact, meets_uncleaned }
 import ./findings { Kitchen, is_known_free }
 import ./glossary { covers_claim }
@@ -135,12 +135,14 @@ spec fn is_touched(
   }
 }
 
+// The portion is in the equipment in this minute, which may be any minute of a long use.
 spec fn is_used(records: [Record], station: Text, portion: Portion, at: Minute) -> Bool {
-  is_meant(records, portion, at) and any record in records {
+  any record in records {
     record.statement is :use(during, name, foods)
-      and during.has(at)
+      and during.start <= at <= during.end
       and name.key == station
-      and any each in foods { each.key == portion.food }
+      and (any each in foods { each.key == portion.food })
+      and is_in_use(records, portion.food, portion.made, during)
   }
 }
 

@@ -124,6 +124,32 @@ pub proof fn name_means_recipe(
     == not has_any_on_hand(records, food, at)
 }
 
+pub proof fn use_means_batch(
+  batches: Batches,
+  records: [Record],
+  places: Places,
+  food: Text,
+  place: Size,
+  made: Minute?,
+  during: Period,
+) {
+  require batches.agrees_with(records, places), places.by_key.get(food) == place
+  require is_in_use(records, food, made, during)
+  claim batches.is_place_during(place, during, batches.home(place, made))
+
+  if made is some(minute) {
+    prove every at: Minute {
+      if during.has(at) and is_on_hand(records, food, minute, at) {
+        batches.is_place_during(place, during, batches.home(place, made))
+      }
+    } by {
+      lots_differ(batches.shelves[place], minute, at)
+      lots_differ(batches.shelves[place], during.start, at)
+      lots_differ(batches.shelves[place], at, during.end)
+    }
+  }
+}
+
 pub proof fn only_recipes_have_batches(
   batches: Batches,
   records: [Record],

@@ -179,11 +179,33 @@ proof fn undeclared_is_reached(
   reached_by(built.kitchen, ruled_out, place, [], place, deadline, length)
 }
 
+// The period has this minute, and the links of a use in that period lead to and from the portion.
+spec fn Built.is_present(self, portion: Portion, during: Period, at: Minute) -> Bool {
+  during.has(at)
+    and @foods.by_key.get(portion.food) is some(food)
+    and @batches.is_place_during(food, during, @batches.home(food, portion.made))
+}
+
 proof fn use_is_kept(built: Built, station: Text, portion: Portion, at: Minute) {
   require built.is_faithful(), is_used(built.records, station, portion, at)
   claim built.logs.get(station) is some(log)
     and built.foods.by_key.get(portion.food) is some(place)
-    and any use in log.uses { use.during.has(at) and use.foods.has(place) }
+    and any use in log.uses {
+      built.is_present(portion, use.during, at) and use.foods.has(place)
+    }
+
+  prove built.foods.by_key.has(portion.food)
+
+  spec food = built.foods.by_key[portion.food]
+  prove every during: Period {
+    if is_in_use(built.records, portion.food, portion.made, during) {
+      built.batches.is_place_during(food, during, built.batches.home(food, portion.made))
+    }
+  } by {
+    batches.use_means_batch(
+      built.batches, built.records, built.foods, portion.food, food, portion.made, during,
+    )
+  }
 }
 
 proof fn uncleaned_is_reached(
@@ -203,17 +225,20 @@ proof fn uncleaned_is_reached(
   prove every station: Text {
     if is_used(built.records, station, portion, at)
         and not is_cleaned(built.records, station, none, at) {
-      meets_uncleaned(built.kitchen.places, built.links, food, Period.at(at))
+      any during: Period {
+        built.is_present(portion, during, at)
+          and meets_uncleaned(built.kitchen.places, built.links, food, during)
+      }
     }
   } by {
     use_is_kept(built, station, portion, at)
     cleanings_are_kept(built, station, built.logs[station], none, at)
   }
 
-  name_is_kept(built, portion, food, at)
   prove every link in built.links {
     if link.to == food
-        and link.passage == :picked_up(Period.at(at))
+        and link.passage is :picked_up(during)
+        and built.is_present(portion, during, at)
         and link.from < built.kitchen.places.size
         and built.kitchen.places[link.from].contents is :uncleaned {
       is_reached(built.kitchen, ruled_out, place, deadline, length)
@@ -232,66 +257,66 @@ proof fn uncleaned_is_reached(
   }
 }
 
+// The links lead from `other` to some equipment in the minute `left`, and on to the portion in the
+// minute `at`.
+spec fn Built.passes(self, other: Portion, left: Minute, portion: Portion, at: Minute) -> Bool {
+  opaque
+  @foods.by_key.get(other.food) is some(from)
+    and @foods.by_key.get(portion.food) is some(to)
+    and any earlier: Period {
+      any later: Period {
+        @is_present(other, earlier, left)
+          and @is_present(portion, later, at)
+          and has_contact(@links, from, earlier, to, later)
+      }
+    }
+}
+
 proof fn touch_is_linked(
   built: Built,
+  station: Text,
   other: Portion,
   left: Minute,
   portion: Portion,
-  food: Size,
-  deadline: Minute,
+  at: Minute,
 ) {
-  require built.is_faithful(), built.foods.by_key.get(portion.food) == food
-  require is_touched(built.records, other, left, portion, deadline)
-  claim is_meant(built.records, other, left)
-  claim built.foods.by_key.get(other.food) is some(from) and any at: Minute {
-    left <= at <= deadline
-      and is_meant(built.records, portion, at)
-      and has_contact(built.links, from, Period.at(left), food, Period.at(at))
-  }
+  require built.is_faithful(), left <= at, not is_cleaned(built.records, station, left, at)
+  require is_used(built.records, station, other, left), is_used(built.records, station, portion, at)
+  claim built.passes(other, left, portion, at)
 
-  prove every station: Text {
-    every at: Minute {
-      if left <= at
-          and is_used(built.records, station, other, left)
-          and is_used(built.records, station, portion, at)
-          and not is_cleaned(built.records, station, left, at) {
-        built.foods.by_key.get(other.food) is some(from)
-          and has_contact(built.links, from, Period.at(left), food, Period.at(at))
-      }
-    }
-  } by {
-    use_is_kept(built, station, other, left)
-    use_is_kept(built, station, portion, at)
-    cleanings_are_kept(built, station, built.logs[station], left, at)
-  }
+  use_is_kept(built, station, other, left)
+  use_is_kept(built, station, portion, at)
+  cleanings_are_kept(built, station, built.logs[station], left, at)
 }
 
 proof fn contact_is_followed(
   built: Built,
   ruled_out: Set<Text>,
-  from: Size,
+  other: Portion,
   left: Minute,
-  to: Size,
+  portion: Portion,
   at: Minute,
   place: Size,
   deadline: Minute,
   length: Int,
 ) {
-  require built.is_faithful(),
-    has_contact(built.links, from, Period.at(left), to, Period.at(at)),
-    left <= at <= deadline
-  require is_reached(built.kitchen, ruled_out, built.batches.place_at(from, left), left, length)
-  require place == to or place == built.batches.place_at(to, at), length + 2 <= 1 << 40
+  require built.is_faithful(), built.passes(other, left, portion, at), left <= at <= deadline
+  require built.reaches(ruled_out, other, left, length)
+  require built.holds(place, portion), length + 2 <= 1 << 40
   claim is_reached(built.kitchen, ruled_out, place, deadline, length + 2)
 
-  spec start = built.batches.place_at(from, left)
+  spec from = built.foods.by_key[other.food]
+  spec to = built.foods.by_key[portion.food]
+  spec start = built.batches.home(from, other.made)
   prove every first in built.links {
     every second in built.links {
       if first.from == from
-          and first.passage == :left_on(Period.at(left))
+          and first.passage is :left_on(earlier)
+          and built.is_present(other, earlier, left)
           and second.from == first.to
           and second.to == to
-          and second.passage == :picked_up(Period.at(at)) {
+          and second.passage is :picked_up(later)
+          and built.is_present(portion, later, at) {
         is_reached(built.kitchen, ruled_out, place, deadline, length + 2)
       }
     }
@@ -329,18 +354,18 @@ proof fn touch_is_followed(
   require built.reaches(ruled_out, other, left, length)
   claim is_reached(built.kitchen, ruled_out, place, deadline, length + 2)
 
-  spec from = built.foods.by_key[other.food]
-  spec to = built.foods.by_key[portion.food]
-  touch_is_linked(built, other, left, portion, to, deadline)
-  name_is_kept(built, other, from, left)
-  prove every at: Minute {
-    if left <= at <= deadline
-        and is_meant(built.records, portion, at)
-        and has_contact(built.links, from, Period.at(left), to, Period.at(at)) {
-      is_reached(built.kitchen, ruled_out, place, deadline, length + 2)
+  prove every station: Text {
+    every at: Minute {
+      if left <= at <= deadline
+          and is_used(built.records, station, other, left)
+          and is_used(built.records, station, portion, at)
+          and not is_cleaned(built.records, station, left, at) {
+        is_reached(built.kitchen, ruled_out, place, deadline, length + 2)
+      }
     }
   } by {
-    contact_is_followed(built, ruled_out, from, left, to, at, place, deadline, length)
+    touch_is_linked(built, station, other, left, portion, at)
+    contact_is_followed(built, ruled_out, other, left, portion, at, place, deadline, length)
   }
 }
 
