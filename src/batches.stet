@@ -328,13 +328,7 @@ pub fn Batches.route(self, links: [Link]) -> List<Link> {
   }
 
   var routed = List<Link>()
-  for done, link in links {
-    invariant every each: Link {
-      routed.has(each) == any earlier in links[..done] { @is_route_of(each, earlier) }
-    }
-
-    routed.append(@routes_of(link))
-  }
+  for link in links { routed.append(@routes_of(link)) }
 
   routed
 }

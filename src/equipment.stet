@@ -164,8 +164,9 @@ fn Log.contact_links(self, first_place: Size) -> List<Link> {
     links.append(use.links(first_place + first, first_place + last))
   }
 
-  // Two uses that no cleaning keeps apart share the later of their first stretches.
   prove every i, use in uses { use.is_linked(links, first_place + spans[i].first) }
+
+  // Two uses that no cleaning keeps apart share the later of their first stretches.
   prove every i, earlier in uses {
     every j, later in uses {
       if @lingers(earlier.during, later.during) {

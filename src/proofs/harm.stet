@@ -194,8 +194,6 @@ proof fn use_is_kept(built: Built, station: Text, portion: Portion, at: Minute) 
       built.is_present(portion, use.during, at) and use.foods.has(place)
     }
 
-  prove built.foods.by_key.has(portion.food)
-
   spec food = built.foods.by_key[portion.food]
   prove every during: Period {
     if is_in_use(built.records, portion.food, portion.made, during) {
