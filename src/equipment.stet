@@ -262,6 +262,16 @@ fn stretches(uses: [Period], cleanings: [Minute]) -> List<Span> {
     }
   }
 
+  claim every i, earlier in uses {
+    every j, later in uses {
+      if earlier == later {
+        result[i] == result[j]
+      } else if earlier.end < later.start {
+        result[i].last <= result[j].first
+      }
+    }
+  }
+
   claim every i, use in uses {
     (result[i].first > 0) == any cleaning in cleanings { cleaning < use.start }
   }
