@@ -26,6 +26,8 @@ fn check(text: Str) -> CommandResult {
 
 fn check_without_log(text: Str) -> CommandResult { check("{text}\nno equipment used") }
 
+fn supported(report_text: Str) -> CommandResult { CommandResult { stdout: "{report_text}\n" } }
+
 fn unsupported(report_text: Str) -> CommandResult {
   CommandResult { exit_code: 1, stdout: "{report_text}\n" }
 }
@@ -939,6 +941,26 @@ test "a cleaning in any minute of a long use doesn't count, and gets a note" wit
         note: a cleaning of pan doesn't count, as it's in the same minute as a use (k:5)
         note: a cleaning of pan doesn't count, as it's in the same minute as a use (k:6)
         1 claim: 0 supported, 1 unsupported
+        """)
+  })
+}
+
+test "a batch that's older than every use gets the note on dates" with scenarios {
+  with_tool(() => {
+    expect check_alone("""
+      allergens: milk
+      product rice: contains nothing
+      recipe stock: rice
+      equipment: pot
+      2027-01-04 09:00 make stock
+      2027-01-07 08:00 clean pot
+      2027-01-07 09:00 use pot: stock
+      menu stock: free of milk
+      """)
+      == supported("""
+        supported   stock: free of milk (k:8)
+        note: uses and batches from 2027-01-04 to 2027-01-07 are all read with the same recipes and declarations
+        1 claim: 1 supported, 0 unsupported
         """)
   })
 }
