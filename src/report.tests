@@ -749,6 +749,43 @@ test "the note on dates spans all the uses, and no cleaning" {
   }
 }
 
+test "the note on dates spans every line that's read with a recipe, and no other" {
+  times: List<Text> = ["2027-01-04 23:59", "2027-01-05 00:00", "2027-01-05 23:59"]
+  var lines: List<Text> = [
+    "allergens: milk",
+    "equipment: pot",
+    "recipe stock: rice",
+    "menu rice: free of milk",
+    "2027-01-01 08:00 clean pot",
+  ]
+
+  var dates = List<Text>()
+  for action in ["use pot: rice", "make stock", "make stock", "make stock: rice"] {
+    if each(false, true) {
+      at = each(times)
+      lines.push("{at} {action}")
+      dates.push(at.cut(' ').0)
+    }
+  }
+
+  has_makes = lines.any(line => line.contains("make"))
+  if has_makes { lines.push("2027-01-09 22:00 discard stock") }
+  if not lines.any(line => line.contains("use pot")) { lines.push("no equipment used") }
+  notes = report_on(lines.join("\n")).lines().filter(line => line.starts_with("note: uses"))
+  if dates.min() == dates.max() {
+    expect notes.is_empty()
+    return
+  }
+
+  var expected = if has_makes { "note: uses and batches" } else { "note: uses" }
+  expected.add(" from 2027-01-04 to 2027-01-05 are all read with the same recipes and declarations")
+  if lines.any(line => line.contains("make stock:")) {
+    expected.add(", except for batches with their own ingredients")
+  }
+
+  expect notes == [expected]
+}
+
 // Returns whether each claim is supported, in the menu's order.
 fn verdicts(report_text: Str) -> List<Bool> {
   report_text.lines()
