@@ -29,7 +29,8 @@
 11. A discarded batch never counts against a later one, except by way of equipment or another food.
 12. Records with no `make` or `discard` get the same report as they did before there were batches.
 13. A long use finds every source that a use at its start and another at its end would find.
-14. Records with no long use get the same report as they did before a use could have an end.
+14. Records with no long use get the same report as they did before a use could have an end, apart from
+    the note on dates.
 
 ## Other rules
 - Any mistake in the records stops the check, with its file and line. Mistakes are reported in rounds,
@@ -92,7 +93,8 @@
 - A step that cites a long use gives both times, and the end's date only if it differs from the start's.
 - The report has a note for each cleaning that doesn't count, and for equipment with no recorded use.
   After those comes one for each discard that doesn't count, in the order written.
-- If the uses have more than one date, the last note gives the earliest and the latest, on any equipment.
-  Both dates of a long use count. Those of cleanings, makes and discards don't, and the note changes no
-  verdict or exit code. If any `make` has a list, it ends ", except for batches with their own
-  ingredients".
+- If the uses and makes have more than one date, the last note gives the earliest and the latest, even if
+  there are no uses. Both dates of a long use count, and those of cleanings and discards don't. If there's
+  any `make`, it begins "uses and batches". If any `make` has a list, it ends ", except for batches with
+  their own ingredients".
+- No note changes a verdict or the exit code.

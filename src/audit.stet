@@ -4,6 +4,7 @@ import ./diets
 import ./equipment { Log }
 import ./findings { Kitchen }
 import ./foods { has_no_stray }
+import ./gaps
 import ./glossary { Glossary, is_ruled_out_by }
 import ./harm { Built, is_safe }
 import ./logs { check_none_used, equipment_logs, has_use, says_none_used }
@@ -125,8 +126,7 @@ pub fn Audit.new(records: [Record]) -> Audit {
 
 fn notes(records: [Record], food_places: Places, all_logs: [Log]) -> List<Text> {
   var all = equipment.notes(all_logs) + batches.notes(records, food_places)
-  has_lists = records.any(record => record.statement is :make(_, _, some(_)))
-  if equipment.dates_note(all_logs, has_lists) is some(note) { all.push(note) }
+  if gaps.dates_note(records) is some(note) { all.push(note) }
   all
 }
 

@@ -1,6 +1,5 @@
 // Turns the log of a piece of equipment into links. Each stretch from one cleaning to the next is a
 // place of its own, so nothing that's left in one stretch can be picked up in another.
-import time
 import ./citations { Citation }
 import ./findings { Place }
 import ./network { Link, Minute, Period, count_before }
@@ -219,18 +218,6 @@ pub fn notes(logs: [Log]) -> List<Text> {
 
   logs.flat_map(log => log.notes())
 }
-
-// The records can't show that a recipe changed from one day to the next.
-pub fn dates_note(logs: [Log], has_lists: Bool) -> Text? {
-  times = logs.flat_map(log => log.uses.flat_map(use => [use.during.start, use.during.end]))
-  earliest = date_of(try times.min())
-  latest = date_of(try times.max())
-  if earliest == latest { return none }
-  exception = if has_lists { ", except for batches with their own ingredients" } else { "" }
-  "uses from {earliest} to {latest} are all read with the same recipes and declarations{exception}"
-}
-
-fn date_of(minute: Minute) -> time.Date { time.date(Moment.from_seconds(minute * 60)) }
 
 fn Log.notes(self) -> List<Text> {
   if @uses.is_empty() { return ["no use of {@name} is recorded ({@citation})"] }

@@ -481,7 +481,7 @@ test "a discard ends a batch's contact, and a second make doesn't" with scenario
             -> may leave traces on fryer at 2027-01-06 11:00 (k:8)
             -> may pass to crisps at 2027-01-06 11:45 (k:11)
 
-        note: uses from 2027-01-06 to 2027-01-07 are all read with the same recipes and declarations
+        note: uses and batches from 2027-01-06 to 2027-01-07 are all read with the same recipes and declarations
         2 claims: 1 supported, 1 unsupported
         """)
   })
@@ -530,6 +530,7 @@ test "a batch takes the batches on hand, and a recipe with no make takes them al
             -> goes into risotto (k:8)
 
         note: no use of equipment is recorded, so no contact was traced
+        note: uses and batches from 2027-01-06 to 2027-01-07 are all read with the same recipes and declarations, except for batches with their own ingredients
         5 claims: 2 supported, 3 unsupported
         """)
   })
@@ -574,6 +575,7 @@ test "`or` takes what's on hand or else the recipe, and a kitchen-wide substitut
             -> may be used in place of broth (k:9)
 
         note: no use of equipment is recorded, so no contact was traced
+        note: uses and batches from 2027-01-06 to 2027-01-07 are all read with the same recipes and declarations, except for batches with their own ingredients
         4 claims: 2 supported, 2 unsupported
         """)
   })
@@ -674,7 +676,7 @@ test "a discarded batch still counts in the pot that it was in" with scenarios {
             -> may leave traces on pot at 2027-01-06 09:00 (k:9)
             -> may pass to rice at 2027-01-07 10:00 (k:14)
 
-        note: uses from 2027-01-06 to 2027-01-07 are all read with the same recipes and declarations, except for batches with their own ingredients
+        note: uses and batches from 2027-01-06 to 2027-01-07 are all read with the same recipes and declarations, except for batches with their own ingredients
         2 claims: 1 supported, 1 unsupported
         """)
   })
@@ -711,6 +713,7 @@ test "a discard in the minute of a make doesn't count, and gets a note" with sce
 
         note: no use of equipment is recorded, so no contact was traced
         note: a discard of stock doesn't count, as it's in the same minute as a make (k:9)
+        note: uses and batches from 2027-01-06 to 2027-01-07 are all read with the same recipes and declarations, except for batches with their own ingredients
         2 claims: 0 supported, 2 unsupported
         """)
   })
@@ -740,7 +743,7 @@ test "notes on discards are in the order written, between those on equipment and
           note: a discard of soup doesn't count, as it's in the same minute as a make (k:4)
           note: a discard of Stock doesn't count, as it's in the same minute as a make (k:4)
           note: a discard of Stock doesn't count, as it's in the same minute as a make (k:5)
-          note: uses from 2027-01-04 to 2027-01-05 are all read with the same recipes and declarations
+          note: uses and batches from 2027-01-04 to 2027-01-07 are all read with the same recipes and declarations
           1 claim: 1 supported, 0 unsupported
 
           """,
