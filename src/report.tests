@@ -21,8 +21,9 @@ data Entry { minute: Int, station: Text, foods: List<Int>, end: Int? = none }
 // `words` are what the report should print for it, and `line` is the record that it should cite.
 data Flow { from: Int, to: Int, is_substitute: Bool, words: Text, line: Text = "" }
 
-// `flows` lead from the batch's ingredients, and have the words of a recipe's.
-data Batch { minute: Int, food: Int, flows: List<Flow>, line: Text }
+// `flows` lead from the batch's ingredients, and have the words of a recipe's. An addition is kept
+// as one more batch.
+data Batch { minute: Int, food: Int, flows: List<Flow>, line: Text, is_addition: Bool = false }
 data Discard { minute: Int, food: Int }
 
 // What's in a food or on a station, each with the fewest steps by which it got there.
@@ -38,8 +39,11 @@ data World {
   discards: List<Discard> = [],
 }
 
+// Each of these has the kinds of line that the one before it does, and more.
+type Batching = no_batches | makes | additions
+
 // The kitchen may name a food that has none on hand.
-fn careless_world(seed: u64, has_batches: Bool, has_long_uses: Bool) -> World {
+fn careless_world(seed: u64, batching: Batching, has_long_uses: Bool) -> World {
   var rng = random.new(seed), world = World {}
   world.lines = ["allergens: milk, nuts, almond", "group nuts: almond", "equipment: fryer, grill"]
   world.lines.append(["diets: plain", "diet plain: free of milk", "diet plain: free of almond"])
@@ -61,7 +65,8 @@ fn careless_world(seed: u64, has_batches: Bool, has_long_uses: Bool) -> World {
     world.add_entry(entry)
   }
 
-  if has_batches { world.add_batches(edit rng) }
+  if batching != :no_batches { world.add_batches(edit rng) }
+  if batching == :additions { world.add_additions(edit rng) }
   if world.log.all(entry => entry.foods.is_empty()) { world.lines.push("no equipment used") }
   for food in 0..food_count {
     for wording in menu_claims { world.lines.push("menu f{food}: {wording}") }
@@ -71,13 +76,14 @@ fn careless_world(seed: u64, has_batches: Bool, has_long_uses: Bool) -> World {
   world
 }
 
-fn random_world(seed: u64, has_batches: Bool, has_long_uses: Bool) -> World {
-  var world = careless_world(seed, has_batches, has_long_uses)
+fn random_world(seed: u64, batching: Batching, has_long_uses: Bool) -> World {
+  var world = careless_world(seed, batching, has_long_uses)
 
-  // Leaving out a batch may leave other lines with none on hand, or with nothing to discard.
+  // Leaving out a batch may leave other lines with none on hand, or with no `make` at all.
   loop {
     world.discards = world.discards.filter(discard => world.is_batched(discard.food))
-    wrong = world.unstocked_lines()
+    unmade = world.batches.filter(batch => not world.is_batched(batch.food))
+    wrong = world.unstocked_lines() + unmade.map(batch => batch.line)
     world.lines = world.lines.filter(line => {
       if line.contains(" discard ") { return world.discards.any(discard => discard.line() == line) }
       not wrong.has(line) or line.starts_with("menu")
@@ -138,6 +144,23 @@ fn World.add_batches(edit self, edit rng: random.Rng) {
       @lines.push(discard.line())
     }
   }
+}
+
+fn World.add_additions(edit self, edit rng: random.Rng) {
+  for food in 0..food_count {
+    if not @is_batched(food) { continue }
+    for _ in 0..rng.below(4) {
+      addition = random_addition(food, edit rng)
+      @lines.push(addition.line)
+      @batches.push(addition)
+    }
+  }
+}
+
+fn random_addition(food: Int, edit rng: random.Rng) -> Batch {
+  minute = rng.below(minutes)
+  (list, flows) = random_list(food, edit rng)
+  Batch { minute, food, flows, line: "{clock(minute)} add to f{food}: {list}", is_addition: true }
 }
 
 fn random_list(food: Int, edit rng: random.Rng) -> (Text, List<Flow>) {
@@ -213,14 +236,16 @@ fn World.is_cleaned_at(self, station: Str, minute: Int) -> Bool {
   @log.has(Entry { minute, station, foods: [] })
 }
 
-fn World.is_batched(self, food: Int) -> Bool { @batches.any(batch => batch.food == food) }
+fn Batch.is_make_of(self, food: Int) -> Bool { @food == food and not @is_addition }
+
+fn World.is_batched(self, food: Int) -> Bool { @batches.any(batch => batch.is_make_of(food)) }
 
 // Returns whether the food is all gone at the end of some minute from `from` up to `to`.
 fn World.is_discarded(self, food: Int, from: Int, to: Int) -> Bool {
   @discards.any(discard => {
     discard.food == food
       and from <= discard.minute < to
-      and not @batches.any(batch => batch.food == food and batch.minute == discard.minute)
+      and not @batches.any(batch => batch.is_make_of(food) and batch.minute == discard.minute)
   })
 }
 
@@ -239,7 +264,7 @@ fn World.on_hand(self, food: Int, minute: Int) -> List<Int> {
 }
 
 fn World.lacks(self, food: Int, minute: Int) -> Bool {
-  @is_batched(food) and @on_hand(food, minute).is_empty()
+  @is_batched(food) and @on_hand(food, minute).all(index => @batches[index].is_addition)
 }
 
 // Returns the lines that need a food when there's none on hand.
@@ -249,6 +274,7 @@ fn World.unstocked_lines(self) -> List<Text> {
   )
   makes = @batches.filter(batch => {
     batch.flows.any(flow => not flow.is_substitute and @lacks(flow.from, batch.minute))
+      or (batch.is_addition and @lacks(batch.food, batch.minute))
   })
 
   var lines = uses.map(entry => entry.line()) + makes.map(batch => batch.line)
@@ -446,10 +472,10 @@ fn summary(report_text: Str) -> List<Text> {
 
 test "every verdict, source, risk and total agrees with the model" {
   set_time_limit(120s)
-  has_batches = each(false, true)
+  batching = each(Batching.all)
   has_long_uses = each(false, true)
   for seed in 0..1000 {
-    world = random_world(u64(seed), has_batches, has_long_uses)
+    world = random_world(u64(seed), batching, has_long_uses)
     report_text = report_on(world.lines.join("\n"))
     expected = world.expected()
     expect summary(report_text) == expected
@@ -462,9 +488,11 @@ test "every verdict, source, risk and total agrees with the model" {
 }
 
 test "the lines that are refused are just those that name a food with none on hand" {
+  set_time_limit(120s)
+  batching = each(Batching.makes, Batching.additions)
   has_long_uses = each(false, true)
   for seed in 0..1000 {
-    world = careless_world(u64(seed), true, has_long_uses)
+    world = careless_world(u64(seed), batching, has_long_uses)
     var refused = List<Text>()
     _ = report_on(world.lines.join("\n")) catch records.Mistakes(mistakes) {
       refused = mistakes.all.map(mistake => world.lines[mistake.citation.line - 1])
@@ -584,11 +612,11 @@ fn World.expect_path(self, printed: [Str], dish: Int, by_kind: [Sources]) {
 
 test "every printed path is a shortest one of its kind, and cites the records that allow it" {
   set_time_limit(120s)
-  has_batches = each(false, true)
+  batching = each(Batching.all)
   has_long_uses = each(false, true)
   var longest = 0
   for seed in 0..3000 {
-    world = random_world(u64(seed), has_batches, has_long_uses)
+    world = random_world(u64(seed), batching, has_long_uses)
     by_kind = [world.carried(false, false), world.carried(true, false), world.carried(true, true)]
     report_text = report_on(world.lines.join("\n"))
     printed = report_text.lines()
@@ -623,6 +651,31 @@ fn found_sources(lines: [Text]) -> Set<Text> {
   Set.of(reasons)
 }
 
+test "an addition is refused if no batch is on hand, and otherwise hides no source" {
+  set_time_limit(120s)
+  batching = each(Batching.all)
+  var rng = random.new(1), gains = 0
+  for seed in 0..500 {
+    world = random_world(u64(seed), batching, true)
+    before = found_sources(world.lines)
+    for food in 1..food_count {
+      addition = random_addition(food, edit rng)
+      is_on_hand = world.is_batched(food) and not world.lacks(food, addition.minute)
+      after = found_sources(world.lines + [addition.line]) catch records.Mistakes(mistakes) {
+        expect not is_on_hand
+        expect mistakes.all.map(mistake => mistake.citation.line) == [world.lines.size + 1]
+        expect mistakes.all[0].message.contains("\"f{food}\"")
+        continue
+      }
+
+      expect is_on_hand and before.difference(after).is_empty()
+      if after != before { gains += 1 }
+    }
+  }
+
+  expect gains >= 100 or batching == :no_batches
+}
+
 // Returns the lines with each long use written as short ones: at its start and its end, or else in
 // every minute.
 fn World.with_short_uses(self, is_every_minute: Bool) -> List<Text> {
@@ -642,10 +695,10 @@ fn World.with_short_uses(self, is_every_minute: Bool) -> List<Text> {
 
 test "a long use finds all that two uses would, and just what a use in each minute would" {
   set_time_limit(120s)
-  has_batches = each(false, true)
+  batching = each(Batching.all)
   var gains = 0
   for seed in 0..1000 {
-    world = random_world(u64(seed), has_batches, true)
+    world = random_world(u64(seed), batching, true)
     found = found_sources(world.lines)
     by_two = found_sources(world.with_short_uses(is_every_minute: false))
     expect by_two.difference(found).is_empty()
@@ -666,7 +719,7 @@ test "a long use finds all that two uses would, and just what a use in each minu
 
 test "the cleanings that get a note are just those in some minute of a use" {
   for seed in 0..1000 {
-    world = random_world(u64(seed), false, true)
+    world = random_world(u64(seed), :no_batches, true)
     noted = report_on(world.lines.join("\n"))
       .lines()
       .filter(line => line.starts_with("note: a cleaning"))
@@ -769,7 +822,14 @@ test "the note on dates spans every line that's read with a recipe, and no other
   }
 
   has_makes = lines.any(line => line.contains("make"))
-  if has_makes { lines.push("2027-01-09 22:00 discard stock") }
+  if has_makes {
+    lines.push("2027-01-09 22:00 discard stock")
+    if each(false, true) {
+      lines.push("2027-01-05 23:59 add to stock: rice")
+      dates.push("2027-01-05")
+    }
+  }
+
   if not lines.any(line => line.contains("use pot")) { lines.push("no equipment used") }
   notes = report_on(lines.join("\n")).lines().filter(line => line.starts_with("note: uses"))
   if dates.min() == dates.max() {
@@ -779,7 +839,7 @@ test "the note on dates spans every line that's read with a recipe, and no other
 
   var expected = if has_makes { "note: uses and batches" } else { "note: uses" }
   expected.add(" from 2027-01-04 to 2027-01-05 are all read with the same recipes and declarations")
-  if lines.any(line => line.contains("make stock:")) {
+  if lines.any(line => line.ends_with("make stock: rice") or line.contains("add to")) {
     expected.add(", except for batches with their own ingredients")
   }
 
@@ -795,10 +855,10 @@ fn verdicts(report_text: Str) -> List<Bool> {
 
 test "no misspelled word makes a claim look supported" {
   set_time_limit(120s)
-  has_batches = each(false, true)
+  batching = each(Batching.all)
   has_long_uses = each(false, true)
   for seed in 0..40 {
-    world = random_world(u64(seed), has_batches, has_long_uses)
+    world = random_world(u64(seed), batching, has_long_uses)
     as_meant = verdicts(report_on(world.lines.join("\n")))
     for index, line in world.lines {
       for word in line.split_in(ascii_set(" ,:;")) {
@@ -816,12 +876,12 @@ test "no misspelled word makes a claim look supported" {
 
 test "damaged records are checked or refused, and never crash the program" (
   seed: u64,
-  has_batches: Bool,
+  batching: Batching,
   has_long_uses: Bool,
   position: u16,
   replacement: Char?,
 ) {
-  var chars = random_world(seed, has_batches, has_long_uses).lines.join("\n").char_list()
+  var chars = random_world(seed, batching, has_long_uses).lines.join("\n").char_list()
   index = Int(position) % chars.size
   if replacement is some(char) { chars[index] = char } else { chars.truncate(index) }
   _ = report_on(chars.map(char => "{char}").join("")) catch e {
