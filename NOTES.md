@@ -31,6 +31,9 @@
 13. A long use finds every source that a use at its start and another at its end would find.
 14. Records with no long use get the same report as they did before a use could have an end, apart from
     the note on dates.
+15. Logging an addition never turns an unsupported claim into a supported one.
+16. Records with no addition get the same verdicts, paths and exit code as they did before there were
+    additions.
 
 ## Other rules
 - Any mistake in the records stops the check, with its file and line. Mistakes are reported in rounds,
@@ -66,6 +69,10 @@
   batch alone, and its names are ingredients like any other. The batch takes in what its ingredients
   carry in that minute, and nothing later. It's on hand from that minute through the minute of the food's
   next discard, and a second `make` adds to what's on hand. A `make` isn't a use of equipment.
+- `add to` puts its list in the food's batches that are on hand. It needs a list, and is a mistake that
+  names the food unless a batch from a `make` is on hand in that minute. It never cancels a discard: one
+  that counts in its minute ends the addition too. In all else, notes included, it's read and reported as
+  a `make` with a list.
 - `discard` says that all of each food is gone. It's harmless if none is on hand, and a mistake if the
   food has no `make` line. It doesn't count for a food that's made in the same minute, not even for that
   food's earlier batches.

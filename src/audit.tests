@@ -328,6 +328,17 @@ test "no food can be made from itself, over all lists and recipes together" {
     == ["k:12: stock uses soup uses stock: {advice}"]
 }
 
+test "an addition's list is checked as a batch's is" {
+  expect batch_mistakes(["09:00 make stock", "10:00 add to stock: rice or soup"])
+    == ["k:12: stock uses soup uses stock: record an earlier batch under a name of its own"]
+  expect batch_mistakes(["09:00 make soup: rice", "10:00 add to soup: stock", "10:01 make stock"])
+    == [`k:12: no batch of "stock" is on hand in that minute`]
+  expect batch_mistakes(
+    ["09:00 make stock", "09:00 add to stock: leek or onion", "10:00 use pot: leek, onion"],
+    ["substitute for onion: shallot"],
+  ).is_empty()
+}
+
 // Names the sources that stand against the claim that the dish is free of milk.
 fn milk_in(dish: Str, entries: List<Str>, others: List<Str> = []) -> List<Text> {
   lines = with_batches(entries, others) + ["menu {dish}: free of milk"]

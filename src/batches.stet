@@ -4,7 +4,8 @@
 // A food's own place stands for its `recipe` line and every batch together, which is what its name
 // means when the time isn't known. If it has a `make` line, it also gets a place for the `recipe`
 // line alone, and one for each lot. A lot is the batches from one discard to the next. They're
-// always named together and they go together, so nothing needs to tell them apart.
+// always named together and they go together, so nothing needs to tell them apart. An addition goes
+// into the lot that's on hand, and has no say in when a lot begins or ends.
 import ./citations { Citation }
 import ./findings { Place }
 import ./network { Link, Minute, Network, Period, count_before }
@@ -63,15 +64,22 @@ spec fn is_available(records: [Record], food: Text, at: Minute) -> Bool {
   not has_batches(records, food) or has_any_on_hand(records, food, at)
 }
 
-// No food that the statement needs has batches without one on hand.
+spec fn has_ingredients(records: [Record], statement: Statement, at: Minute) -> Bool {
+  every each: Ingredient {
+    if is_in_batch(records, statement, each) { is_available(records, each.name.key, at) }
+  }
+}
+
+// No food that the statement needs has batches without one on hand, and an addition has a batch to
+// go into.
 pub spec fn is_supplied(records: [Record], statement: Statement) -> Bool {
   match statement {
     :use(during, _, names) => every name in names {
       is_available(records, name.key, during.start) and is_available(records, name.key, during.end)
     }
-    :make(at, _, _) => every each: Ingredient {
-      if is_in_batch(records, statement, each) { is_available(records, each.name.key, at) }
-    }
+    :make(at, _, _) => has_ingredients(records, statement, at)
+    :add(at, food, _) =>
+      has_any_on_hand(records, food.key, at) and has_ingredients(records, statement, at)
     :menu(dish, _) => is_available(records, dish.key, serving_time)
     else => true
   }
@@ -233,12 +241,15 @@ fn check_names(record: Record, places: Places, makes: Map<Text, List<Minute>>) {
       citation,
       message: "\"{name.text}\" has no `recipe` line",
     }
-    :discard(_, names) => for name in names {
-      if not makes.has(name.key) {
-        fail Mistake { citation, message: "\"{name.text}\" has no `make` line" }
-      }
-    }
+    :add(_, name, _) => check_made(name, citation, makes)
+    :discard(_, names) => for name in names { check_made(name, citation, makes) }
     else => {}
+  }
+}
+
+fn check_made(name: Name, citation: Citation, makes: Map<Text, List<Minute>>) {
+  if not makes.has(name.key) {
+    fail Mistake { citation, message: "\"{name.text}\" has no `make` line" }
   }
 }
 
@@ -271,12 +282,33 @@ fn Batches.check_line(self, record: Record, places: Places, cookbook: Cookbook) 
   citation = record.citation
   match record.statement {
     :use(during, _, names) => for name in names { @check_use(name, during, citation, places) }
-    :make(at, food, list) => for each in cookbook.ingredients(food, list) {
-      @check_food(each.name, at, "on hand in that minute", citation, places)
+    :make(at, _, _) => @check_ingredients(record, at, places, cookbook)
+    :add(at, food, _) => {
+      @check_added_to(food, at, citation, places)
+      @check_ingredients(record, at, places, cookbook)
     }
     :menu(dish, _) => @check_food(dish, serving_time, "left after the whole log", citation, places)
     else => {}
   }
+}
+
+fn Batches.check_ingredients(self, record: Record, at: Minute, places: Places, cookbook: Cookbook) {
+  claim if @agrees_with(cookbook.records, places) {
+    succeeds == has_ingredients(cookbook.records, record.statement, at)
+  }
+
+  for each in cookbook.ingredients(record.statement) {
+    @check_food(each.name, at, "on hand in that minute", record.citation, places)
+  }
+}
+
+fn Batches.check_added_to(self, name: Name, at: Minute, citation: Citation, places: Places) {
+  claim every records: List<Record> {
+    if @agrees_with(records, places) { succeeds == has_any_on_hand(records, name.key, at) }
+  }
+
+  if @shelves.get(places.of(name)) is some(shelf) and shelf.is_stocked(at) { return }
+  fail Mistake { citation, message: "no batch of \"{name.text}\" is on hand in that minute" }
 }
 
 fn Batches.check_use(self, name: Name, during: Period, citation: Citation, places: Places) {

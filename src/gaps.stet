@@ -12,7 +12,7 @@ pub fn dates_note(records: [Record]) -> Text? {
   if earliest == latest { return none }
 
   has_makes = records.any(record => record.statement is :make(_, _, _))
-  has_lists = records.any(record => record.statement is :make(_, _, some(_)))
+  has_lists = records.any(record => record.statement is :make(_, _, some(_)) | :add(_, _, _))
   subject = if has_makes { "uses and batches" } else { "uses" }
   exception = if has_lists { ", except for batches with their own ingredients" } else { "" }
   "{subject} from {earliest} to {latest} are all read with the same recipes and declarations{exception}"
@@ -22,7 +22,7 @@ pub fn dates_note(records: [Record]) -> Text? {
 fn cooking_times(statement: Statement) -> List<Minute> {
   match statement {
     :use(during, _, _) => [during.start, during.end]
-    :make(at, _, _) => [at]
+    :make(at, _, _) | :add(at, _, _) => [at]
     else => []
   }
 }

@@ -93,7 +93,8 @@ spec fn is_part(records: [Record], other: Portion, portion: Portion) -> Bool {
   }
 }
 
-// The portion is a batch that's made from `other` at the time `at`, by the deadline.
+// The portion is a batch that's on hand at the time `at`, by the deadline, when a `make` or an
+// addition puts `other` in its food.
 spec fn is_taken_in(
   records: [Record],
   other: Portion,
@@ -102,7 +103,8 @@ spec fn is_taken_in(
   deadline: Minute,
 ) -> Bool {
   opaque
-  portion.made == at
+  portion.made is some(made)
+    and is_on_hand(records, portion.food, made, at)
     and at <= deadline
     and goes_into_batch(records, other.food, portion.food, at)
     and is_meant(records, other, at)

@@ -25,21 +25,21 @@ spec fn is_in_recipe(records: [Record], food: Text, ingredient: Ingredient) -> B
   }
 }
 
-// The statement is a `make` line whose list has this ingredient, or whose recipe does if it has no
-// list.
+// The statement is a `make` or an addition whose list has this ingredient, or whose recipe does if
+// it has no list.
 pub spec fn is_in_batch(records: [Record], statement: Statement, ingredient: Ingredient) -> Bool {
   match statement {
-    :make(_, _, some(list)) => list.has(ingredient)
+    :make(_, _, some(list)) | :add(_, _, list) => list.has(ingredient)
     :make(_, name, none) => is_in_recipe(records, name.key, ingredient)
     else => false
   }
 }
 
-// A batch of `to` that's made in this minute has the food `from` as an ingredient, or after an
-// `or`.
+// A `make` of `to` in this minute, or an addition to it, has the food `from` as an ingredient or
+// after an `or`.
 pub spec fn goes_into_batch(records: [Record], from: Text, to: Text, at: Minute) -> Bool {
   any record in records {
-    record.statement is :make(minute, name, _)
+    record.statement is :make(minute, name, _) | :add(minute, name, _)
       and minute == at
       and name.key == to
       and any each: Ingredient {
@@ -65,7 +65,7 @@ pub spec fn is_link_of(link: Link, places: Places, record: Record) -> Bool {
   }
 }
 
-// The link cites this `make` line, and leads into its food at its time.
+// The link cites this `make` or addition, and leads into its food at its time.
 pub spec fn is_batch_link_of(
   link: Link,
   places: Places,
@@ -74,7 +74,7 @@ pub spec fn is_batch_link_of(
 ) -> Bool {
   opaque
   link.citation == record.citation
-    and record.statement is :make(at, name, _)
+    and record.statement is :make(at, name, _) | :add(at, name, _)
     and any each: Ingredient {
       is_in_batch(records, record.statement, each)
         and is_ingredient_link(link, places, each, name, at)
@@ -143,7 +143,8 @@ pub spec fn are_batches_linked(records: [Record], places: Places, links: [Link])
   opaque
   every record in records {
     every each: Ingredient {
-      if record.statement is :make(at, name, _) and is_in_batch(records, record.statement, each) {
+      if record.statement is :make(at, name, _) | :add(at, name, _)
+          and is_in_batch(records, record.statement, each) {
         is_taken(links, places, each, name.key, at)
       }
     }
@@ -184,15 +185,15 @@ pub fn Cookbook.new(records: [Record]) -> Cookbook {
   Cookbook { recipes, records: proof_only(records) }
 }
 
-// A batch's own list replaces the recipe.
-pub fn Cookbook.ingredients(self, food: Name, list: List<Ingredient>?) -> [Ingredient] {
-  claim every each: Ingredient {
-    result.has(each)
-      == if list is some(own) { own.has(each) } else { is_in_recipe(@records, food.key, each) }
-  }
+// Returns what the statement puts in a batch. Its own list replaces the recipe.
+pub fn Cookbook.ingredients(self, statement: Statement) -> [Ingredient] {
+  claim every each: Ingredient { result.has(each) == is_in_batch(@records, statement, each) }
 
-  if list is some(own) { return own }
-  @recipes.get(food.key) else panic("every food that's made has a recipe")
+  match statement {
+    :make(_, _, some(list)) | :add(_, _, list) => list
+    :make(_, food, none) => @recipes.get(food.key) else panic("every food that's made has a recipe")
+    else => []
+  }
 }
 
 // The recipes' links come first, so that a search prefers them.
@@ -238,7 +239,7 @@ fn all_batch_links(records: [Record], places: Places, cookbook: Cookbook) -> Lis
 
 fn batch_links(record: Record, places: Places, cookbook: Cookbook) -> List<Link> {
   claim every each: Ingredient {
-    if record.statement is :make(at, name, _)
+    if record.statement is :make(at, name, _) | :add(at, name, _)
         and is_in_batch(cookbook.records, record.statement, each) {
       is_taken(result, places, each, name.key, at)
     }
@@ -248,8 +249,8 @@ fn batch_links(record: Record, places: Places, cookbook: Cookbook) -> List<Link>
     result.has(link) == is_batch_link_of(link, places, cookbook.records, record)
   }
 
-  :make(at, name, list) = record.statement else return []
-  cookbook.ingredients(name, list)
+  :make(at, name, _) | :add(at, name, _) = record.statement else return []
+  cookbook.ingredients(record.statement)
     .flat_map(each => ingredient_links(each, name, at, record.citation, places))
 }
 
@@ -304,7 +305,7 @@ pub fn circular_recipe(links: [Link], places: Places) -> Mistake? {
   Mistake { citation: list_in(cycle, listed) else first.citation, message }
 }
 
-// Finds a `make` line that gives a step of the cycle which no recipe does.
+// Finds a `make` or an addition that gives a step of the cycle which no recipe does.
 fn list_in(cycle: [Size], links: [Link]) -> Citation? {
   var steps = Set<(Size, Size)>()
   for index, place in cycle { steps.add((place, cycle[(index + 1) % cycle.size])) }

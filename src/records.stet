@@ -28,6 +28,7 @@ pub type Statement =
   | use(during: Period, equipment: Name, foods: List<Name>)
   | clean(at: Minute, equipment: Name)
   | make(at: Minute, food: Name, list: List<Ingredient>?)  // with no list, it follows the recipe
+  | add(at: Minute, food: Name, list: List<Ingredient>)    // to the batches that are on hand
   | discard(at: Minute, foods: List<Name>)
   | no_equipment_used
   | menu(dish: Name, claims: List<Claim>)
@@ -111,11 +112,14 @@ fn parse_log_entry(text: Str) -> Statement {
   } else if after_words(action, "make") is some(rest) {
     (food, list) = rest.cut(':')
     :make(at, parse_name(food), if list is some(items) { parse_ingredients(items) } else { none })
+  } else if after_words(action, "add to") is some(rest) {
+    (food, some(items)) = rest.cut(':') else fail bad_line("expected `add to FOOD: INGREDIENT, …`")
+    :add(at, parse_name(food), parse_ingredients(items))
   } else if after_words(action, "discard") is some(foods) {
     :discard(at, parse_names(foods))
   } else {
     fail bad_line(
-      "expected `use EQUIPMENT: FOOD, …`, `clean EQUIPMENT`, `make FOOD` or `discard FOOD, …` after the time"
+      "expected `use EQUIPMENT: FOOD, …`, `clean EQUIPMENT`, `make FOOD`, `add to FOOD: …` or `discard FOOD, …` after the time"
     )
   }
 }

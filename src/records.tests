@@ -79,6 +79,7 @@ test "an end is refused unless it can be read, is later than the start, and is o
     "to 11:00 clean pot",
     "to 11:00 make stock",
     "to 11:00 make stock: carrot",
+    "to 11:00 add to stock: carrot",
     "to 2027-01-08 06:00 discard stock",
   )
 
@@ -93,6 +94,12 @@ test "a batch may have a list of its own, and a discard may have several foods" 
     == :make(5, named("stock"), list)
   expect parse_line("1970-01-01 00:05 DISCARD stock, soup")
     == :discard(5, [named("stock"), named("soup")])
+}
+
+test "an addition has a food and a list" {
+  fat = Ingredient { name: named("butter"), alternatives: [named("oil")] }
+  expect parse_line("1970-01-01 00:05 Add  TO fish stock : carrot, butter or oil")
+    == :add(5, named("fish stock"), [only("carrot"), fat])
 }
 
 test "a line that can't be read is refused" {
@@ -135,6 +142,13 @@ test "a line that can't be read is refused" {
     "2027-01-07 10:00 make stock, soup",
     "2027-01-07 10:00 make stock: carrot or",
     "2027-01-07 10:00 make stock: carrot: butter",
+    "add to stock: carrot",
+    "2027-01-07 10:00 add stock: carrot",
+    "2027-01-07 10:00 add carrot to stock",
+    "2027-01-07 10:00 add to: carrot",
+    "2027-01-07 10:00 add to stock",
+    "2027-01-07 10:00 add to stock:",
+    "2027-01-07 10:00 add to stock, soup: carrot",
     "2027-01-07 10:00 discard",
     "2027-01-07 10:00 discard stock,",
     "2027-01-07 10:00 discard stock: half",
@@ -163,7 +177,7 @@ fn is_accepted(line: Str) -> Bool {
 }
 
 test "a name that can be given means the same wherever it's used, even if it has keywords" {
-  words = "x or free of contains nothing may contain unknown no declaration use clean for make discard to".words()
+  words = "x or free of contains nothing may contain unknown no declaration use clean for make add discard to".words()
     .list()
   text = "{each(words)}{each("", " of", " contain", " declaration")}{each("", " x")}"
   name = named(text)
@@ -188,6 +202,7 @@ test "a name that can be given means the same wherever it's used, even if it has
     expect parse_line("1970-01-01 00:00 use {text}: {text}") == :use(Period.at(0), name, [name])
     expect parse_line("1970-01-01 00:00 clean {text}") == :clean(0, name)
     expect parse_line("1970-01-01 00:00 make {text}") == :make(0, name, none)
+    expect parse_line("1970-01-01 00:00 add to {text}: {text}") == :add(0, name, [only(text)])
     expect parse_line("1970-01-01 00:00 discard {text}") == :discard(0, [name])
   }
 }

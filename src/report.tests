@@ -651,6 +651,13 @@ fn found_sources(lines: [Text]) -> Set<Text> {
   Set.of(reasons)
 }
 
+// Returns the first food that the addition needs, and that isn't on hand.
+fn World.missing_for(self, addition: Batch) -> Int? {
+  Batch { minute, food, flows, .. } = addition
+  if not @is_batched(food) or @lacks(food, minute) { return food }
+  flows.first_where(flow => not flow.is_substitute and @lacks(flow.from, minute))?.from
+}
+
 test "an addition is refused if no batch is on hand, and otherwise hides no source" {
   set_time_limit(120s)
   batching = each(Batching.all)
@@ -660,15 +667,14 @@ test "an addition is refused if no batch is on hand, and otherwise hides no sour
     before = found_sources(world.lines)
     for food in 1..food_count {
       addition = random_addition(food, edit rng)
-      is_on_hand = world.is_batched(food) and not world.lacks(food, addition.minute)
+      missing = world.missing_for(addition)
       after = found_sources(world.lines + [addition.line]) catch records.Mistakes(mistakes) {
-        expect not is_on_hand
         expect mistakes.all.map(mistake => mistake.citation.line) == [world.lines.size + 1]
-        expect mistakes.all[0].message.contains("\"f{food}\"")
+        expect missing is some(name) and mistakes.all[0].message.contains("\"f{name}\"")
         continue
       }
 
-      expect is_on_hand and before.difference(after).is_empty()
+      expect missing is none and before.difference(after).is_empty()
       if after != before { gains += 1 }
     }
   }
