@@ -1072,3 +1072,36 @@ test "a discard in the minute of an addition counts, and ends the addition too" 
         """)
   })
 }
+
+test "a batch that's made during a long use of its ingredient gets a note" with scenarios {
+  with_tool(() => {
+    expect check_alone("""
+      allergens: milk
+      product butter: contains milk
+      product rice: contains nothing
+      product oil: contains nothing
+      recipe stock: rice
+      equipment: pot
+      2027-01-07 08:00 clean pot
+      2027-01-07 09:00 make stock
+      2027-01-07 09:00 to 12:00 use pot: rice
+      2027-01-07 10:00 use pot: butter
+      recipe salad: oil
+      2027-01-07 09:30 make salad: oil or rice
+      recipe congee: rice
+      2027-01-07 09:30 make congee
+      2027-01-07 11:00 use pot: congee
+      recipe cake: rice
+      2027-01-07 12:00 make cake
+      2027-01-07 12:00 discard cake
+      menu stock: free of milk
+      """)
+      == supported("""
+        supported   stock: free of milk (k:19)
+        note: a discard of cake doesn't count, as it's in the same minute as a make (k:18)
+        note: stock is made during a long use of rice, and misses what rice picks up later (k:8)
+        note: salad is made during a long use of rice, and misses what rice picks up later (k:12)
+        1 claim: 1 supported, 0 unsupported
+        """)
+  })
+}
