@@ -453,6 +453,10 @@ fn report_on(text: Str) -> Text {
   output.into_text() else panic("a report is text")
 }
 
+fn lines_with(report_text: Str, words: Str) -> List<Text> {
+  report_text.lines().filter(line => line.contains(words)).map(line => copy line)
+}
+
 // Reads a report back into the lines that `expected` returns.
 fn summary(report_text: Str) -> List<Text> {
   var lines = List<Text>(), subject = ""
@@ -738,6 +742,40 @@ test "the cleanings that get a note are just those in some minute of a use" {
 
     expect noted.sorted() == busy.map(entry => entry.line()).sorted()
   }
+}
+
+// Returns whether the entry is a long use of the ingredient that runs on past the batch's minute,
+// with no use of the batch's food on that station from then through its end.
+fn World.leaves_out(self, entry: Entry, ingredient: Int, batch: Batch) -> Bool {
+  if not entry.foods.has(ingredient) or not entry.is_during(batch.minute) { return false }
+  own = @log.filter(use => use.station == entry.station and use.foods.has(batch.food))
+  batch.minute < entry.last()
+    and every minute in batch.minute..=entry.last() { not own.any(use => use.is_during(minute)) }
+}
+
+test "the batches that get a note are just those that a long use of an ingredient leaves out" {
+  set_time_limit(120s)
+  var total = 0
+  for seed in 0..2000 {
+    world = random_world(u64(seed), :additions, true)
+    var expected = List<Text>()
+    for index, line in world.lines {
+      batch = world.batches.first_where(each => each.line == line) else continue
+      flow = batch.flows.first_where(each => {
+        world.log.any(entry => world.leaves_out(entry, each.from, batch))
+      }) else continue
+
+      expected.push(
+        "note: f{batch.food} is made during a long use of f{flow.from}, "
+          + "and misses what f{flow.from} picks up later (k:{index + 1})"
+      )
+    }
+
+    expect lines_with(report_on(world.lines.join("\n")), " is made during ") == expected
+    total += expected.size
+  }
+
+  expect total >= 500
 }
 
 test "every label on nested groups leaves unknown just what it doesn't answer" {
