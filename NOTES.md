@@ -100,7 +100,11 @@
 - A step that cites a long use gives both times, and the end's date only if it differs from the start's.
 - The report has a note for each cleaning that doesn't count, and for equipment with no recorded use.
   After those comes one for each discard that doesn't count, in the order written.
-- If the uses and makes have more than one date, the last note gives the earliest and the latest, even if
+- Next, in the order written, a `make` gets a note if a name in its list or recipe, even after `or`, is
+  named by a long use that covers its minute and ends later. That long use is excused if a use of the same
+  equipment names the batch's food in any minute from the `make` through that end. A line gets one such
+  note at most, which names its first such ingredient.
+ have more than one date, the last note gives the earliest and the latest, even if
   there are no uses. Both dates of a long use count, and those of cleanings and discards don't. If there's
   any `make`, it begins "uses and batches". If any `make` has a list, it ends ", except for batches with
   their own ingredients".

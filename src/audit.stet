@@ -121,11 +121,17 @@ pub fn Audit.new(records: [Record]) -> Audit {
     }
   }
 
-  Audit { kitchen, claims, notes: notes(records, food_places, all_logs) }
+  Audit { kitchen, claims, notes: notes(records, food_places, cookbook, all_logs) }
 }
 
-fn notes(records: [Record], food_places: Places, all_logs: [Log]) -> List<Text> {
+fn notes(
+  records: [Record],
+  food_places: Places,
+  cookbook: Cookbook,
+  all_logs: [Log],
+) -> List<Text> {
   var all = equipment.notes(all_logs) + batches.notes(records, food_places)
+  all.append(gaps.long_use_notes(records, food_places, cookbook, all_logs))
   if gaps.dates_note(records) is some(note) { all.push(note) }
   all
 }

@@ -154,6 +154,6 @@ pub fn named_by(statement: Statement) -> List<Name> {
   }
 }
 
-fn names_in(ingredients: [Ingredient]) -> List<Name> {
+pub fn names_in(ingredients: [Ingredient]) -> List<Name> {
   ingredients.flat_map(each => [each.name] + each.alternatives)
 }

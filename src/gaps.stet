@@ -1,8 +1,45 @@
 // Warns of what the records can't show, where that may make a claim look supported. These notes
 // change no verdict.
 import time
+import ./equipment { Log }
+import ./foods
 import ./network { Minute }
+import ./places { Places }
+import ./recipes { Cookbook }
 import ./records { Record, Statement }
+import ./stays { Whereabouts, whereabouts }
+
+// A batch takes in nothing that its ingredients pick up later, and the records can't show whether
+// it was in the equipment with them. The notes are in the order written.
+pub fn long_use_notes(
+  records: [Record],
+  places: Places,
+  cookbook: Cookbook,
+  logs: [Log],
+) -> List<Text> {
+  by_food = whereabouts(logs, places.all.size)
+  records.filter_map(record => {
+    :make(at, name, _) | :add(at, name, _) = record.statement else return none
+    food = places.of(name)
+    ingredient = try foods.names_in(cookbook.ingredients(record.statement))
+      .map(each => places.of(each))
+      .first_where(each => goes_on_without(by_food[each], by_food[food], at))
+    used = places.all[ingredient].name
+    "{places.all[food].name} is made during a long use of {used}, "
+      + "and misses what {used} picks up later ({record.citation})"
+  })
+}
+
+// Returns whether a long use of the ingredient covers the minute `made` and ends later, with no use
+// of the food in that equipment from then through its end.
+fn goes_on_without(ingredient: Whereabouts, food: Whereabouts, made: Minute) -> Bool {
+  ingredient.any((station, uses) => {
+    // What excuses the use that ends first excuses the others too.
+    end = uses.first_end(start_by: made, end_from: made + 1) else return false
+    own = food.get(station) else return true
+    own.first_end(start_by: end, end_from: made) is none
+  })
+}
 
 // The records can't show that a recipe changed from one day to the next.
 pub fn dates_note(records: [Record]) -> Text? {
