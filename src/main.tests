@@ -1101,7 +1101,41 @@ test "a batch that's made during a long use of its ingredient gets a note" with 
         note: a discard of cake doesn't count, as it's in the same minute as a make (k:18)
         note: stock is made during a long use of rice, and misses what rice picks up later (k:8)
         note: salad is made during a long use of rice, and misses what rice picks up later (k:12)
+        note: no use of equipment names stock (k:19)
         1 claim: 1 supported, 0 unsupported
+        """)
+  })
+}
+
+test "a supported dish that no use names gets a note" with scenarios {
+  with_tool(() => {
+    expect check_alone("""
+      allergens: milk, egg
+      product butter: contains milk
+      product rice: contains nothing
+      product cream: contains milk
+      equipment: pot
+      2027-01-07 08:00 clean pot
+      2027-01-07 09:00 use pot: butter
+      menu rice: free of milk
+      menu cream: free of milk
+      menu butter: free of egg
+      menu ghee: free of egg
+      menu rice: free of egg
+      recipe ghee: butter
+      """)
+      == unsupported("""
+        supported   rice: free of milk (k:8)
+        UNSUPPORTED cream: free of milk (k:9)
+          contains milk
+            cream is declared: contains milk (k:4)
+
+        supported   butter: free of egg (k:10)
+        supported   ghee: free of egg (k:11)
+        supported   rice: free of egg (k:12)
+        note: no use of equipment names rice (k:8)
+        note: no use of equipment names ghee (k:11)
+        5 claims: 4 supported, 1 unsupported
         """)
   })
 }
