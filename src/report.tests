@@ -778,6 +778,34 @@ test "the batches that get a note are just those that a long use of an ingredien
   expect total >= 500
 }
 
+test "the dishes that get a note are just those with a supported claim and no use" {
+  set_time_limit(120s)
+  batching = each(Batching.all)
+  var total = 0
+  for seed in 0..500 {
+    world = random_world(u64(seed), batching, true)
+    judged = world.expected()
+    var expected = List<Text>(), seen = Set<Int>()
+    for index, line in world.lines {
+      rest = line.strip_prefix("menu f") else continue
+      dish = rest[..1].to_int() else panic("a dish is f0 to f8")
+      if not seen.has(dish)
+          and judged.any(each => each.starts_with("f{dish}:") and each.ends_with(" is supported"))
+          and not world.log.any(entry => entry.foods.has(dish))
+          and not world.lines.has("no equipment used") {
+        expected.push("note: no use of equipment names f{dish} (k:{index + 1})")
+      }
+
+      seen.add(dish)
+    }
+
+    expect lines_with(report_on(world.lines.join("\n")), " equipment names ") == expected
+    total += expected.size
+  }
+
+  expect total >= 500
+}
+
 test "every label on nested groups leaves unknown just what it doesn't answer" {
   // A name begins with the name of each group that it's in.
   names: List<Text> = ["a", "ab", "abc", "ad"]
