@@ -27,10 +27,11 @@
 10. What went into a batch or touched it counts until a recorded discard, and still counts afterward in
     whatever it had reached.
 11. A discarded batch never counts against a later one, except by way of equipment or another food.
-12. Records with no `make` or `discard` get the same report as they did before there were batches.
+12. Records with no `make` or `discard` get the same report as they did before there were batches, apart
+    from the notes on dishes that no use names.
 13. A long use finds every source that a use at its start and another at its end would find.
 14. Records with no long use get the same report as they did before a use could have an end, apart from
-    the note on dates.
+    the notes on dates and on dishes that no use names.
 15. Logging an addition never turns an unsupported claim into a supported one.
 16. Records with no addition get the same verdicts, paths and exit code as they did before there were
     additions.
@@ -104,8 +105,10 @@
   named by a long use that covers its minute and ends later. That long use is excused if a use of the same
   equipment names the batch's food in any minute from the `make` through that end. A line gets one such
   note at most, which names its first such ingredient.
- have more than one date, the last note gives the earliest and the latest, even if
+- Next comes one note for each dish that has a supported claim, if no `use` names that dish itself. Each
+  cites the dish's first `menu` line, and they're in that order. With `no equipment used`, there are none.
+- If the uses and makes have more than one date, the last note gives the earliest and the latest, even if
   there are no uses. Both dates of a long use count, and those of cleanings and discards don't. If there's
   any `make`, it begins "uses and batches". If any `make` has a list, it ends ", except for batches with
   their own ingredients".
-- No note changes a verdict or the exit code.
+- No note changes a verdict or the exit code. A note spells a food as its `product` or `recipe` line does.

@@ -14,8 +14,11 @@ import ./places { Places }
 import ./recipes { Cookbook, circular_recipe, food_links }
 import ./records { Mistake, Mistakes, Record }
 
-// `notes` point out gaps in the records, which the verdicts alone wouldn't show.
-pub data Audit { kitchen: Kitchen, claims: List<MenuClaim>, notes: List<Text> }
+// Points out a gap in the records, which the verdicts alone wouldn't show. If it has the key of a
+// dish, it applies only if that dish has a supported claim.
+pub data Note { text: Text, dish: Text? = none }
+
+pub data Audit { kitchen: Kitchen, claims: List<MenuClaim>, notes: List<Note> }
 
 // Leaving out the menu's file, or the log's, mustn't look like a pass.
 pub table Missing | message: Str {
@@ -121,7 +124,7 @@ pub fn Audit.new(records: [Record]) -> Audit {
     }
   }
 
-  Audit { kitchen, claims, notes: notes(records, food_places, cookbook, all_logs) }
+  Audit { kitchen, claims, notes: notes(records, food_places, cookbook, all_logs, claims) }
 }
 
 fn notes(
@@ -129,10 +132,17 @@ fn notes(
   food_places: Places,
   cookbook: Cookbook,
   all_logs: [Log],
-) -> List<Text> {
-  var all = equipment.notes(all_logs) + batches.notes(records, food_places)
-  all.append(gaps.long_use_notes(records, food_places, cookbook, all_logs))
-  if gaps.dates_note(records) is some(note) { all.push(note) }
+  claims: [MenuClaim],
+) -> List<Note> {
+  on_log = equipment.notes(all_logs)
+    + batches.notes(records, food_places)
+    + gaps.long_use_notes(records, food_places, cookbook, all_logs)
+  var all = on_log.map(text => Note { text })
+  for dish, text in gaps.unused_dish_notes(claims, food_places, all_logs) {
+    all.push(Note { text, dish })
+  }
+
+  if gaps.dates_note(records) is some(text) { all.push(Note { text }) }
   all
 }
 

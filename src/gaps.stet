@@ -3,6 +3,7 @@
 import time
 import ./equipment { Log }
 import ./foods
+import ./menu { MenuClaim }
 import ./network { Minute }
 import ./places { Places }
 import ./recipes { Cookbook }
@@ -39,6 +40,24 @@ fn goes_on_without(ingredient: Whereabouts, food: Whereabouts, made: Minute) -> 
     own = food.get(station) else return true
     own.first_end(start_by: end, end_from: made) is none
   })
+}
+
+// A forgotten `use` looks like no contact. Returns a note for each dish that no use names, by its
+// key, in the menu's order.
+pub fn unused_dish_notes(claims: [MenuClaim], places: Places, logs: [Log]) -> Map<Text, Text> {
+  used = Set.of(logs.flat_map(log => log.uses.flat_map(use => use.foods)))
+
+  // With `no equipment used`, one note already speaks for every dish.
+  if used.is_empty() { return Map() }
+
+  var notes = Map<Text, Text>()
+  for each in claims {
+    food = places.of(each.dish)
+    if used.has(food) or notes.has(each.dish.key) { continue }
+    notes[each.dish.key] = "no use of equipment names {places.all[food].name} ({each.citation})"
+  }
+
+  notes
 }
 
 // The records can't show that a recipe changed from one day to the next.

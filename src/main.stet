@@ -55,7 +55,11 @@ fn print_report(checked: Audit) -> Int {
   claim if succeeds {
     io.printed()
       == checked.claims.flat_map(each => report.verdict(checked.kitchen, each).text.bytes)
-        + report.ending(checked, result).bytes
+        + report.ending(
+          checked,
+          report.supported_dishes(checked.kitchen, checked.claims),
+          result,
+        ).bytes
   }
 
   var unsupported = 0

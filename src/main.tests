@@ -608,6 +608,7 @@ test "a batch takes in what its ingredients carry in that minute, and nothing la
             -> may pass to onion at 2027-01-07 09:30 (k:11)
             -> goes into relish at 2027-01-07 09:30 (k:10)
 
+        note: no use of equipment names soup (k:12)
         2 claims: 1 supported, 1 unsupported
         """)
   })
@@ -743,6 +744,7 @@ test "notes on discards are in the order written, between those on equipment and
           note: a discard of soup doesn't count, as it's in the same minute as a make (k:4)
           note: a discard of Stock doesn't count, as it's in the same minute as a make (k:4)
           note: a discard of Stock doesn't count, as it's in the same minute as a make (k:5)
+          note: no use of equipment names soup (k:12)
           note: uses and batches from 2027-01-04 to 2027-01-07 are all read with the same recipes and declarations
           1 claim: 1 supported, 0 unsupported
 
@@ -1136,6 +1138,36 @@ test "a supported dish that no use names gets a note" with scenarios {
         note: no use of equipment names rice (k:8)
         note: no use of equipment names ghee (k:11)
         5 claims: 4 supported, 1 unsupported
+        """)
+  })
+}
+
+test "notes on batches and then on dishes come between those on discards and on dates"
+    with scenarios {
+  with_tool(() => {
+    expect check("""
+      menu soup: free of milk
+      menu stock: free of milk
+      recipe Stock: potato
+      recipe soup: margarine
+      equipment: pot
+      2027-01-07 05:59 add to soup: margarine or POTATO
+      2027-01-06 22:00 make stock
+      2027-01-06 22:00 make soup
+      2027-01-06 22:00 discard soup
+      2027-01-06 21:00 clean pot
+      2027-01-06 22:00 to 2027-01-07 06:00 use pot: potato
+      """)
+      == supported("""
+        supported   soup: free of milk (k:1)
+        supported   stock: free of milk (k:2)
+        note: a discard of soup doesn't count, as it's in the same minute as a make (k:9)
+        note: soup is made during a long use of potato, and misses what potato picks up later (k:6)
+        note: Stock is made during a long use of potato, and misses what potato picks up later (k:7)
+        note: no use of equipment names soup (k:1)
+        note: no use of equipment names Stock (k:2)
+        note: uses and batches from 2027-01-06 to 2027-01-07 are all read with the same recipes and declarations, except for batches with their own ingredients
+        2 claims: 2 supported, 0 unsupported
         """)
   })
 }

@@ -10,18 +10,22 @@ pub spec fn unsupported_count(checked: Audit) -> Int {
   checked.claims.count(each => not checked.kitchen.supports(each.plate, each.ruled_out))
 }
 
+pub spec fn supported_dishes(kitchen: Kitchen, claims: [MenuClaim]) -> List<Text> {
+  claims.filter(each => kitchen.supports(each.plate, each.ruled_out)).map(each => each.dish.key)
+}
+
 // Passes the report to `add` one claim at a time, and returns how many claims are unsupported.
 pub fn write<E>(checked: Audit, add: fn([u8]) fails E) -> Int {
   claim if succeeds { result == unsupported_count(checked) }
 
-  var unsupported = 0
+  var dishes = List<Text>(), unsupported = 0
   for menu_claim in checked.claims {
     Verdict { is_supported, text } = verdict(checked.kitchen, menu_claim)
     add(text)
-    if not is_supported { unsupported += 1 }
+    if is_supported { dishes.push(menu_claim.dish.key) } else { unsupported += 1 }
   }
 
-  add(ending(checked, unsupported))
+  add(ending(checked, dishes, unsupported))
   unsupported
 }
 
@@ -40,13 +44,17 @@ pub fn verdict(kitchen: Kitchen, menu_claim: MenuClaim) -> Verdict {
   Verdict { is_supported, text: verdict_line(menu_claim, is_supported) + paths }
 }
 
-// Returns the notes and the totals.
-pub fn ending(checked: Audit, unsupported: Int) -> Text {
+// Returns the notes and the totals. `dishes` are the keys of those that have a supported claim.
+pub fn ending(checked: Audit, dishes: [Text], unsupported: Int) -> Text {
   claim result.ends_with(
     ": {checked.claims.size - unsupported} supported, {unsupported} unsupported\n"
   )
 
-  notes = checked.notes.map(note => "note: {note}\n").join("")
+  supported = Set.of(dishes)
+  notes = checked.notes
+    .filter(note => if note.dish is some(dish) { supported.has(dish) } else { true })
+    .map(note => "note: {note.text}\n")
+    .join("")
   total = checked.claims.size
   "{notes}{total.with_noun("claim", "claims")}"
     + ": {total - unsupported} supported, {unsupported} unsupported\n"
