@@ -231,6 +231,12 @@ test "no cleaning during a long use keeps its food from another" {
   )
 }
 
+test "oil that's logged only as it goes in isn't taken to stay through a cleaning" {
+  frying: List<Str> = ["09:00 use fryer: tempura", "10:00 clean fryer", "11:00 use fryer: fries"]
+  expect not has_contact(frying + ["08:30 use fryer: oil", "10:30 use fryer: oil"])
+  expect has_contact(frying + ["08:30 to 11:30 use fryer: oil"])
+}
+
 test "a misspelled food or piece of equipment in the log is refused" {
   lines = with_log(["10:00 use frier: fries", "10:00 use fryer: frys", "11:00 clean gril"])
   expect mistakes(lines.map(line => line[..])).size == 3

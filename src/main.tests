@@ -1171,3 +1171,35 @@ test "notes on batches and then on dishes come between those on discards and on 
         """)
   })
 }
+
+test "frying oil carries contact past a cleaning if it's in one long use" with scenarios {
+  with_tool(() => {
+    expect check_alone("""
+      allergens: milk
+      product butter: contains milk
+      product oil: contains nothing
+      product potato: contains nothing
+      recipe fritter: butter, oil
+      recipe fries: potato, oil
+      equipment: pot
+      2027-01-07 08:00 clean pot
+      2027-01-07 08:30 to 11:30 use pot: oil
+      2027-01-07 09:00 use pot: fritter
+      2027-01-07 10:00 clean pot
+      2027-01-07 11:00 use pot: fries
+      menu fries: free of milk
+      """)
+      == unsupported("""
+        UNSUPPORTED fries: free of milk (k:13)
+          may contain milk by contact
+            butter is declared: contains milk (k:2)
+            -> goes into fritter (k:5)
+            -> may leave traces on pot at 2027-01-07 09:00 (k:10)
+            -> may pass to oil between 2027-01-07 08:30 and 11:30 (k:9)
+            -> goes into fries (k:6)
+
+        note: a cleaning of pot doesn't count, as it's in the same minute as a use (k:11)
+        1 claim: 0 supported, 1 unsupported
+        """)
+  })
+}
