@@ -104,3 +104,20 @@ check("month of long uses", lines, "601 claims: 600 supported, 1 unsupported")
 lines = month(True) + [f"{at(301)} to {at(30 * 24 * 60 + 301)} use e0: f0"]
 report = check("month in one use", lines, "600 claims: 300 supported, 300 unsupported")
 assert report.count("note: a cleaning of e0 doesn't count") == 30
+
+# Every batch gets an addition, and only the last day's f0 gets butter that way.
+lines = month(True)
+lines += [f"{line[:16]} add to {line.split(': ')[1]}: p1 or p2" for line in lines if " use " in line]
+lines.append(f"{at(30 * 24 * 60 + 301)} add to f0: butter")
+report = check("month of additions", lines, "600 claims: 300 supported, 300 unsupported")
+assert report.count("-> goes into f0 at 2027-01-31 05:01") == 300
+
+# There are 50,000 long uses of one ingredient, with a batch during each and another after it.
+lines = base + ["recipe roux: butter", "equipment: pan", f"{at(0)} clean pan"]
+lines.append("menu roux: free of milk, free of egg")
+for start in range(1, 150_000, 3):
+    lines.append(f"{at(start)} to {at(start + 1)} use pan: butter")
+    lines += [f"{at(start)} make roux", f"{at(start + 2)} make roux"]
+report = check("batches during long uses", lines, "2 claims: 1 supported, 1 unsupported")
+assert report.count("note: roux is made during a long use of butter") == 50_000
+assert report.count("note: no use of equipment names roux") == 1
