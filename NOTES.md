@@ -1,10 +1,10 @@
 # Notes
 
 ## Open questions about the spec
-1. **What if a food is discarded and made again during a long use?** The ticket asks only that it's on
-   hand at both times, and says that it's in the equipment throughout. So the line is accepted, and every
-   batch that's on hand in any of its minutes is taken to be in there. A cleaning during the use doesn't
-   count, even while none of the food is on hand. To have it count, log two uses.
+1. **Should one short use excuse the rest of a long one?** With `recipe stock: rice`, `09:00 make stock`,
+   `09:00 to 12:00 use pot: rice`, `09:00 use pot: stock` and `10:00 use pot: butter`, stock is supported
+   as free of milk, with no note. That follows the ticket, and README.md warns of it. Asking for a use of
+   the stock in the long use's last minute would catch it.
 
 ## Rules that must always hold
 1. A claim is never called supported if something that it rules out can reach the plate, however small
@@ -66,6 +66,8 @@
   minute from the first through the last, so they pick up and leave traces in each. An end with no date
   is on the start's date. It's a mistake if the end can't be read or isn't later than the start, or if
   it's on a `clean`, a `make` or a `discard`.
+- A food may be discarded and made again during a long use. A cleaning during that use doesn't count, even
+  while none of the food is on hand.
 - `make` starts a batch of one food, which needs a `recipe` line. A list replaces that recipe for this
   batch alone, and its names are ingredients like any other. The batch takes in what its ingredients
   carry in that minute, and nothing later. It's on hand from that minute through the minute of the food's
