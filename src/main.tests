@@ -1203,3 +1203,201 @@ test "frying oil carries contact past a cleaning if it's in one long use" with s
         """)
   })
 }
+
+test "a member counts against its group at any depth, and a group leaves its members unknown"
+    with scenarios {
+  with_tool(() => {
+    expect check_alone("""
+      allergens: gluten, wheat, barley, spelt
+      group gluten: wheat, barley
+      group wheat: spelt
+      product flour: contains spelt
+      product malt: contains gluten
+      product oats: contains nothing; may contain barley
+      no equipment used
+      menu flour: free of gluten, free of barley
+      menu malt: free of barley
+      menu oats: free of gluten
+      """)
+      == unsupported("""
+        UNSUPPORTED flour: free of gluten (k:8)
+          contains spelt
+            flour is declared: contains spelt (k:4)
+
+        supported   flour: free of barley (k:8)
+        UNSUPPORTED malt: free of barley (k:9)
+          unknown as to barley
+            malt is declared: contains gluten (k:5)
+
+        UNSUPPORTED oats: free of gluten (k:10)
+          may contain barley
+            oats is declared: may contain barley (k:6)
+
+        note: no use of equipment is recorded, so no contact was traced
+        4 claims: 1 supported, 3 unsupported
+        """)
+  })
+}
+
+test "the records may be in several files, with any line endings, capitals and spacing"
+    with scenarios {
+  with_tool(() => {
+    write_file(
+      "menu",
+      "# Thursday\r\n\r\nMENU  onion SOUP: Free Of milk\r\nmenu oil: free of meat, free of milk\r\n",
+    )
+    write_file(
+      "pantry",
+      "allergens: milk, meat\nproduct Bouillon: no declaration\nproduct oil: contains nothing; unknown meat\nrecipe Onion Soup: oil, bouillon\nno equipment used",
+    )
+    expect run_command("menu pantry") == unsupported("""
+      UNSUPPORTED onion SOUP: free of milk (menu:3)
+        unknown
+          Bouillon has no declaration (pantry:2)
+          -> goes into Onion Soup (pantry:4)
+
+      UNSUPPORTED oil: free of meat (menu:4)
+        unknown as to meat
+          oil is declared: unknown meat (pantry:3)
+
+      supported   oil: free of milk (menu:4)
+      note: no use of equipment is recorded, so no contact was traced
+      3 claims: 1 supported, 2 unsupported
+      """)
+  })
+}
+
+test "every kind of note comes in its order" with scenarios {
+  with_tool(() => {
+    expect check_alone("""
+      allergens: milk
+      product rice: contains nothing
+      product oil: contains nothing
+      recipe Soup: oil
+      equipment: pot, wok
+      menu soup: free of milk
+      2027-01-07 10:00 add to soup: rice
+      2027-01-06 20:00 make soup
+      2027-01-06 20:00 discard soup
+      2027-01-07 08:00 clean pot
+      2027-01-07 09:00 to 12:00 use pot: rice
+      2027-01-07 11:00 clean pot
+      """)
+      == supported("""
+        supported   soup: free of milk (k:6)
+        note: a cleaning of pot doesn't count, as it's in the same minute as a use (k:12)
+        note: no use of wok is recorded (k:5)
+        note: a discard of Soup doesn't count, as it's in the same minute as a make (k:9)
+        note: Soup is made during a long use of rice, and misses what rice picks up later (k:7)
+        note: no use of equipment names Soup (k:6)
+        note: uses and batches from 2027-01-06 to 2027-01-07 are all read with the same recipes and declarations, except for batches with their own ingredients
+        1 claim: 1 supported, 0 unsupported
+        """)
+  })
+}
+
+test "a batch that's made again during a long use picks up what the discarded one left"
+    with scenarios {
+  with_tool(() => {
+    expect check_alone("""
+      allergens: milk
+      product butter: contains milk
+      product rice: contains nothing
+      recipe roux: rice
+      equipment: pot
+      2027-01-07 08:00 clean pot
+      2027-01-07 09:00 make roux: butter
+      2027-01-07 09:00 to 13:00 use pot: roux
+      2027-01-07 10:00 discard roux
+      2027-01-07 11:00 clean pot
+      2027-01-07 12:00 make roux
+      menu roux: free of milk
+      """)
+      == unsupported("""
+        UNSUPPORTED roux: free of milk (k:12)
+          may contain milk by contact
+            butter is declared: contains milk (k:2)
+            -> goes into roux at 2027-01-07 09:00 (k:7)
+            -> may leave traces on pot between 2027-01-07 09:00 and 13:00 (k:8)
+            -> may pass to roux between 2027-01-07 09:00 and 13:00 (k:8)
+
+        note: a cleaning of pot doesn't count, as it's in the same minute as a use (k:10)
+        1 claim: 0 supported, 1 unsupported
+        """)
+  })
+}
+
+test "a food that's its own substitute brings in its recipe, and no discarded batch"
+    with scenarios {
+  with_tool(() => {
+    expect check_alone("""
+      allergens: milk, soy
+      product butter: contains milk
+      product miso: contains soy
+      product carrot: contains nothing
+      recipe stock: miso
+      substitute for stock: stock
+      no equipment used
+      2027-01-07 09:00 make stock: butter
+      2027-01-07 10:00 discard stock
+      2027-01-07 11:00 make stock: carrot
+      menu stock: free of milk, free of soy
+      """)
+      == unsupported("""
+        supported   stock: free of milk (k:11)
+        UNSUPPORTED stock: free of soy (k:11)
+          contains soy if a substitute is used
+            miso is declared: contains soy (k:3)
+            -> goes into stock (k:5)
+            -> may be used in place of stock (k:6)
+
+        note: no use of equipment is recorded, so no contact was traced
+        2 claims: 1 supported, 1 unsupported
+        """)
+  })
+}
+
+test "an addition can't make a food from itself" with scenarios {
+  with_tool(() => {
+    expect check_alone("""
+      allergens: milk
+      product carrot: contains nothing
+      recipe stock: carrot
+      recipe soup: stock
+      no equipment used
+      2027-01-07 09:00 make stock
+      2027-01-07 10:00 add to stock: carrot or soup
+      menu soup: free of milk
+      """)
+      == refused(`k:7: stock uses soup uses stock: record an earlier batch under a name of its own`)
+  })
+}
+
+test "a substitute for a misspelled food stops the check" with scenarios {
+  with_tool(() => {
+    expect check_alone("""
+      allergens: milk
+      product butter: contains milk
+      product oil: contains nothing
+      recipe fries: oil
+      substitute for oyl: butter
+      no equipment used
+      menu fries: free of milk
+      """)
+      == refused(`k:5: "oyl" isn't a product, a recipe or an ingredient`)
+  })
+}
+
+test "a food that's both a product and a recipe stops the check" with scenarios {
+  with_tool(() => {
+    expect check_alone("""
+      allergens: milk
+      product stock: contains nothing
+      product butter: contains milk
+      recipe Stock: butter
+      no equipment used
+      menu stock: free of milk
+      """)
+      == refused(`k:4: "Stock" already has a record, at k:2`)
+  })
+}
