@@ -30,7 +30,7 @@ pub table Missing | message: Str {
 pub fn Audit.new(records: [Record]) -> Audit {
   // The claims are just those on the menu.
   claim if succeeds {
-    every record in records { menu.is_listed(record, result.claims) }
+    every record in records { menu.are_claims_kept(record, result.claims) }
   }
 
   claim if succeeds {
@@ -107,7 +107,7 @@ pub fn Audit.new(records: [Record]) -> Audit {
       }
     } by {
       recipes.batches_stay_linked(records, food_places, of_foods, all_links)
-      prove every record in records { recipes.is_linked(record, food_places, all_links) }
+      prove every record in records { recipes.has_links_for(record, food_places, all_links) }
       harm.supported_is_safe(
         Built {
           records,

@@ -8,15 +8,13 @@
 // into the lot that's on hand, and has no say in when a lot begins or ends.
 import ./citations { Citation }
 import ./findings { Place }
-import ./network { Link, Minute, Network, Period, count_before }
+import ./minutes { Minute, Period, count_before, is_in_order, serving_time }
+import ./network { Link, Network }
 import ./places { Places }
 import ./recipes { Cookbook, is_in_batch }
 import ./records { Ingredient, Mistake, Name, Record, Statement, check_each }
 
 part proofs/batches
-
-// Every plate is served after the whole log.
-pub const serving_time: Minute = Int.max_value()
 
 pub spec fn is_made(records: [Record], food: Text, at: Minute) -> Bool {
   any record in records {
@@ -180,14 +178,14 @@ pub fn Batches.new(records: [Record], places: Places) -> Batches {
 fn make_times(records: [Record]) -> Map<Text, List<Minute>> {
   claim every food: Text { result.has(food) == has_batches(records, food) }
   claim every food: Text {
-    every at: Minute { is_made(records, food, at) == is_listed(result, food, at) }
+    every at: Minute { is_made(records, food, at) == has_time(result, food, at) }
   }
 
   var times = Map<Text, List<Minute>>()
   for done, record in records {
     invariant every food: Text {
       every at: Minute {
-        is_made(records[..done], food, at) == is_listed(times, food, at)
+        is_made(records[..done], food, at) == has_time(times, food, at)
       }
     }
 
@@ -202,7 +200,7 @@ fn make_times(records: [Record]) -> Map<Text, List<Minute>> {
 fn discard_times(records: [Record]) -> Map<Text, List<Minute>> {
   claim every food: Text {
     every at: Minute {
-      is_discarded(records, food, at) == is_listed(result, food, at)
+      is_discarded(records, food, at) == has_time(result, food, at)
     }
   }
 
@@ -210,7 +208,7 @@ fn discard_times(records: [Record]) -> Map<Text, List<Minute>> {
   for done, record in records {
     invariant every food: Text {
       every at: Minute {
-        is_discarded(records[..done], food, at) == is_listed(times, food, at)
+        is_discarded(records[..done], food, at) == has_time(times, food, at)
       }
     }
 
@@ -218,7 +216,7 @@ fn discard_times(records: [Record]) -> Map<Text, List<Minute>> {
     for count, name in names {
       invariant every food: Text {
         every at: Minute {
-          is_listed(times, food, at)
+          has_time(times, food, at)
             == (is_discarded(records[..done], food, at)
               or (at == minute and any each in names[..count] { each.key == food }))
         }

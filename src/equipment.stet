@@ -2,7 +2,8 @@
 // place of its own, so nothing that's left in one stretch can be picked up in another.
 import ./citations { Citation }
 import ./findings { Place }
-import ./network { Link, Minute, Period, count_before }
+import ./minutes { Minute, Period, count_before, distinct_in_order }
+import ./network { Link }
 
 // `foods` are places.
 pub data Use { during: Period, foods: List<Size>, citation: Citation }
@@ -110,7 +111,7 @@ pub fn Log.add_contact(self, edit places: List<Place>, edit links: List<Link>) {
 fn Log.contact_links(self, first_place: Size) -> List<Link> {
   // Every food of every use leaves traces and picks them up, and there are no other links.
   claim every use in @uses {
-    any place: Int { use.is_linked(result, place) }
+    any place: Int { use.touches(result, place) }
   }
 
   claim every link in result {
@@ -122,11 +123,11 @@ fn Log.contact_links(self, first_place: Size) -> List<Link> {
 
   // Nothing but a cleaning keeps a use from an earlier one, or from the first stretch.
   claim every later in @uses {
-    (@is_cleaned(none, later.during.start) or later.is_linked(result, first_place))
+    (@is_cleaned(none, later.during.start) or later.touches(result, first_place))
       and every earlier in @uses {
         if @lingers(earlier.during, later.during) {
           any place: Int {
-            earlier.is_linked(result, place) and later.is_linked(result, place)
+            earlier.touches(result, place) and later.touches(result, place)
           }
         }
       }
@@ -136,41 +137,42 @@ fn Log.contact_links(self, first_place: Size) -> List<Link> {
   uses = @uses.sorted_by(use => -use.during.end)
   times = uses.map(use => use.during)
   cleaning_times = @cleanings.map(each => each.at)
-  spans = stretches(times, cleaning_times)
+  ranges = stretches(times, cleaning_times)
   prove every i, earlier in uses {
     every j, later in uses {
-      (spans[i].last < spans[j].first) == @is_cleaned(earlier.during.end, later.during.start)
+      (ranges[i].last < ranges[j].first) == @is_cleaned(earlier.during.end, later.during.start)
     }
   }
 
-  prove every i, use in uses { (spans[i].first > 0) == @is_cleaned(none, use.during.start) }
+  prove every i, use in uses { (ranges[i].first > 0) == @is_cleaned(none, use.during.start) }
 
   var links = List<Link>()
   for index, use in uses {
     invariant every link in links {
       any i in 0..index {
-        uses[i].gives(link) and spans[i].first <= equipment_end(link) - first_place <= spans[i].last
+        uses[i].gives(link)
+          and ranges[i].first <= equipment_end(link) - first_place <= ranges[i].last
       }
     }
 
     invariant every i in 0..index {
-      every place in first_place + spans[i].first..=first_place + spans[i].last {
-        uses[i].is_linked(links, place)
+      every place in first_place + ranges[i].first..=first_place + ranges[i].last {
+        uses[i].touches(links, place)
       }
     }
 
-    Span { first, last } = spans[index]
+    StretchRange { first, last } = ranges[index]
     links.append(use.links(first_place + first, first_place + last))
   }
 
-  prove every i, use in uses { use.is_linked(links, first_place + spans[i].first) }
+  prove every i, use in uses { use.touches(links, first_place + ranges[i].first) }
 
   // Two uses that no cleaning keeps apart share the later of their first stretches.
   prove every i, earlier in uses {
     every j, later in uses {
       if @lingers(earlier.during, later.during) {
-        earlier.is_linked(links, first_place + max(spans[i].first, spans[j].first))
-          and later.is_linked(links, first_place + max(spans[i].first, spans[j].first))
+        earlier.touches(links, first_place + max(ranges[i].first, ranges[j].first))
+          and later.touches(links, first_place + max(ranges[i].first, ranges[j].first))
       }
     }
   }
@@ -179,7 +181,7 @@ fn Log.contact_links(self, first_place: Size) -> List<Link> {
 }
 
 // Each of the use's foods leaves traces at this place, and picks them up there.
-spec fn Use.is_linked(self, links: [Link], place: Int) -> Bool {
+spec fn Use.touches(self, links: [Link], place: Int) -> Bool {
   every food in @foods {
     (any link in links {
       link.from == food and link.to == place and link.passage == :left_on(@during)
@@ -192,7 +194,7 @@ spec fn Use.is_linked(self, links: [Link], place: Int) -> Bool {
 
 // Links the use to each of the places from `first` through `last`.
 fn Use.links(self, first: Size, last: Size) -> List<Link> {
-  claim every place in first..=last { @is_linked(result, place) }
+  claim every place in first..=last { @touches(result, place) }
   claim every link in result { @gives(link) and first <= equipment_end(link) <= last }
 
   var links = List<Link>()
@@ -202,7 +204,7 @@ fn Use.links(self, first: Size, last: Size) -> List<Link> {
 }
 
 fn Use.links_at(self, place: Size) -> List<Link> {
-  claim @is_linked(result, place)
+  claim @touches(result, place)
   claim every link in result { @gives(link) and equipment_end(link) == place }
 
   @foods.flat_map(food => [
@@ -235,13 +237,13 @@ fn Log.notes(self) -> List<Text> {
 // The stretches in which a use begins and ends. They differ if there's a cleaning in any of its
 // minutes, and the use is then on both sides of it. That goes for its first minute and its last
 // too, since either could have come first.
-data Span { first: Size, last: Size }
+data StretchRange { first: Size, last: Size }
 
-// Returns the span of each use. Stretch 0 is the time before the first cleaning, and the cleanings
-// of one minute count as one. Neither list has to be in order.
-fn stretches(uses: [Period], cleanings: [Minute]) -> List<Span> {
+// Returns the stretches of each use. Stretch 0 is the time before the first cleaning, and the
+// cleanings of one minute count as one. Neither list has to be in order.
+fn stretches(uses: [Period], cleanings: [Minute]) -> List<StretchRange> {
   claim result.size == uses.size
-  claim every span in result { span.first <= span.last <= cleanings.size }
+  claim every range in result { range.first <= range.last <= cleanings.size }
   claim every i, earlier in uses {
     every j, later in uses {
       (result[i].last < result[j].first)
@@ -264,7 +266,7 @@ fn stretches(uses: [Period], cleanings: [Minute]) -> List<Span> {
   }
 
   sorted = distinct_in_order(cleanings)
-  spans = uses.map(use => Span {
+  ranges = uses.map(use => StretchRange {
     first: count_before(sorted, use.start),
     last: count_before(sorted, use.end + 1),
   })
@@ -272,15 +274,15 @@ fn stretches(uses: [Period], cleanings: [Minute]) -> List<Span> {
   // Stretch `k` ends with the cleaning `sorted[k]`.
   prove every i, use in uses {
     every k, cleaning in sorted {
-      (cleaning < use.start) == (k < spans[i].first)
-        and (cleaning <= use.end) == (k < spans[i].last)
+      (cleaning < use.start) == (k < ranges[i].first)
+        and (cleaning <= use.end) == (k < ranges[i].last)
     }
   }
 
   prove every i, earlier in uses {
     every j, later in uses {
-      if spans[i].last < spans[j].first {
-        sorted.get(spans[i].last) is some(cleaning)
+      if ranges[i].last < ranges[j].first {
+        sorted.get(ranges[i].last) is some(cleaning)
           and cleanings.has(cleaning)
           and earlier.end < cleaning < later.start
       }
@@ -288,31 +290,25 @@ fn stretches(uses: [Period], cleanings: [Minute]) -> List<Span> {
   }
 
   prove every i, use in uses {
-    if spans[i].first > 0 {
+    if ranges[i].first > 0 {
       sorted.get(0) is some(cleaning) and cleanings.has(cleaning) and cleaning < use.start
     }
   }
 
-  spans
-}
-
-fn distinct_in_order(minutes: [Minute]) -> List<Minute> {
-  claim result.size <= minutes.size and result.is_sorted()
-  claim every minute: Minute { result.has(minute) == minutes.has(minute) }
-
-  var sorted = minutes.sorted()
-  sorted.dedup()
-  sorted
+  ranges
 }
 
 expect stretches([5, 15, 16, 25].map(Period.at), [20, 10])
-  == [0, 1, 1, 2].map(at => Span { first: at, last: at })
+  == [0, 1, 1, 2].map(at => StretchRange { first: at, last: at })
 
-expect stretches([25, 5].map(Period.at), []) == [Span { first: 0, last: 0 }; 2]
+expect stretches([25, 5].map(Period.at), []) == [StretchRange { first: 0, last: 0 }; 2]
 
 // The cleaning at 20 may have come before the use at 20, or after it.
-expect stretches([15, 20, 25].map(Period.at), [10, 20])
-  == [Span { first: 1, last: 1 }, Span { first: 1, last: 2 }, Span { first: 2, last: 2 }]
+expect stretches([15, 20, 25].map(Period.at), [10, 20]) == [
+  StretchRange { first: 1, last: 1 },
+  StretchRange { first: 1, last: 2 },
+  StretchRange { first: 2, last: 2 },
+]
 
 expect stretches([Period { start: 10, end: 30 }], [9, 10, 20, 20, 30, 31])
-  == [Span { first: 1, last: 4 }]
+  == [StretchRange { first: 1, last: 4 }]

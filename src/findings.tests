@@ -1,5 +1,6 @@
 import ./allergens { Allergen }
-import ./network { Passage, Period }
+import ./minutes { Period }
+import ./network { Passage }
 
 fn citation() -> Citation { Citation { file: Frozen.of("test"), line: 1 } }
 

@@ -1,10 +1,9 @@
 // Warns of what the records can't show, where that may make a claim look supported. These notes
 // change no verdict.
-import time
 import ./equipment { Log }
 import ./foods
 import ./menu { MenuClaim }
-import ./network { Minute }
+import ./minutes { Minute, date_of }
 import ./places { Places }
 import ./recipes { Cookbook }
 import ./records { Record, Statement }
@@ -82,5 +81,3 @@ fn cooking_times(statement: Statement) -> List<Minute> {
     else => []
   }
 }
-
-fn date_of(minute: Minute) -> time.Date { time.date(Moment.from_seconds(minute * 60)) }

@@ -105,10 +105,10 @@ fn Lists.add(edit self, record: Record) {
   claim if succeeds {
     every name: Text {
       every key: Text {
-        is_listed(@members, name, key)
-            == (is_listed(old @members, name, key) or is_in_group([record], key, name))
-          and is_listed(@diets, name, key)
-            == (is_listed(old @diets, name, key) or is_in_diet([record], key, name))
+        has_key(@members, name, key)
+            == (has_key(old @members, name, key) or is_in_group([record], key, name))
+          and has_key(@diets, name, key)
+            == (has_key(old @diets, name, key) or is_in_diet([record], key, name))
       }
     }
   }

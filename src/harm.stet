@@ -1,13 +1,16 @@
 // What must never happen to a guest, in terms of the records alone. Nothing here is run, and only
 // the proof knows of places and links. Foods, allergens and equipment are their names' keys.
-import ./batches { Batches, has_any_on_hand, is_in_use, is_on_hand, serving_time }
+import ./batches { Batches, has_any_on_hand, is_in_use, is_on_hand }
 import ./equipment { Log, has_contact, meets_uncleaned }
 import ./findings { Kitchen, is_known_free }
 import ./glossary { covers_claim }
 import ./logs { are_recorded, is_cleaning, is_logged }
-import ./network { Link, Minute, Period }
+import ./minutes { Minute, Period, serving_time }
+import ./network { Link }
 import ./places { Places, defines }
-import ./recipes { are_batches_linked, goes_into, goes_into_batch, has_link_at, is_linked, joins }
+import ./recipes {
+  are_batches_linked, goes_into, goes_into_batch, has_link_at, has_links_for, joins,
+}
 import ./records { Name, Record }
 
 part proofs/harm

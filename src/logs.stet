@@ -2,7 +2,7 @@
 import ./citations { Citation }
 import ./equipment { Cleaning, Log, Use }
 import ./foods
-import ./network { Minute }
+import ./minutes { Minute }
 import ./places { Places }
 import ./records { Mistake, Mistakes, Name, Record, check_each }
 

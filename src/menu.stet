@@ -1,8 +1,9 @@
 // Lists the claims that the menu makes, each with its plate and all that it rules out.
-import ./batches { Batches, serving_time }
+import ./batches { Batches }
 import ./citations { Citation }
 import ./diets
 import ./glossary { Glossary, is_ruled_out_by }
+import ./minutes { serving_time }
 import ./places { Places }
 import ./records { Claim, Name, Record, check_each }
 
@@ -23,7 +24,7 @@ pub spec fn MenuClaim.is_made_by(self, record: Record) -> Bool {
 }
 
 // If the record is a `menu` line, none of its claims is missing.
-pub spec fn is_listed(record: Record, claims: [MenuClaim]) -> Bool {
+pub spec fn are_claims_kept(record: Record, claims: [MenuClaim]) -> Bool {
   if record.statement is :menu(_, promises) {
     every promise in promises {
       any each in claims { each.promise == promise and each.is_made_by(record) }
@@ -54,7 +55,7 @@ pub fn menu_claims(
   glossary: Glossary,
 ) -> List<MenuClaim> {
   claim if succeeds {
-    every record in records { is_listed(record, result) }
+    every record in records { are_claims_kept(record, result) }
   }
 
   claim if succeeds {
@@ -73,7 +74,7 @@ pub fn menu_claims(
     // Until there's a mistake, no claim of a record that's done is missing.
     invariant added <= done <= records.size
       and if added == done {
-        every earlier in records[..done] { is_listed(earlier, claims) }
+        every earlier in records[..done] { are_claims_kept(earlier, claims) }
       }
 
     // Without this step, the invariant takes a long search.
@@ -92,7 +93,7 @@ fn claims_in(
   batches: Batches,
   glossary: Glossary,
 ) -> List<MenuClaim> {
-  claim if succeeds { is_listed(record, result) }
+  claim if succeeds { are_claims_kept(record, result) }
   claim if succeeds {
     every each in result {
       each.is_faithful(glossary.records, places, batches) and each.is_made_by(record)

@@ -2,31 +2,9 @@
 //
 // A place is a food or a piece of equipment, and is known here only by its number.
 import ./citations { Citation }
+import ./minutes { Minute, Period, all_times }
 
 part proofs/network
-
-// Minutes since the start of 1970, by the kitchen's own clock.
-pub type Minute = Int
-
-// The minutes from `start` through `end`.
-pub data Period { start: Minute, end: Minute } where start <= end
-
-pub fn Period.at(minute: Minute) -> Period { Period { start: minute, end: minute } }
-
-pub spec fn Period.has(self, minute: Minute) -> Bool { @start <= minute <= @end }
-
-const all_times = Period { start: Int.min_value(), end: Int.max_value() }
-
-pub fn count_before(sorted: [Minute], minute: Minute) -> Size {
-  proved require every i in 0..sorted.size {
-    every j in i..sorted.size { sorted[i] <= sorted[j] }
-  }
-
-  claim result <= sorted.size
-  claim every i, each in sorted { (each < minute) == (i < result) }
-
-  sorted.partition_point(each => each < minute)
-}
 
 // How an allergen gets from one place to the next. `made` is when a batch took it in, and is none
 // for a recipe that's read without a `make`.
@@ -153,7 +131,7 @@ fn Network.search(self, plate: Size, reach: Reach) -> List<Visit> {
 
   claim result.size > 0 and result[0].place == plate and result[0].deadline == Int.max_value()
   claim result[0].distance == 0 and is_nearest_first(result)
-  claim every at in 0..result.size { @is_linked(result, at, plate, reach) }
+  claim every at in 0..result.size { @leads_to_plate(result, at, plate, reach) }
   claim every visit in result {
     every link in @links_into[visit.place] { is_followed(result, visit, link, reach) }
   }
@@ -179,7 +157,7 @@ fn Network.search(self, plate: Size, reach: Reach) -> List<Visit> {
 
     visit = visits[next]
     for done, step in @steps_into[visit.place] {
-      invariant every at in 0..visits.size { @is_linked(visits, at, plate, reach) }
+      invariant every at in 0..visits.size { @leads_to_plate(visits, at, plate, reach) }
       invariant every place, known in deadlines {
         if known is some(deadline) {
           any each in visits { each.place == place and each.deadline >= deadline }
@@ -266,7 +244,7 @@ pub fn Network.paths_to(
 
 fn Network.path_from(self, visits: [Visit], start: Size, plate: Size, reach: Reach) -> List<Link> {
   proved require start < visits.size
-  proved require every at in 0..visits.size { @is_linked(visits, at, plate, reach) }
+  proved require every at in 0..visits.size { @leads_to_plate(visits, at, plate, reach) }
 
   claim @is_path(result, visits[start].place, plate, reach)
   claim result.size == visits[start].distance

@@ -2,7 +2,8 @@
 import graph
 import ./citations { Citation }
 import ./foods { is_in_list }
-import ./network { Link, Minute }
+import ./minutes { Minute }
+import ./network { Link }
 import ./places { Places }
 import ./records { Ingredient, Mistake, Name, Record, Statement }
 
@@ -98,7 +99,7 @@ pub spec fn is_ingredient_link(
 }
 
 // Every ingredient and every substitute in this record has a link, which holds at all times.
-pub spec fn is_linked(record: Record, places: Places, links: [Link]) -> Bool {
+pub spec fn has_links_for(record: Record, places: Places, links: [Link]) -> Bool {
   every from: Text {
     every to: Text {
       if goes_into(record.statement, from, to) {
@@ -200,7 +201,7 @@ pub fn Cookbook.ingredients(self, statement: Statement) -> [Ingredient] {
 pub fn food_links(records: [Record], places: Places, cookbook: Cookbook) -> List<Link> {
   proved require cookbook.records == records
 
-  claim every record in records { is_linked(record, places, result) }
+  claim every record in records { has_links_for(record, places, result) }
   claim are_batches_linked(records, places, result)
   claim every link: Link {
     result.has(link) == any record in records {
@@ -214,7 +215,7 @@ pub fn food_links(records: [Record], places: Places, cookbook: Cookbook) -> List
 }
 
 fn recipe_links(record: Record, places: Places) -> List<Link> {
-  claim if record.statement is :recipe(_, _) { is_linked(record, places, result) }
+  claim if record.statement is :recipe(_, _) { has_links_for(record, places, result) }
   claim every link: Link {
     result.has(link) == (record.statement is :recipe(_, _) and is_link_of(link, places, record))
   }
@@ -279,7 +280,7 @@ fn ingredient_links(
 }
 
 fn substitute_links(record: Record, places: Places) -> List<Link> {
-  claim if record.statement is :substitute(_, _) { is_linked(record, places, result) }
+  claim if record.statement is :substitute(_, _) { has_links_for(record, places, result) }
   claim every link: Link {
     result.has(link) == (record.statement is :substitute(_, _) and is_link_of(link, places, record))
   }

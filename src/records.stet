@@ -1,10 +1,9 @@
 // Reads the instructor's files, which have one record on each line. Only the form of a line is
 // checked here, and not what its names refer to.
-import time
 import unicode
 import ./allergens { Presence }
 import ./citations { Citation }
-import ./network { Minute, Period }
+import ./minutes { Minute, Period, parse_minute }
 
 // `text` is the name as it was written. Two names are the same if their keys are.
 pub data Name { text: Text, key: Text }
@@ -151,12 +150,6 @@ fn parse_use(during: Period, action: Str) -> Statement? {
   (equipment, foods) = (try after_words(action, "use")).cut(':')
   names = try foods
   :use(during, parse_name(equipment), parse_names(names))
-}
-
-fn parse_minute(date: Str, clock: Str) -> Minute? {
-  if clock.size != "HH:MM".size { return none }
-  moment = (try time.Date.parse(date)).at(try time.TimeOfDay.parse(clock))
-  moment.seconds() / 60
 }
 
 fn parse_statement(text: Str) -> Statement {

@@ -1,10 +1,10 @@
 // Words the verdict on each claim, and the paths that stand against it.
-import time
 import ./allergens { Concern, Mention, Presence }
 import ./audit { Audit }
 import ./findings { Finding, Kitchen, Place, Risk, risk }
 import ./menu { MenuClaim }
-import ./network { Link, Minute, Period }
+import ./minutes { Period, clock_of, date_of }
+import ./network { Link }
 
 pub spec fn unsupported_count(checked: Audit) -> Int {
   checked.claims.count(each => not checked.kitchen.supports(each.plate, each.ruled_out))
@@ -149,16 +149,10 @@ fn step_text(kitchen: Kitchen, link: Link) -> Text {
 }
 
 fn period_text(period: Period) -> Text {
-  (start_date, start_clock) = date_and_clock(period.start)
+  (start_date, start_clock) = (date_of(period.start), clock_of(period.start))
   if period.start == period.end { return "at {start_date} {start_clock}" }
 
-  (end_date, end_clock) = date_and_clock(period.end)
+  (end_date, end_clock) = (date_of(period.end), clock_of(period.end))
   end = if end_date == start_date { end_clock } else { "{end_date} {end_clock}" }
   "between {start_date} {start_clock} and {end}"
-}
-
-fn date_and_clock(minute: Minute) -> (time.Date, Text) {
-  moment = Moment.from_seconds(minute * 60)
-  clock = time.time_of_day(moment)
-  (time.date(moment), "{clock.hour.zero_pad(2)}:{clock.minute.zero_pad(2)}")
 }

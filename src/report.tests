@@ -7,7 +7,7 @@ const tracked: List<Text> = ["milk", "nuts", "almond"]  // Almond is in the grou
 const menu_claims: List<Text> = ["free of milk", "free of nuts", "free of almond", "plain"]
 const label_kinds: List<Text> = ["contains", "may contain", "unknown"]
 const stations: List<Text> = ["fryer", "grill"]
-const minutes = 8
+const minute_count = 8
 
 // The first foods are products, then one has no record, and the rest are recipes.
 const product_count = 4
@@ -56,9 +56,9 @@ fn careless_world(seed: u64, batching: Batching, has_long_uses: Bool) -> World {
 
   for _ in 0..rng.below(12) {
     foods = if rng.below(4) == 0 { List<Int>() } else { some_foods(edit rng) }
-    var entry = Entry { minute: rng.below(minutes), station: stations[rng.below(2)], foods }
+    var entry = Entry { minute: rng.below(minute_count), station: stations[rng.below(2)], foods }
     if has_long_uses and not foods.is_empty() {
-      end = rng.below(minutes)
+      end = rng.below(minute_count)
       if end > entry.minute { entry.end = end }
     }
 
@@ -126,7 +126,7 @@ fn World.add_batches(edit self, edit rng: random.Rng) {
   for food in product_count + 1..food_count {
     if rng.below(4) == 0 { continue }
     for _ in 0..1 + rng.below(4) {
-      minute = rng.below(minutes)
+      minute = rng.below(minute_count)
       var line = "{clock(minute)} make f{food}", flows = @flows.filter(flow => flow.to == food)
       if rng.below(2) == 0 {
         (list, own) = random_list(food, edit rng)
@@ -139,7 +139,7 @@ fn World.add_batches(edit self, edit rng: random.Rng) {
     }
 
     for _ in 0..rng.below(4) {
-      discard = Discard { minute: rng.below(minutes), food }
+      discard = Discard { minute: rng.below(minute_count), food }
       @discards.push(discard)
       @lines.push(discard.line())
     }
@@ -158,7 +158,7 @@ fn World.add_additions(edit self, edit rng: random.Rng) {
 }
 
 fn random_addition(food: Int, edit rng: random.Rng) -> Batch {
-  minute = rng.below(minutes)
+  minute = rng.below(minute_count)
   (list, flows) = random_list(food, edit rng)
   Batch { minute, food, flows, line: "{clock(minute)} add to f{food}: {list}", is_addition: true }
 }
@@ -249,7 +249,8 @@ fn World.is_discarded(self, food: Int, from: Int, to: Int) -> Bool {
   })
 }
 
-// Returns the indexes of the food's batches that are on hand. The plates are served at `minutes`.
+// Returns the indexes of the food's batches that are on hand. The plates are served at
+// `minute_count`.
 fn World.on_hand(self, food: Int, minute: Int) -> List<Int> {
   var found = List<Int>()
   for index, batch in @batches {
@@ -279,7 +280,7 @@ fn World.unstocked_lines(self) -> List<Text> {
 
   var lines = uses.map(entry => entry.line()) + makes.map(batch => batch.line)
   for food in 0..food_count {
-    if @lacks(food, minutes) {
+    if @lacks(food, minute_count) {
       lines.append(menu_claims.map(wording => "menu f{food}: {wording}"))
     }
   }
@@ -368,7 +369,7 @@ fn World.carried(self, with_substitutes: Bool, with_contact: Bool) -> List<Sourc
   }
 
   // A minute's uses are played both before its cleanings and after them.
-  for half in 0..2 * minutes {
+  for half in 0..2 * minute_count {
     minute = half / 2
     now = @log.filter(entry => with_contact and entry.is_during(minute))
     for station, edit left in day.residue {
@@ -383,7 +384,7 @@ fn World.carried(self, with_substitutes: Bool, with_contact: Bool) -> List<Sourc
     }
   }
 
-  List.filled_by(food_count, food => @named(day, food, minutes))
+  List.filled_by(food_count, food => @named(day, food, minute_count))
 }
 
 // A label can only stand against one of the diet's two allergens.
@@ -413,7 +414,7 @@ fn World.expected(self) -> List<Text> {
   touched = @carried(with_substitutes: true, with_contact: true)
   var lines = List<Text>()
   for dish in 0..food_count {
-    if @lacks(dish, minutes) { continue }
+    if @lacks(dish, minute_count) { continue }
     for wording in menu_claims {
       var reasons = List<Text>()
       for station in stations {
@@ -609,7 +610,7 @@ fn World.expect_path(self, printed: [Str], dish: Int, by_kind: [Sources]) {
     trail = @follow(trail, @cited(step)) else panic("no record allows this: {step}")
   }
 
-  expect @is_named(trail, dish, minutes)
+  expect @is_named(trail, dish, minute_count)
   expect by_kind.find_where(sources => sources.has(name)) == trail.kind
   expect by_kind[trail.kind].get(name) == printed.size - 1
 }

@@ -1,6 +1,6 @@
 // Looks up when each food is in each piece of equipment.
 import ./equipment { Log }
-import ./network { Minute, Period }
+import ./minutes { Minute, Period }
 
 // The uses of one piece of equipment that name one food, in the order of their ends. `earliest` has
 // the earliest start from each on, which saves going through them all for each batch.

@@ -1,13 +1,7 @@
 // What it means for the shelves to hold just what the records say, and where links lead.
 part of batches
 
-spec fn is_in_order(times: [Minute]) -> Bool {
-  every i in 0..times.size {
-    every j in i..times.size { times[i] <= times[j] }
-  }
-}
-
-spec fn is_listed(times: Map<Text, List<Minute>>, food: Text, at: Minute) -> Bool {
+spec fn has_time(times: Map<Text, List<Minute>>, food: Text, at: Minute) -> Bool {
   times.get(food) is some(list) and list.has(at)
 }
 

@@ -16,7 +16,7 @@ pub spec fn Built.is_faithful(self) -> Bool {
   opaque
   @foods.agrees_with(@records, @records)
     and @foods.all.is_prefix_of(@kitchen.places)
-    and (every record in @records { is_linked(record, @foods, @links) })
+    and (every record in @records { has_links_for(record, @foods, @links) })
     and are_batches_linked(@records, @foods, @links)
     and @batches.agrees_with(@records, @foods)
     and (every record in @records { is_logged(record, @logs, @foods) })

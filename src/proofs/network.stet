@@ -2,7 +2,7 @@
 part of network
 
 // The visit is the plate, or else one link away from an earlier visit.
-spec fn Network.is_linked(self, visits: [Visit], at: Int, plate: Size, reach: Reach) -> Bool {
+spec fn Network.leads_to_plate(self, visits: [Visit], at: Int, plate: Size, reach: Reach) -> Bool {
   0 <= at < visits.size
     and 0 <= visits[at].distance <= at
     and visits[at].place < @links_into.size
