@@ -4,7 +4,6 @@ import ./diets
 import ./equipment { Log }
 import ./findings { Kitchen }
 import ./foods { has_no_stray }
-import ./gaps
 import ./glossary { Glossary, is_ruled_out_by }
 import ./harm { Built, is_safe }
 import ./logs { check_none_used, equipment_logs, has_use, says_none_used }
@@ -14,11 +13,16 @@ import ./places { Places }
 import ./recipes { Cookbook, circular_recipe, food_links }
 import ./records { Mistake, Mistakes, Record }
 
-// Points out a gap in the records, which the verdicts alone wouldn't show. If it has the key of a
-// dish, it applies only if that dish has a supported claim.
-pub data Note { text: Text, dish: Text? = none }
-
-pub data Audit { kitchen: Kitchen, claims: List<MenuClaim>, notes: List<Note> }
+// The verdicts need only the kitchen and the claims. The rest is kept for the notes.
+pub data Audit {
+  kitchen: Kitchen,
+  claims: List<MenuClaim>,
+  records: List<Record>,
+  foods: Places,
+  batches: Batches,
+  cookbook: Cookbook,
+  logs: List<Log>,
+}
 
 // Leaving out the menu's file, or the log's, mustn't look like a pass.
 pub table Missing | message: Str {
@@ -27,7 +31,7 @@ pub table Missing | message: Str {
 }
 
 // The records may be in any order.
-pub fn Audit.new(records: [Record]) -> Audit {
+pub fn Audit.new(take records: List<Record>) -> Audit {
   // The claims are just those on the menu.
   claim if succeeds {
     every record in records { menu.are_claims_kept(record, result.claims) }
@@ -124,26 +128,15 @@ pub fn Audit.new(records: [Record]) -> Audit {
     }
   }
 
-  Audit { kitchen, claims, notes: notes(records, food_places, cookbook, all_logs, claims) }
-}
-
-fn notes(
-  records: [Record],
-  food_places: Places,
-  cookbook: Cookbook,
-  all_logs: [Log],
-  claims: [MenuClaim],
-) -> List<Note> {
-  on_log = equipment.notes(all_logs)
-    + batches.notes(records, food_places)
-    + gaps.long_use_notes(records, food_places, cookbook, all_logs)
-  var all = on_log.map(text => Note { text })
-  for dish, text in gaps.unused_dish_notes(claims, food_places, all_logs) {
-    all.push(Note { text, dish })
+  Audit {
+    kitchen,
+    claims,
+    records,
+    foods: food_places,
+    batches: food_batches,
+    cookbook,
+    logs: all_logs,
   }
-
-  if gaps.dates_note(records) is some(text) { all.push(Note { text }) }
-  all
 }
 
 // The kitchen has all of `links`, which include the foods' own and those of each log.

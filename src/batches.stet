@@ -336,6 +336,12 @@ fn Batches.check_food(self, name: Name, at: Minute, when: Str, citation: Citatio
   }
 }
 
+// Returns whether the food has a discard that counts in this minute.
+pub fn Batches.counts_discard(self, food: Size, at: Minute) -> Bool {
+  shelf = @shelves.get(food) else return false
+  shelf.discards.get(count_before(shelf.discards, at)) == at
+}
+
 // Returns the place of what the food's name means in this minute. With none on hand, which only an
 // `or` allows, that's its recipe.
 pub fn Batches.place_at(self, food: Size, at: Minute) -> Size {
@@ -400,21 +406,4 @@ fn Batches.other_ends(self, link: Link) -> List<Size> {
     :substitute => shelf.all_places()
     :left_on(_) => []
   }
-}
-
-// Returns a note for each discard that doesn't count, in the order written.
-pub fn notes(records: [Record], places: Places) -> List<Text> {
-  busy = Set.of(records.filter_map(record => {
-    if record.statement is :make(at, name, _) { (places.of(name), at) } else { none }
-  }))
-
-  records.flat_map(record => {
-    :discard(at, names) = record.statement else return List<Text>()
-    names
-      .map(name => places.of(name))
-      .filter(food => busy.has((food, at)))
-      .map(
-        food => "a discard of {places.all[food].name} doesn't count, as it's in the same minute as a make ({record.citation})"
-      )
-  })
 }

@@ -213,27 +213,6 @@ fn Use.links_at(self, place: Size) -> List<Link> {
   ])
 }
 
-pub fn notes(logs: [Log]) -> List<Text> {
-  if logs.all(log => log.uses.is_empty()) {
-    return ["no use of equipment is recorded, so no contact was traced"]
-  }
-
-  logs.flat_map(log => log.notes())
-}
-
-fn Log.notes(self) -> List<Text> {
-  if @uses.is_empty() { return ["no use of {@name} is recorded ({@citation})"] }
-  starts = @uses.map(use => use.during.start).sorted()
-  ends = @uses.map(use => use.during.end).sorted()
-
-  // The equipment is in use in a minute if more uses have started by then than ended before it.
-  @cleanings
-    .filter(cleaning => count_before(starts, cleaning.at + 1) > count_before(ends, cleaning.at))
-    .map(
-      cleaning => "a cleaning of {@name} doesn't count, as it's in the same minute as a use ({cleaning.citation})"
-    )
-}
-
 // The stretches in which a use begins and ends. They differ if there's a cleaning in any of its
 // minutes, and the use is then on both sides of it. That goes for its first minute and its last
 // too, since either could have come first.

@@ -55,11 +55,8 @@ fn print_report(checked: Audit) -> Int {
   claim if succeeds {
     io.printed()
       == checked.claims.flat_map(each => report.verdict(checked.kitchen, each).text.bytes)
-        + report.ending(
-          checked,
-          report.supported_dishes(checked.kitchen, checked.claims),
-          result,
-        ).bytes
+        + report.notes_text(checked, report.support(checked)).bytes
+        + report.totals(checked.claims.size, result).bytes
   }
 
   var unsupported = 0

@@ -135,6 +135,9 @@ pub fn Places.of(self, name: Name) -> Size {
   @by_key.get(name.key) else panic("every food that's in use has a place")
 }
 
+// Returns the food's name as it's spelled in its `product` or `recipe` line, if it has one.
+pub fn Places.name_of(self, place: Size) -> Str { @all[place].name }
+
 pub fn Places.has_recipe(self, name: Name) -> Bool {
   @by_key.get(name.key) is some(place) and @all[place].contents is :recipe
 }

@@ -5,27 +5,31 @@ import ./findings { Finding, Kitchen, Place, Risk, risk }
 import ./menu { MenuClaim }
 import ./minutes { Period, clock_of, date_of }
 import ./network { Link }
+import ./notes
 
 pub spec fn unsupported_count(checked: Audit) -> Int {
   checked.claims.count(each => not checked.kitchen.supports(each.plate, each.ruled_out))
 }
 
-pub spec fn supported_dishes(kitchen: Kitchen, claims: [MenuClaim]) -> List<Text> {
-  claims.filter(each => kitchen.supports(each.plate, each.ruled_out)).map(each => each.dish.key)
+// Whether each claim is supported, in the menu's order.
+pub spec fn support(checked: Audit) -> List<Bool> {
+  checked.claims.map(each => checked.kitchen.supports(each.plate, each.ruled_out))
 }
 
 // Passes the report to `add` one claim at a time, and returns how many claims are unsupported.
 pub fn write<E>(checked: Audit, add: fn([u8]) fails E) -> Int {
   claim if succeeds { result == unsupported_count(checked) }
 
-  var dishes = List<Text>(), unsupported = 0
+  var is_supported = List<Bool>()
   for menu_claim in checked.claims {
-    Verdict { is_supported, text } = verdict(checked.kitchen, menu_claim)
-    add(text)
-    if is_supported { dishes.push(menu_claim.dish.key) } else { unsupported += 1 }
+    judged = verdict(checked.kitchen, menu_claim)
+    add(judged.text)
+    is_supported.push(judged.is_supported)
   }
 
-  add(ending(checked, dishes, unsupported))
+  unsupported = is_supported.count(each => not each)
+  add(notes_text(checked, is_supported))
+  add(totals(checked.claims.size, unsupported))
   unsupported
 }
 
@@ -44,20 +48,14 @@ pub fn verdict(kitchen: Kitchen, menu_claim: MenuClaim) -> Verdict {
   Verdict { is_supported, text: verdict_line(menu_claim, is_supported) + paths }
 }
 
-// Returns the notes and the totals. `dishes` are the keys of those that have a supported claim.
-pub fn ending(checked: Audit, dishes: [Text], unsupported: Int) -> Text {
-  claim result.ends_with(
-    ": {checked.claims.size - unsupported} supported, {unsupported} unsupported\n"
-  )
+pub fn notes_text(checked: Audit, is_supported: [Bool]) -> Text {
+  notes.all(checked, is_supported).map(note => "note: {note}\n").join("")
+}
 
-  supported = Set.of(dishes)
-  notes = checked.notes
-    .filter(note => if note.dish is some(dish) { supported.has(dish) } else { true })
-    .map(note => "note: {note.text}\n")
-    .join("")
-  total = checked.claims.size
-  "{notes}{total.with_noun("claim", "claims")}"
-    + ": {total - unsupported} supported, {unsupported} unsupported\n"
+pub fn totals(total: Int, unsupported: Int) -> Text {
+  claim result.ends_with(": {total - unsupported} supported, {unsupported} unsupported\n")
+
+  "{total.with_noun("claim", "claims")}: {total - unsupported} supported, {unsupported} unsupported\n"
 }
 
 fn verdict_line(menu_claim: MenuClaim, is_supported: Bool) -> Text {
