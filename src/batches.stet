@@ -12,13 +12,16 @@ import ./minutes { Minute, Period, count_before, is_in_order, serving_time }
 import ./network { Link, Network }
 import ./places { Places }
 import ./recipes { Cookbook, is_in_batch }
-import ./records { Ingredient, Mistake, Name, Record, Statement, check_each }
+import ./records { Ingredient, Intake, Mistake, Name, Record, Statement, check_each }
 
 part proofs/batches
 
 pub spec fn is_made(records: [Record], food: Text, at: Minute) -> Bool {
   any record in records {
-    record.statement is :make(minute, name, _) and minute == at and name.key == food
+    record.statement is :intake(intake)
+      and intake.kind == :make
+      and intake.at == at
+      and intake.food.key == food
   }
 }
 
@@ -62,9 +65,9 @@ spec fn is_available(records: [Record], food: Text, at: Minute) -> Bool {
   not has_batches(records, food) or has_any_on_hand(records, food, at)
 }
 
-spec fn has_ingredients(records: [Record], statement: Statement, at: Minute) -> Bool {
+spec fn has_ingredients(records: [Record], intake: Intake) -> Bool {
   every each: Ingredient {
-    if is_in_batch(records, statement, each) { is_available(records, each.name.key, at) }
+    if is_in_batch(records, intake, each) { is_available(records, each.name.key, intake.at) }
   }
 }
 
@@ -75,9 +78,8 @@ pub spec fn is_supplied(records: [Record], statement: Statement) -> Bool {
     :use(during, _, names) => every name in names {
       is_available(records, name.key, during.start) and is_available(records, name.key, during.end)
     }
-    :make(at, _, _) => has_ingredients(records, statement, at)
-    :add(at, food, _) =>
-      has_any_on_hand(records, food.key, at) and has_ingredients(records, statement, at)
+    :intake(intake) => has_ingredients(records, intake)
+      and if intake.kind == :addition { has_any_on_hand(records, intake.food.key, intake.at) }
     :menu(dish, _) => is_available(records, dish.key, serving_time)
     else => true
   }
@@ -133,7 +135,9 @@ pub type Batches {
 
 pub fn Batches.new(records: [Record], places: Places) -> Batches {
   claim if succeeds {
-    result.agrees_with(records, places) and places.all.is_prefix_of(result.places)
+    result.agrees_with(records, places)
+      and places.all.is_prefix_of(result.places)
+      and every record in records { names_its_batch(records, places, record.statement) }
   }
 
   makes = make_times(records)
@@ -145,9 +149,7 @@ pub fn Batches.new(records: [Record], places: Places) -> Batches {
   check_each(records, record => {
     invariant passed <= done <= records.size
       and if passed == done {
-        every earlier in records[..done] {
-          if earlier.statement is :make(_, name, _) { is_recipe(places, name.key) }
-        }
+        every earlier in records[..done] { names_its_batch(records, places, earlier.statement) }
       }
 
     prove done < records.size and record == records[done]
@@ -189,7 +191,7 @@ fn make_times(records: [Record]) -> Map<Text, List<Minute>> {
       }
     }
 
-    :make(at, name, _) = record.statement else continue
+    :intake(Intake { kind: :make, at, food: name, .. }) = record.statement else continue
     prove is_made(records, name.key, at)
     times.get_or_insert(name.key, []).push(at)
   }
@@ -229,17 +231,33 @@ fn discard_times(records: [Record]) -> Map<Text, List<Minute>> {
   times
 }
 
+// A `make` is of a food that has a `recipe` line, and an addition is to one that has a `make` line.
+spec fn names_its_batch(records: [Record], places: Places, statement: Statement) -> Bool {
+  :intake(intake) = statement else return true
+  match intake.kind {
+    :make => is_recipe(places, intake.food.key)
+    :addition => has_batches(records, intake.food.key)
+  }
+}
+
 // If such a name were misspelled and passed over, the real food would miss a batch.
 fn check_names(record: Record, places: Places, makes: Map<Text, List<Minute>>) {
-  claim if succeeds and record.statement is :make(_, name, _) { is_recipe(places, name.key) }
+  claim if succeeds and record.statement is :intake(intake) {
+    if intake.kind == :make {
+      is_recipe(places, intake.food.key)
+    } else {
+      makes.has(intake.food.key)
+    }
+  }
 
   citation = record.citation
   match record.statement {
-    :make(_, name, _) if not places.has_recipe(name) => fail Mistake {
-      citation,
-      message: "\"{name.text}\" has no `recipe` line",
+    :intake(intake) => match intake.kind {
+      :make => if not places.has_recipe(intake.food) {
+        fail Mistake { citation, message: "\"{intake.food.text}\" has no `recipe` line" }
+      }
+      :addition => check_made(intake.food, citation, makes)
     }
-    :add(_, name, _) => check_made(name, citation, makes)
     :discard(_, names) => for name in names { check_made(name, citation, makes) }
     else => {}
   }
@@ -255,6 +273,7 @@ fn check_made(name: Name, citation: Citation, makes: Map<Text, List<Minute>>) {
 // nothing says what was in that batch.
 pub fn Batches.check_on_hand(self, records: [Record], places: Places, cookbook: Cookbook) {
   proved require @agrees_with(records, places) and cookbook.records == records
+  proved require every record in records { names_its_batch(records, places, record.statement) }
 
   claim succeeds == every record in records { is_supplied(records, record.statement) }
 
@@ -273,40 +292,40 @@ pub fn Batches.check_on_hand(self, records: [Record], places: Places, cookbook: 
 }
 
 fn Batches.check_line(self, record: Record, places: Places, cookbook: Cookbook) {
-  claim if @agrees_with(cookbook.records, places) {
+  claim if @agrees_with(cookbook.records, places)
+      and names_its_batch(cookbook.records, places, record.statement) {
     succeeds == is_supplied(cookbook.records, record.statement)
   }
 
   citation = record.citation
   match record.statement {
     :use(during, _, names) => for name in names { @check_use(name, during, citation, places) }
-    :make(at, _, _) => @check_ingredients(record, at, places, cookbook)
-    :add(at, food, _) => {
-      @check_added_to(food, at, citation, places)
-      @check_ingredients(record, at, places, cookbook)
+    :intake(intake) => {
+      if intake.kind == :addition {
+        @check_food(intake.food, intake.at, "on hand in that minute", citation, places)
+      }
+
+      @check_ingredients(intake, citation, places, cookbook)
     }
     :menu(dish, _) => @check_food(dish, serving_time, "left after the whole log", citation, places)
     else => {}
   }
 }
 
-fn Batches.check_ingredients(self, record: Record, at: Minute, places: Places, cookbook: Cookbook) {
+fn Batches.check_ingredients(
+  self,
+  intake: Intake,
+  citation: Citation,
+  places: Places,
+  cookbook: Cookbook,
+) {
   claim if @agrees_with(cookbook.records, places) {
-    succeeds == has_ingredients(cookbook.records, record.statement, at)
+    succeeds == has_ingredients(cookbook.records, intake)
   }
 
-  for each in cookbook.ingredients(record.statement) {
-    @check_food(each.name, at, "on hand in that minute", record.citation, places)
+  for each in cookbook.ingredients(intake) {
+    @check_food(each.name, intake.at, "on hand in that minute", citation, places)
   }
-}
-
-fn Batches.check_added_to(self, name: Name, at: Minute, citation: Citation, places: Places) {
-  claim every records: List<Record> {
-    if @agrees_with(records, places) { succeeds == has_any_on_hand(records, name.key, at) }
-  }
-
-  if @shelves.get(places.of(name)) is some(shelf) and shelf.is_stocked(at) { return }
-  fail Mistake { citation, message: "no batch of \"{name.text}\" is on hand in that minute" }
 }
 
 fn Batches.check_use(self, name: Name, during: Period, citation: Citation, places: Places) {

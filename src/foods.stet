@@ -18,7 +18,7 @@ pub spec fn names_food(statement: Statement, key: Text) -> Bool {
   match statement {
     :product(name, _) | :menu(name, _) => name.key == key
     :recipe(name, ingredients) => name.key == key or is_in_list(ingredients, key)
-    :make(_, _, some(ingredients)) | :add(_, _, ingredients) => is_in_list(ingredients, key)
+    :intake(intake) => intake.list is some(ingredients) and is_in_list(ingredients, key)
     else => false
   }
 }
@@ -147,10 +147,9 @@ pub fn named_by(statement: Statement) -> List<Name> {
   match statement {
     :product(name, _) | :menu(name, _) => [name]
     :recipe(name, ingredients) => [name] + names_in(ingredients)
-    :make(_, _, some(ingredients)) | :add(_, _, ingredients) => names_in(ingredients)
-    :make(_, _, none) | :discard(_, _) => []
+    :intake(intake) => if intake.list is some(ingredients) { names_in(ingredients) } else { [] }
     :allergens(_) | :group(_, _) | :diets(_) | :diet(_, _) | :equipment(_) => []
-    :substitute(_, _) | :use(_, _, _) | :clean(_, _) | :no_equipment_used => []
+    :substitute(_, _) | :use(_, _, _) | :clean(_, _) | :discard(_, _) | :no_equipment_used => []
   }
 }
 

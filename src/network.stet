@@ -6,14 +6,14 @@ import ./minutes { Minute, Period, all_times }
 
 part proofs/network
 
-// How an allergen gets from one place to the next. `made` is when a batch took it in, and is none
-// for a recipe that's read without a `make`.
+// How an allergen gets from one place to the next. `taken_at` is when a batch took it in, by a
+// `make` or an addition. It's none for a recipe that's read as it's written.
 pub type Passage =
-  | ingredient(made: Minute?)
-  | alternative(original: Size, made: Minute?)  // goes in instead of one of the ingredients
-  | substitute                                  // may stand in for a food anywhere in the kitchen
-  | left_on(Period)                             // from a food to equipment
-  | picked_up(Period)                           // from equipment to a food
+  | ingredient(taken_at: Minute?)
+  | alternative(original: Size, taken_at: Minute?)  // goes in instead of one of the ingredients
+  | substitute  // may stand in for a food anywhere in the kitchen
+  | left_on(Period)  // from a food to equipment
+  | picked_up(Period)  // from equipment to a food
 
 // What a path may pass through. Each of these allows all that the one before it does.
 pub type Reach = ingredients | substitutes | contact
@@ -40,7 +40,7 @@ pub fn Link.time(self) -> Period? {
   claim (result is none) == (@passage is :ingredient(none) | :alternative(_, none) | :substitute)
 
   match @passage {
-    :ingredient(made) | :alternative(_, made) => Period.at(try made)
+    :ingredient(taken_at) | :alternative(_, taken_at) => Period.at(try taken_at)
     :substitute => none
     :left_on(period) | :picked_up(period) => period
   }

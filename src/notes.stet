@@ -52,18 +52,18 @@ fn on_discards(checked: Audit) -> List<Text> {
   })
 }
 
-// A note for each batch that's made while a long use of an ingredient goes on without it, in the
-// order written. The batch takes in nothing that its ingredients pick up later, and the records
+// A note for each `make` or addition during a long use of an ingredient that goes on without it, in
+// the order written. The batch takes in nothing that its ingredients pick up later, and the records
 // can't show whether it was in the equipment with them.
 fn on_batches_in_long_uses(checked: Audit) -> List<Text> {
   places = checked.foods
   by_food = whereabouts(checked.logs, places.all.size)
   checked.records.filter_map(record => {
-    :make(at, name, _) | :add(at, name, _) = record.statement else return none
-    food = places.of(name)
-    ingredient = try foods.names_in(checked.cookbook.ingredients(record.statement))
+    :intake(intake) = record.statement else return none
+    food = places.of(intake.food)
+    ingredient = try foods.names_in(checked.cookbook.ingredients(intake))
       .map(each => places.of(each))
-      .first_where(each => goes_on_without(by_food[each], by_food[food], at))
+      .first_where(each => goes_on_without(by_food[each], by_food[food], intake.at))
     used = places.name_of(ingredient)
     "{places.name_of(food)} is made during a long use of {used}, "
       + "and misses what {used} picks up later ({record.citation})"
@@ -114,9 +114,9 @@ fn on_dates(records: [Record]) -> List<Text> {
   latest = date_of(times.max() else return [])
   if earliest == latest { return [] }
 
-  has_makes = records.any(record => record.statement is :make(_, _, _))
-  has_lists = records.any(record => record.statement is :make(_, _, some(_)) | :add(_, _, _))
-  subject = if has_makes { "uses and batches" } else { "uses" }
+  has_batches = records.any(record => record.statement is :intake(_))
+  has_lists = records.any(record => record.statement is :intake(each) and each.list is not none)
+  subject = if has_batches { "uses and batches" } else { "uses" }
   exception = if has_lists { ", except for batches with their own ingredients" } else { "" }
   [
     "{subject} from {earliest} to {latest} are all read with the same recipes and declarations{exception}",
@@ -127,7 +127,7 @@ fn on_dates(records: [Record]) -> List<Text> {
 fn cooking_times(statement: Statement) -> List<Minute> {
   match statement {
     :use(during, _, _) => [during.start, during.end]
-    :make(at, _, _) | :add(at, _, _) => [at]
+    :intake(intake) => [intake.at]
     else => []
   }
 }

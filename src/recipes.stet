@@ -5,7 +5,7 @@ import ./foods { is_in_list }
 import ./minutes { Minute }
 import ./network { Link }
 import ./places { Places }
-import ./records { Ingredient, Mistake, Name, Record, Statement }
+import ./records { Ingredient, Intake, Mistake, Name, Record, Statement }
 
 // The statement has the food `from` as an ingredient of `to`, after an `or` in it, or as a
 // kitchen-wide substitute for it.
@@ -26,25 +26,21 @@ spec fn is_in_recipe(records: [Record], food: Text, ingredient: Ingredient) -> B
   }
 }
 
-// The statement is a `make` or an addition whose list has this ingredient, or whose recipe does if
-// it has no list.
-pub spec fn is_in_batch(records: [Record], statement: Statement, ingredient: Ingredient) -> Bool {
-  match statement {
-    :make(_, _, some(list)) | :add(_, _, list) => list.has(ingredient)
-    :make(_, name, none) => is_in_recipe(records, name.key, ingredient)
-    else => false
-  }
+// The intake's list has this ingredient, or its food's recipe does if it has no list.
+pub spec fn is_in_batch(records: [Record], intake: Intake, ingredient: Ingredient) -> Bool {
+  list = intake.list else return is_in_recipe(records, intake.food.key, ingredient)
+  list.has(ingredient)
 }
 
 // A `make` of `to` in this minute, or an addition to it, has the food `from` as an ingredient or
 // after an `or`.
 pub spec fn goes_into_batch(records: [Record], from: Text, to: Text, at: Minute) -> Bool {
   any record in records {
-    record.statement is :make(minute, name, _) | :add(minute, name, _)
-      and minute == at
-      and name.key == to
+    record.statement is :intake(intake)
+      and intake.at == at
+      and intake.food.key == to
       and any each: Ingredient {
-        is_in_batch(records, record.statement, each)
+        is_in_batch(records, intake, each)
           and (each.name.key == from or any other in each.alternatives { other.key == from })
       }
   }
@@ -75,10 +71,10 @@ pub spec fn is_batch_link_of(
 ) -> Bool {
   opaque
   link.citation == record.citation
-    and record.statement is :make(at, name, _) | :add(at, name, _)
+    and record.statement is :intake(intake)
     and any each: Ingredient {
-      is_in_batch(records, record.statement, each)
-        and is_ingredient_link(link, places, each, name, at)
+      is_in_batch(records, intake, each)
+        and is_ingredient_link(link, places, each, intake.food, intake.at)
     }
 }
 
@@ -87,11 +83,11 @@ pub spec fn is_ingredient_link(
   places: Places,
   ingredient: Ingredient,
   recipe: Name,
-  made: Minute?,
+  taken_at: Minute?,
 ) -> Bool {
   match link.passage {
-    :ingredient(at) => at == made and joins(link, places, ingredient.name.key, recipe.key)
-    :alternative(original, at) => at == made
+    :ingredient(at) => at == taken_at and joins(link, places, ingredient.name.key, recipe.key)
+    :alternative(original, at) => at == taken_at
       and places.by_key.get(ingredient.name.key) == original
       and any other in ingredient.alternatives { joins(link, places, other.key, recipe.key) }
     else => false
@@ -118,12 +114,12 @@ pub spec fn has_link_at(
   places: Places,
   from: Text,
   to: Text,
-  made: Minute?,
+  taken_at: Minute?,
 ) -> Bool {
   any link in links {
     joins(link, places, from, to)
       and link.passage is :ingredient(at) | :alternative(_, at)
-      and at == made
+      and at == taken_at
   }
 }
 
@@ -133,20 +129,21 @@ spec fn is_taken(
   places: Places,
   ingredient: Ingredient,
   to: Text,
-  made: Minute?,
+  taken_at: Minute?,
 ) -> Bool {
-  has_link_at(links, places, ingredient.name.key, to, made)
-    and every other in ingredient.alternatives { has_link_at(links, places, other.key, to, made) }
+  has_link_at(links, places, ingredient.name.key, to, taken_at)
+    and every other in ingredient.alternatives {
+      has_link_at(links, places, other.key, to, taken_at)
+    }
 }
 
-// All that goes into a batch has a link, which holds at the time of its `make`.
+// All that goes into a batch has a link, which holds at the time of its `make` or addition.
 pub spec fn are_batches_linked(records: [Record], places: Places, links: [Link]) -> Bool {
   opaque
   every record in records {
     every each: Ingredient {
-      if record.statement is :make(at, name, _) | :add(at, name, _)
-          and is_in_batch(records, record.statement, each) {
-        is_taken(links, places, each, name.key, at)
+      if record.statement is :intake(intake) and is_in_batch(records, intake, each) {
+        is_taken(links, places, each, intake.food.key, intake.at)
       }
     }
   }
@@ -186,15 +183,12 @@ pub fn Cookbook.new(records: [Record]) -> Cookbook {
   Cookbook { recipes, records: proof_only(records) }
 }
 
-// Returns what the statement puts in a batch. Its own list replaces the recipe.
-pub fn Cookbook.ingredients(self, statement: Statement) -> [Ingredient] {
-  claim every each: Ingredient { result.has(each) == is_in_batch(@records, statement, each) }
+// Returns what the intake puts in a batch. Its own list replaces the recipe.
+pub fn Cookbook.ingredients(self, intake: Intake) -> [Ingredient] {
+  claim every each: Ingredient { result.has(each) == is_in_batch(@records, intake, each) }
 
-  match statement {
-    :make(_, _, some(list)) | :add(_, _, list) => list
-    :make(_, food, none) => @recipes.get(food.key) else panic("every food that's made has a recipe")
-    else => []
-  }
+  if intake.list is some(list) { return list }
+  @recipes.get(intake.food.key) else panic("every food that's made has a recipe")
 }
 
 // The recipes' links come first, so that a search prefers them.
@@ -240,9 +234,8 @@ fn all_batch_links(records: [Record], places: Places, cookbook: Cookbook) -> Lis
 
 fn batch_links(record: Record, places: Places, cookbook: Cookbook) -> List<Link> {
   claim every each: Ingredient {
-    if record.statement is :make(at, name, _) | :add(at, name, _)
-        and is_in_batch(cookbook.records, record.statement, each) {
-      is_taken(result, places, each, name.key, at)
+    if record.statement is :intake(intake) and is_in_batch(cookbook.records, intake, each) {
+      is_taken(result, places, each, intake.food.key, intake.at)
     }
   }
 
@@ -250,31 +243,32 @@ fn batch_links(record: Record, places: Places, cookbook: Cookbook) -> List<Link>
     result.has(link) == is_batch_link_of(link, places, cookbook.records, record)
   }
 
-  :make(at, name, _) | :add(at, name, _) = record.statement else return []
-  cookbook.ingredients(record.statement)
-    .flat_map(each => ingredient_links(each, name, at, record.citation, places))
+  :intake(intake) = record.statement else return []
+  cookbook.ingredients(intake)
+    .flat_map(each => ingredient_links(each, intake.food, intake.at, record.citation, places))
 }
 
 fn ingredient_links(
   ingredient: Ingredient,
   recipe: Name,
-  made: Minute?,
+  taken_at: Minute?,
   citation: Citation,
   places: Places,
 ) -> List<Link> {
-  claim is_taken(result, places, ingredient, recipe.key, made)
+  claim is_taken(result, places, ingredient, recipe.key, taken_at)
   claim every link: Link {
     result.has(link)
-      == (link.citation == citation and is_ingredient_link(link, places, ingredient, recipe, made))
+      == (link.citation == citation
+        and is_ingredient_link(link, places, ingredient, recipe, taken_at))
   }
 
   original = places.of(ingredient.name)
   to = places.of(recipe)
-  [Link { from: original, to, passage: :ingredient(made), citation }]
+  [Link { from: original, to, passage: :ingredient(taken_at), citation }]
     + ingredient.alternatives.map(other => Link {
       from: places.of(other),
       to,
-      passage: :alternative(original, made),
+      passage: :alternative(original, taken_at),
       citation,
     })
 }

@@ -13,6 +13,13 @@ pub data Declared { presence: Presence, allergen: Name }
 // `alternatives` are the substitutes that one recipe permits.
 pub data Ingredient { name: Name, alternatives: List<Name> }
 
+// A `make` starts a batch, and an addition goes into the batches that are on hand.
+pub type IntakeKind = make | addition
+
+// A line that puts ingredients in a batch of `food`. With no list, it follows the food's recipe.
+pub data Intake { kind: IntakeKind, at: Minute, food: Name, list: List<Ingredient>? }
+  where kind == :make or list is not none
+
 pub type Claim = free_of(Name) | diet(Name)
 
 pub type Statement =
@@ -26,8 +33,7 @@ pub type Statement =
   | equipment(List<Name>)
   | use(during: Period, equipment: Name, foods: List<Name>)
   | clean(at: Minute, equipment: Name)
-  | make(at: Minute, food: Name, list: List<Ingredient>?)  // with no list, it follows the recipe
-  | add(at: Minute, food: Name, list: List<Ingredient>)    // to the batches that are on hand
+  | intake(Intake)
   | discard(at: Minute, foods: List<Name>)
   | no_equipment_used
   | menu(dish: Name, claims: List<Claim>)
@@ -109,11 +115,9 @@ fn parse_log_entry(text: Str) -> Statement {
   } else if parse_use(Period.at(at), action) is some(use) {
     use
   } else if after_words(action, "make") is some(rest) {
-    (food, list) = rest.cut(':')
-    :make(at, parse_name(food), if list is some(items) { parse_ingredients(items) } else { none })
+    parse_intake(:make, at, rest)
   } else if after_words(action, "add to") is some(rest) {
-    (food, some(items)) = rest.cut(':') else fail bad_line("expected `add to FOOD: INGREDIENT, …`")
-    :add(at, parse_name(food), parse_ingredients(items))
+    parse_intake(:addition, at, rest)
   } else if after_words(action, "discard") is some(foods) {
     :discard(at, parse_names(foods))
   } else {
@@ -121,6 +125,15 @@ fn parse_log_entry(text: Str) -> Statement {
       "expected `use EQUIPMENT: FOOD, …`, `clean EQUIPMENT`, `make FOOD`, `add to FOOD: …` or `discard FOOD, …` after the time"
     )
   }
+}
+
+fn parse_intake(kind: IntakeKind, at: Minute, text: Str) -> Statement {
+  (name, items) = text.cut(':')
+  if kind == :addition and items is none { fail bad_line("expected `add to FOOD: INGREDIENT, …`") }
+
+  food = parse_name(name)
+  list = if items is some(written) { parse_ingredients(written) } else { none }
+  :intake(Intake { kind, at, food, list })
 }
 
 // `text` is what follows the word `to`. An end with no date of its own is on the start's.

@@ -6,6 +6,10 @@ fn declared(presence: Presence, allergen: Str) -> Declared {
   Declared { presence, allergen: named(allergen) }
 }
 
+fn intake(kind: IntakeKind, at: Minute, food: Name, list: List<Ingredient>?) -> Statement {
+  :intake(Intake { kind, at, food, list })
+}
+
 test "a declaration keeps its three kinds of mention apart" {
   declaration: List<Declared> = [
     declared(:contains, "soy"),
@@ -89,9 +93,10 @@ test "an end is refused unless it can be read, is later than the start, and is o
 test "a batch may have a list of its own, and a discard may have several foods" {
   fat = Ingredient { name: named("butter"), alternatives: [named("oil")] }
   list: List<Ingredient> = [only("carrot"), fat]
-  expect parse_line("1970-01-01 00:05 make fish stock") == :make(5, named("fish stock"), none)
+  expect parse_line("1970-01-01 00:05 make fish stock")
+    == intake(:make, 5, named("fish stock"), none)
   expect parse_line("1970-01-01 00:05 Make stock : carrot, butter or oil")
-    == :make(5, named("stock"), list)
+    == intake(:make, 5, named("stock"), list)
   expect parse_line("1970-01-01 00:05 DISCARD stock, soup")
     == :discard(5, [named("stock"), named("soup")])
 }
@@ -99,7 +104,7 @@ test "a batch may have a list of its own, and a discard may have several foods" 
 test "an addition has a food and a list" {
   fat = Ingredient { name: named("butter"), alternatives: [named("oil")] }
   expect parse_line("1970-01-01 00:05 Add  TO fish stock : carrot, butter or oil")
-    == :add(5, named("fish stock"), [only("carrot"), fat])
+    == intake(:addition, 5, named("fish stock"), [only("carrot"), fat])
 }
 
 test "a line that can't be read is refused" {
@@ -201,8 +206,9 @@ test "a name that can be given means the same wherever it's used, even if it has
     expect parse_line("menu {text}: x") == :menu(name, [:diet(named("x"))])
     expect parse_line("1970-01-01 00:00 use {text}: {text}") == :use(Period.at(0), name, [name])
     expect parse_line("1970-01-01 00:00 clean {text}") == :clean(0, name)
-    expect parse_line("1970-01-01 00:00 make {text}") == :make(0, name, none)
-    expect parse_line("1970-01-01 00:00 add to {text}: {text}") == :add(0, name, [only(text)])
+    expect parse_line("1970-01-01 00:00 make {text}") == intake(:make, 0, name, none)
+    expect parse_line("1970-01-01 00:00 add to {text}: {text}")
+      == intake(:addition, 0, name, [only(text)])
     expect parse_line("1970-01-01 00:00 discard {text}") == :discard(0, [name])
   }
 }
