@@ -12,7 +12,7 @@ import ./minutes { Minute, Period, count_before, is_in_order, serving_time }
 import ./network { Link, Network }
 import ./places { Places }
 import ./recipes { Cookbook, is_in_batch }
-import ./records { Ingredient, Intake, Mistake, Name, Record, Statement, check_each }
+import ./records { Ingredient, Intake, Mistake, Mistakes, Name, Record, Statement }
 
 part proofs/batches
 
@@ -143,22 +143,16 @@ pub fn Batches.new(records: [Record], places: Places) -> Batches {
   makes = make_times(records)
   discards = discard_times(records)
 
-  // A record that has a mistake is done, but hasn't passed.
-  spec var done = 0
-  spec var passed = 0
-  check_each(records, record => {
-    invariant passed <= done <= records.size
-      and if passed == done {
-        every earlier in records[..done] { names_its_batch(records, places, earlier.statement) }
-      }
+  var mistakes = Mistakes {}
+  for done, record in records {
+    invariant if mistakes.is_empty() {
+      every earlier in records[..done] { names_its_batch(records, places, earlier.statement) }
+    }
 
-    prove done < records.size and record == records[done]
-    spec done += 1
-    check_names(record, places, makes)
-    spec passed += 1
-  })
+    mistakes.collect(() => check_names(record, places, makes))
+  }
 
-  prove passed == done
+  mistakes.fail_if_any()
   prove every key, _ in makes { is_recipe(places, key) }
   var shelves = Map<Size, Shelf>(), all = copy places.all
   for key, times in makes {
@@ -277,18 +271,15 @@ pub fn Batches.check_on_hand(self, records: [Record], places: Places, cookbook: 
 
   claim succeeds == every record in records { is_supplied(records, record.statement) }
 
-  // A record that has a mistake is done, but hasn't passed.
-  spec var done = 0
-  spec var passed = 0
-  check_each(records, record => {
-    invariant passed <= done <= records.size
-      and (passed == done)
-        == every earlier in records[..done] { is_supplied(records, earlier.statement) }
+  var mistakes = Mistakes {}
+  for done, record in records {
+    invariant mistakes.is_empty()
+      == every earlier in records[..done] { is_supplied(records, earlier.statement) }
 
-    spec done += 1
-    @check_line(record, places, cookbook)
-    spec passed += 1
-  })
+    mistakes.collect(() => @check_line(record, places, cookbook))
+  }
+
+  mistakes.fail_if_any()
 }
 
 fn Batches.check_line(self, record: Record, places: Places, cookbook: Cookbook) {

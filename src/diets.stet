@@ -1,6 +1,6 @@
 // Checks the names of the diets. If a misspelled name were taken for another diet, the real one
 // would rule out too little.
-import ./records { Mistake, Record, Statement, check_each }
+import ./records { Mistake, Mistakes, Record, Statement }
 
 // The statement is a `diets` line that has this key.
 spec fn lists(statement: Statement, key: Text) -> Bool {
@@ -38,21 +38,16 @@ pub fn check_names(records: [Record]) {
     }
   }
 
-  // A record that has a mistake is done, but hasn't passed.
-  spec var done = 0
-  spec var passed = 0
-  check_each(records, record => {
-    invariant passed <= done <= records.size
-      and if passed == done {
-        every earlier in records[..done] { is_matched(earlier.statement, listed, defined) }
-      }
+  var mistakes = Mistakes {}
+  for done, record in records {
+    invariant if mistakes.is_empty() {
+      every earlier in records[..done] { is_matched(earlier.statement, listed, defined) }
+    }
 
-    spec done += 1
-    check_line(record, listed, defined)
-    spec passed += 1
-  })
+    mistakes.collect(() => check_line(record, listed, defined))
+  }
 
-  prove passed == done
+  mistakes.fail_if_any()
 }
 
 // What the statement lists is defined, and what it defines is listed.

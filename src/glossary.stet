@@ -4,7 +4,7 @@ import graph
 import ./allergens { Allergen }
 import ./citations { Citation }
 import ./diets { is_defined }
-import ./records { Claim, Mistake, Name, Record, check_each }
+import ./records { Claim, Mistake, Mistakes, Name, Record }
 
 part proofs/glossary
 
@@ -84,19 +84,14 @@ fn Lists.new(records: [Record]) -> Lists {
     for name in names { lists.members[name.key] = [] }
   }
 
-  // A record that has a mistake is done, but isn't added.
-  spec var done = 0
-  spec var added = 0
-  check_each(records, record => {
-    // Until there's a mistake, the lists say just what the records that are done say.
-    invariant added <= done <= records.size
-      and if added == done { lists.agrees_with(records[..done]) }
+  var mistakes = Mistakes {}
+  for done, record in records {
+    invariant if mistakes.is_empty() { lists.agrees_with(records[..done]) }
 
-    spec done += 1
-    lists.add(record)
-    spec added += 1
-  })
+    mistakes.collect(() => lists.add(record))
+  }
 
+  mistakes.fail_if_any()
   lists
 }
 

@@ -4,7 +4,7 @@ import ./equipment { Cleaning, Log, Use }
 import ./foods
 import ./minutes { Minute }
 import ./places { Places }
-import ./records { Mistake, Mistakes, Name, Record, check_each }
+import ./records { Mistake, Mistakes, Name, Record }
 
 pub spec fn has_use(records: [Record]) -> Bool {
   any record in records { record.statement is :use(_, _, _) }
@@ -77,25 +77,21 @@ pub fn equipment_logs(records: [Record], places: Places) -> Map<Text, Log> {
 
   in_use = foods.in_use(records)
   var logs = empty_logs(records)
-
-  // A record that has a mistake is done, but isn't added.
-  spec var done = 0
-  spec var added = 0
-  check_each(records, record => {
-    invariant if added == done {
+  var mistakes = Mistakes {}
+  for done, record in records {
+    invariant if mistakes.is_empty() {
       every earlier in records[..done] {
         is_logged(earlier, logs, places) and foods.are_among(earlier.statement, in_use)
       }
     }
 
-    prove done < records.size and record == records[done]
-    spec done += 1
-    foods.check_in_use(record, in_use)
-    add_entry(edit logs, record, places)
-    spec added += 1
-  })
+    mistakes.collect(() => {
+      foods.check_in_use(record, in_use)
+      add_entry(edit logs, record, places)
+    })
+  }
 
-  prove added == done
+  mistakes.fail_if_any()
   logs
 }
 

@@ -5,7 +5,7 @@ import ./diets
 import ./glossary { Glossary, is_ruled_out_by }
 import ./minutes { serving_time }
 import ./places { Places }
-import ./records { Claim, Name, Record, check_each }
+import ./records { Claim, Mistakes, Name, Record }
 
 pub data MenuClaim {
   dish: Name,
@@ -66,24 +66,12 @@ pub fn menu_claims(
   }
 
   var claims = List<MenuClaim>()
+  var mistakes = Mistakes {}
+  for record in records {
+    mistakes.collect(() => claims.append(claims_in(record, places, batches, glossary)))
+  }
 
-  // A record that has a mistake is done, but isn't added.
-  spec var done = 0
-  spec var added = 0
-  check_each(records, record => {
-    // Until there's a mistake, no claim of a record that's done is missing.
-    invariant added <= done <= records.size
-      and if added == done {
-        every earlier in records[..done] { are_claims_kept(earlier, claims) }
-      }
-
-    // Without this step, the invariant takes a long search.
-    prove done < records.size and record == records[done]
-    spec done += 1
-    claims.append(claims_in(record, places, batches, glossary))
-    spec added += 1
-  })
-
+  mistakes.fail_if_any()
   claims
 }
 

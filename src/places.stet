@@ -4,7 +4,7 @@ import ./citations { Citation }
 import ./findings { Contents, Place }
 import ./foods
 import ./glossary { Glossary, is_allergen_of }
-import ./records { Declared, Mistake, Name, Record, Statement, check_each }
+import ./records { Declared, Mistake, Mistakes, Name, Record, Statement }
 
 // The statement is the `product` or `recipe` line for this key.
 pub spec fn defines(statement: Statement, key: Text) -> Bool {
@@ -61,22 +61,14 @@ pub fn Places.new(records: [Record], glossary: Glossary) -> Places {
   claim if succeeds { result.agrees_with(glossary.records, records) }
 
   var places = Places {}
+  var mistakes = Mistakes {}
+  for done, record in records {
+    invariant if mistakes.is_empty() { places.agrees_with(glossary.records, records[..done]) }
 
-  // A record that has a mistake is done, but isn't added.
-  spec var done = 0
-  spec var added = 0
-  check_each(records, record => {
-    invariant added <= done <= records.size
-      and if added == done { places.agrees_with(glossary.records, records[..done]) }
+    mistakes.collect(() => places.define(record, glossary))
+  }
 
-    prove done < records.size and record == records[done]
-    spec done += 1
-    places.define(record, glossary)
-    spec added += 1
-  })
-
-  prove done == records.size
-  prove added == done
+  mistakes.fail_if_any()
   for record in records {
     invariant places.agrees_with(glossary.records, records)
 

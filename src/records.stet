@@ -43,16 +43,19 @@ pub data Record { statement: Statement, citation: Citation }
 // Something that the instructor has to correct before any claim can be checked.
 pub data Mistake { citation: Citation, message: Text }
 
-pub data Mistakes { all: List<Mistake> }
+// The mistakes of one pass over the records. A pass goes on past a record that has one, so that
+// they can all be reported together, and then ends with `fail_if_any`.
+pub data Mistakes { all: List<Mistake> = [] }
 
-// Goes on past a record that has a mistake, so that they can all be reported together.
-pub fn check_each(records: [Record], handle: fn(Record) fails Mistake) {
-  var all = List<Mistake>()
-  for record in records {
-    handle(record) catch mistake { all.push(mistake) }
-  }
+pub fn Mistakes.is_empty(self) -> Bool { @all.is_empty() }
 
-  if not all.is_empty() { fail Mistakes { all } }
+// Runs the step for one record, and keeps its mistake if it fails.
+pub fn Mistakes.collect(edit self, step: fn() fails Mistake) {
+  step() catch mistake { @all.push(mistake) }
+}
+
+pub fn Mistakes.fail_if_any(take self) {
+  if not @is_empty() { fail self }
 }
 
 data BadLine { message: Text }
