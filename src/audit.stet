@@ -12,6 +12,7 @@ import ./network { Link, Network }
 import ./places { Places }
 import ./recipes { Cookbook, circular_recipe, food_links }
 import ./records { Mistake, Mistakes, Record }
+import ./routes { are_routed, route }
 
 // The verdicts need only the kitchen and the claims. The rest is kept for the notes.
 pub data Audit {
@@ -150,7 +151,7 @@ spec fn is_made_of(
   food_batches.places.is_prefix_of(kitchen.places)
     and of_foods.is_prefix_of(links)
     and (every log in all_logs { log.is_traced(kitchen.places, links) })
-    and food_batches.are_routed(links, kitchen.network)
+    and are_routed(food_batches, links, kitchen.network)
 }
 
 // Adds the equipment to the foods' places and links.
@@ -166,6 +167,6 @@ fn with_contact(food_batches: Batches, take of_foods: List<Link>, all_logs: [Log
     log.add_contact(edit all_places, edit links)
   }
 
-  network = Network(all_places.size, food_batches.route(links))
+  network = Network(all_places.size, route(food_batches, links))
   Kitchen { places: all_places, network }
 }

@@ -1,5 +1,5 @@
-// Works out from the `make` and `discard` lines which batches are on hand at each time, and leads
-// each link to and from the batches that its names mean.
+// Works out from the `make` and `discard` lines which batches are on hand at each time, and gives
+// them their places.
 //
 // A food's own place stands for its `recipe` line and every batch together, which is what its name
 // means when the time isn't known. If it has a `make` line, it also gets a place for the `recipe`
@@ -9,57 +9,12 @@
 import ./citations { Citation }
 import ./findings { Place }
 import ./minutes { Minute, Period, count_before, is_in_order, serving_time }
-import ./network { Link, Network }
+import ./on_hand { has_any_on_hand, has_batches, is_discarded, is_in_use, is_made, is_on_hand }
 import ./places { Places }
 import ./recipes { Cookbook, is_in_batch }
 import ./records { Ingredient, Intake, Mistake, Mistakes, Name, Record, Statement }
 
 part proofs/batches
-
-pub spec fn is_made(records: [Record], food: Text, at: Minute) -> Bool {
-  any record in records {
-    record.statement is :intake(intake)
-      and intake.kind == :make
-      and intake.at == at
-      and intake.food.key == food
-  }
-}
-
-spec fn is_discarded(records: [Record], food: Text, at: Minute) -> Bool {
-  any record in records {
-    record.statement is :discard(minute, names)
-      and minute == at
-      and any name in names { name.key == food }
-  }
-}
-
-pub spec fn has_batches(records: [Record], food: Text) -> Bool {
-  any at: Minute { is_made(records, food, at) }
-}
-
-// A discard that counts comes in the minute `from` or later, and before the minute `to`.
-pub spec fn is_gone(records: [Record], food: Text, from: Minute, to: Minute) -> Bool {
-  any at: Minute {
-    from <= at < to and is_discarded(records, food, at) and not is_made(records, food, at)
-  }
-}
-
-// A batch of the food is made in the minute `made`, and is on hand in the minute `at`.
-pub spec fn is_on_hand(records: [Record], food: Text, made: Minute, at: Minute) -> Bool {
-  is_made(records, food, made) and made <= at and not is_gone(records, food, made, at)
-}
-
-pub spec fn has_any_on_hand(records: [Record], food: Text, at: Minute) -> Bool {
-  any made: Minute { is_on_hand(records, food, made, at) }
-}
-
-// A use that names the food has the batch that's made in the minute `made`, if that's on hand in
-// any of its minutes. With none, it has the food as it's written, if that has no batches.
-pub spec fn is_in_use(records: [Record], food: Text, made: Minute?, during: Period) -> Bool {
-  opaque
-  minute = made else return not has_batches(records, food)
-  any at: Minute { during.has(at) and is_on_hand(records, food, minute, at) }
-}
 
 spec fn is_available(records: [Record], food: Text, at: Minute) -> Bool {
   not has_batches(records, food) or has_any_on_hand(records, food, at)
@@ -85,13 +40,17 @@ pub spec fn is_supplied(records: [Record], statement: Statement) -> Bool {
   }
 }
 
+// No list in Stet is longer than this, so it refuses no kitchen. A shelf's first place is a list's
+// size, and saying so shows that the places of its lots fit in a Size.
+const max_list_size = 1 << 48
+
 // When one food is made, and its discards that count. Both are in order. The places of its lots
 // come right after `recipe_place`.
-type Shelf { makes: List<Minute>, discards: List<Minute>, recipe_place: Size }
-  claim is_in_order(@makes) and is_in_order(@discards) and @recipe_place <= 1 << 48
+pub type Shelf { makes: List<Minute>, discards: List<Minute>, pub readonly recipe_place: Size }
+  claim is_in_order(@makes) and is_in_order(@discards) and @recipe_place <= max_list_size
 
 fn Shelf.new(makes: [Minute], discards: [Minute], recipe_place: Size) -> Shelf {
-  proved require recipe_place <= 1 << 48
+  proved require recipe_place <= max_list_size
 
   claim every at: Minute {
     result.makes.has(at) == makes.has(at)
@@ -103,9 +62,13 @@ fn Shelf.new(makes: [Minute], discards: [Minute], recipe_place: Size) -> Shelf {
   Shelf { makes: makes.sorted(), discards: counted.sorted(), recipe_place }
 }
 
-fn Shelf.place_count(self) -> Size { @discards.size + 2 }
+// There's a lot up to each discard, and one after the last.
+fn Shelf.lot_count(self) -> Size { @discards.size + 1 }
 
-fn Shelf.all_places(self) -> List<Size> {
+// The `recipe` line has a place, and so does each lot.
+fn Shelf.place_count(self) -> Size { 1 + @lot_count() }
+
+pub fn Shelf.all_places(self) -> List<Size> {
   places_between(@recipe_place, @recipe_place + @place_count())
 }
 
@@ -129,8 +92,8 @@ fn Shelf.is_stocked(self, at: Minute) -> Bool {
 }
 
 pub type Batches {
-  shelves: Map<Size, Shelf>,         // for each food that has a `make` line, by its own place
-  pub readonly places: List<Place>,  // the foods' own, and then the shelves'
+  pub readonly shelves: Map<Size, Shelf>,  // for each food that has a `make` line, by its own place
+  pub readonly places: List<Place>,        // the foods' own, and then the shelves'
 }
 
 pub fn Batches.new(records: [Record], places: Places) -> Batches {
@@ -360,60 +323,9 @@ pub fn Batches.place_at(self, food: Size, at: Minute) -> Size {
 }
 
 // Returns the places of what the food's name means in a use. A long one may span several lots.
-fn Batches.places_during(self, food: Size, during: Period) -> List<Size> {
+pub fn Batches.places_during(self, food: Size, during: Period) -> List<Size> {
   claim every place: Size { result.has(place) == @is_place_during(food, during, place) }
 
   shelf = @shelves.get(food) else return [food]
   places_between(shelf.lot(during.start), shelf.lot(during.end) + 1)
-}
-
-// The links that are given know only the foods' own places. Their order is kept.
-pub fn Batches.route(self, links: [Link]) -> List<Link> {
-  claim every each: Link {
-    result.has(each) == any link in links { @is_route_of(each, link) }
-  }
-
-  var routed = List<Link>()
-  for link in links { routed.append(@routes_of(link)) }
-
-  routed
-}
-
-fn Batches.routes_of(self, link: Link) -> List<Link> {
-  claim every each: Link { result.has(each) == @is_route_of(each, link) }
-
-  ends = [link.to] + @other_ends(link)
-  @starts(link).flat_map(from => ends.map(to => Link { ..link, from, to }))
-}
-
-fn Batches.starts(self, link: Link) -> List<Size> {
-  claim every from: Size { @starts_at(link, from) == result.has(from) }
-
-  match link.passage {
-    :picked_up(_) => [link.from]
-    :left_on(during) => @places_during(link.from, during)
-    :ingredient(some(at)) | :alternative(_, some(at)) => [@place_at(link.from, at)]
-
-    // As its own substitute, a food would bring back its discarded batches.
-    :ingredient(none) | :alternative(_, none) | :substitute => if link.from == link.to
-        and @shelves.get(link.from) is some(shelf) {
-      [shelf.recipe_place]
-    } else {
-      [link.from]
-    }
-  }
-}
-
-// Returns the places that the link leads into, besides the food's own.
-fn Batches.other_ends(self, link: Link) -> List<Size> {
-  claim every to: Size { @ends_at(link, to) == (to == link.to or result.has(to)) }
-
-  shelf = @shelves.get(link.to) else return []
-  match link.passage {
-    :ingredient(none) | :alternative(_, none) => [shelf.recipe_place]
-    :ingredient(some(at)) | :alternative(_, some(at)) => [@place_at(link.to, at)]
-    :picked_up(during) => @places_during(link.to, during)
-    :substitute => shelf.all_places()
-    :left_on(_) => []
-  }
 }

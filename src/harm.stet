@@ -1,17 +1,19 @@
 // What must never happen to a guest, in terms of the records alone. Nothing here is run, and only
 // the proof knows of places and links. Foods, allergens and equipment are their names' keys.
-import ./batches { Batches, has_any_on_hand, is_in_use, is_on_hand }
+import ./batches { Batches }
 import ./equipment { Log, has_contact, meets_uncleaned }
 import ./findings { Kitchen, is_known_free }
 import ./glossary { covers_claim }
 import ./logs { are_recorded, is_cleaning, is_logged }
 import ./minutes { Minute, Period, serving_time }
 import ./network { Link }
+import ./on_hand { has_any_on_hand, is_in_use, is_on_hand }
 import ./places { Places, defines }
 import ./recipes {
   are_batches_linked, goes_into, goes_into_batch, has_link_at, has_links_for, joins,
 }
 import ./records { Name, Record }
+import ./routes { are_routed, ends_at, starts_at }
 
 part proofs/harm
 

@@ -1,4 +1,4 @@
-// What it means for the shelves to hold just what the records say, and where links lead.
+// What it means for the shelves to hold just what the records say, and which place a name means.
 part of batches
 
 spec fn has_time(times: Map<Text, List<Minute>>, food: Text, at: Minute) -> Bool {
@@ -7,6 +7,11 @@ spec fn has_time(times: Map<Text, List<Minute>>, food: Text, at: Minute) -> Bool
 
 spec fn is_recipe(places: Places, food: Text) -> Bool {
   places.by_key.get(food) is some(place) and places.all[place].contents is :recipe
+}
+
+// The place is the shelf's `recipe` line, or one of its lots.
+pub spec fn Shelf.has_place(self, place: Size) -> Bool {
+  @recipe_place <= place <= @recipe_place + @discards.size + 1
 }
 
 spec fn Shelf.is_emptied(self, from: Minute, to: Minute) -> Bool {
@@ -41,44 +46,6 @@ pub spec fn Batches.home(self, food: Size, made: Minute?) -> Size {
 pub spec fn Batches.is_place_during(self, food: Size, during: Period, place: Size) -> Bool {
   shelf = @shelves.get(food) else return place == food
   shelf.lot(during.start) <= place <= shelf.lot(during.end)
-}
-
-pub spec fn Batches.starts_at(self, link: Link, from: Size) -> Bool {
-  match link.passage {
-    :picked_up(_) => from == link.from
-    :ingredient(some(at)) | :alternative(_, some(at)) => from == @place_at(link.from, at)
-    :left_on(during) => @is_place_during(link.from, during, from)
-    else => from == if link.from == link.to { @home(link.from, none) } else { link.from }
-  }
-}
-
-pub spec fn Batches.ends_at(self, link: Link, to: Size) -> Bool {
-  to == link.to or match link.passage {
-    :left_on(_) => false
-    :ingredient(some(at)) | :alternative(_, some(at)) => to == @place_at(link.to, at)
-    :picked_up(during) => @is_place_during(link.to, during, to)
-    :substitute => @shelves.get(link.to) is some(shelf)
-      and shelf.recipe_place <= to <= shelf.recipe_place + shelf.discards.size + 1
-    else => to == @home(link.to, none)
-  }
-}
-
-// `routed` is the same step as `link`, between the places that its names mean.
-pub spec fn Batches.is_route_of(self, routed: Link, link: Link) -> Bool {
-  opaque
-  routed.passage == link.passage
-    and routed.citation == link.citation
-    and @starts_at(link, routed.from)
-    and @ends_at(link, routed.to)
-}
-
-pub spec fn Batches.are_routed(self, links: [Link], network: Network) -> Bool {
-  opaque
-  every link in links {
-    every routed: Link {
-      if @is_route_of(routed, link) { network.has(routed) }
-    }
-  }
 }
 
 proof fn lots_differ(shelf: Shelf, from: Minute, to: Minute) {

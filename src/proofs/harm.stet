@@ -22,7 +22,7 @@ pub spec fn Built.is_faithful(self) -> Bool {
     and (every record in @records { is_logged(record, @logs, @foods) })
     and are_recorded(@logs, @records, @foods)
     and (every _, log in @logs { log.is_traced(@kitchen.places, @links) })
-    and @batches.are_routed(@links, @kitchen.network)
+    and are_routed(@batches, @links, @kitchen.network)
 }
 
 // The place is the portion's, or the one that stands for all of its food.
@@ -133,7 +133,7 @@ proof fn name_is_kept(built: Built, portion: Portion, food: Size, at: Minute) {
 
 proof fn link_is_routed(built: Built, link: Link, from: Size, to: Size) {
   require built.is_faithful(), built.links.has(link)
-  require built.batches.starts_at(link, from), built.batches.ends_at(link, to)
+  require starts_at(built.batches, link, from), ends_at(built.batches, link, to)
   claim built.kitchen.network.has(Link { ..link, from, to })
 }
 
@@ -148,7 +148,7 @@ proof fn link_is_followed(
   length: Int,
 ) {
   require built.is_faithful(), built.links.has(link)
-  require built.batches.starts_at(link, from), built.batches.ends_at(link, to)
+  require starts_at(built.batches, link, from), ends_at(built.batches, link, to)
   require is_reached(built.kitchen, ruled_out, from, before, length)
   require length < 1 << 40, before <= deadline
   require if link.time() is some(time) { before <= time.end and time.start <= deadline }
