@@ -13,6 +13,7 @@ import ./places { Places }
 import ./recipes { Cookbook, circular_recipe, food_links }
 import ./records { Mistake, Mistakes, Record }
 import ./routes { are_routed, route }
+import ./supplies
 
 // The verdicts need only the kitchen and the claims. The rest is kept for the notes.
 pub data Audit {
@@ -60,7 +61,7 @@ pub fn Audit.new(take records: List<Record>) -> Audit {
 
   // Nothing is used, made into something or served unless some of it is on hand.
   claim if succeeds {
-    every record in records { batches.is_supplied(records, record.statement) }
+    every record in records { supplies.is_supplied(records, record.statement) }
   }
 
   // Wherever a diet is named, a `diets` line and a `diet` line both spell it that way. So no one
@@ -84,13 +85,14 @@ pub fn Audit.new(take records: List<Record>) -> Audit {
   // Each pass looks up names that the passes before it have added.
   terms = Glossary(records)
   food_places = Places(records, terms)
+  supplies.check_names(records, food_places)
   food_batches = Batches(records, food_places)
   claims = menu_claims(records, food_places, food_batches, terms)
   by_equipment = equipment_logs(records, food_places)
   cookbook = Cookbook(records)
   links = food_links(records, food_places, cookbook)
   if circular_recipe(links, food_places) is some(mistake) { fail Mistakes { all: [mistake] } }
-  food_batches.check_on_hand(records, food_places, cookbook)
+  supplies.check_on_hand(records, food_places, food_batches, cookbook)
   check_none_used(records)
 
   if claims.is_empty() { fail Missing.menu }

@@ -6,39 +6,15 @@
 // line alone, and one for each lot. A lot is the batches from one discard to the next. They're
 // always named together and they go together, so nothing needs to tell them apart. An addition goes
 // into the lot that's on hand, and has no say in when a lot begins or ends.
-import ./citations { Citation }
 import ./findings { Place }
-import ./minutes { Minute, Period, count_before, is_in_order, serving_time }
-import ./on_hand { has_any_on_hand, has_batches, is_discarded, is_in_use, is_made, is_on_hand }
-import ./places { Places }
-import ./recipes { Cookbook, is_in_batch }
-import ./records { Ingredient, Intake, Mistake, Mistakes, Name, Record, Statement }
+import ./minutes { Minute, Period, count_before, is_in_order }
+import ./on_hand {
+  has_any_on_hand, has_batches, is_available, is_discarded, is_in_use, is_made, is_on_hand,
+}
+import ./places { Places, is_recipe }
+import ./records { Intake, Name, Record }
 
 part proofs/batches
-
-spec fn is_available(records: [Record], food: Text, at: Minute) -> Bool {
-  not has_batches(records, food) or has_any_on_hand(records, food, at)
-}
-
-spec fn has_ingredients(records: [Record], intake: Intake) -> Bool {
-  every each: Ingredient {
-    if is_in_batch(records, intake, each) { is_available(records, each.name.key, intake.at) }
-  }
-}
-
-// No food that the statement needs has batches without one on hand, and an addition has a batch to
-// go into.
-pub spec fn is_supplied(records: [Record], statement: Statement) -> Bool {
-  match statement {
-    :use(during, _, names) => every name in names {
-      is_available(records, name.key, during.start) and is_available(records, name.key, during.end)
-    }
-    :intake(intake) => has_ingredients(records, intake)
-      and if intake.kind == :addition { has_any_on_hand(records, intake.food.key, intake.at) }
-    :menu(dish, _) => is_available(records, dish.key, serving_time)
-    else => true
-  }
-}
 
 // No list in Stet is longer than this, so it refuses no kitchen. A shelf's first place is a list's
 // size, and saying so shows that the places of its lots fit in a Size.
@@ -97,25 +73,15 @@ pub type Batches {
 }
 
 pub fn Batches.new(records: [Record], places: Places) -> Batches {
-  claim if succeeds {
-    result.agrees_with(records, places)
-      and places.all.is_prefix_of(result.places)
-      and every record in records { names_its_batch(records, places, record.statement) }
+  proved require every food: Text {
+    if has_batches(records, food) { is_recipe(places, food) }
   }
+
+  claim result.agrees_with(records, places) and places.all.is_prefix_of(result.places)
 
   makes = make_times(records)
   discards = discard_times(records)
 
-  var mistakes = Mistakes {}
-  for done, record in records {
-    invariant if mistakes.is_empty() {
-      every earlier in records[..done] { names_its_batch(records, places, earlier.statement) }
-    }
-
-    mistakes.collect(() => check_names(record, places, makes))
-  }
-
-  mistakes.fail_if_any()
   prove every key, _ in makes { is_recipe(places, key) }
   var shelves = Map<Size, Shelf>(), all = copy places.all
   for key, times in makes {
@@ -188,125 +154,13 @@ fn discard_times(records: [Record]) -> Map<Text, List<Minute>> {
   times
 }
 
-// A `make` is of a food that has a `recipe` line, and an addition is to one that has a `make` line.
-spec fn names_its_batch(records: [Record], places: Places, statement: Statement) -> Bool {
-  :intake(intake) = statement else return true
-  match intake.kind {
-    :make => is_recipe(places, intake.food.key)
-    :addition => has_batches(records, intake.food.key)
-  }
-}
-
-// If such a name were misspelled and passed over, the real food would miss a batch.
-fn check_names(record: Record, places: Places, makes: Map<Text, List<Minute>>) {
-  claim if succeeds and record.statement is :intake(intake) {
-    if intake.kind == :make {
-      is_recipe(places, intake.food.key)
-    } else {
-      makes.has(intake.food.key)
-    }
-  }
-
-  citation = record.citation
-  match record.statement {
-    :intake(intake) => match intake.kind {
-      :make => if not places.has_recipe(intake.food) {
-        fail Mistake { citation, message: "\"{intake.food.text}\" has no `recipe` line" }
-      }
-      :addition => check_made(intake.food, citation, makes)
-    }
-    :discard(_, names) => for name in names { check_made(name, citation, makes) }
-    else => {}
-  }
-}
-
-fn check_made(name: Name, citation: Citation, makes: Map<Text, List<Minute>>) {
-  if not makes.has(name.key) {
-    fail Mistake { citation, message: "\"{name.text}\" has no `make` line" }
-  }
-}
-
-// A line that names a food when there's none of it shows that a `make` is missing or mistimed, and
-// nothing says what was in that batch.
-pub fn Batches.check_on_hand(self, records: [Record], places: Places, cookbook: Cookbook) {
-  proved require @agrees_with(records, places) and cookbook.records == records
-  proved require every record in records { names_its_batch(records, places, record.statement) }
-
-  claim succeeds == every record in records { is_supplied(records, record.statement) }
-
-  var mistakes = Mistakes {}
-  for done, record in records {
-    invariant mistakes.is_empty()
-      == every earlier in records[..done] { is_supplied(records, earlier.statement) }
-
-    mistakes.collect(() => @check_line(record, places, cookbook))
-  }
-
-  mistakes.fail_if_any()
-}
-
-fn Batches.check_line(self, record: Record, places: Places, cookbook: Cookbook) {
-  claim if @agrees_with(cookbook.records, places)
-      and names_its_batch(cookbook.records, places, record.statement) {
-    succeeds == is_supplied(cookbook.records, record.statement)
-  }
-
-  citation = record.citation
-  match record.statement {
-    :use(during, _, names) => for name in names { @check_use(name, during, citation, places) }
-    :intake(intake) => {
-      if intake.kind == :addition {
-        @check_food(intake.food, intake.at, "on hand in that minute", citation, places)
-      }
-
-      @check_ingredients(intake, citation, places, cookbook)
-    }
-    :menu(dish, _) => @check_food(dish, serving_time, "left after the whole log", citation, places)
-    else => {}
-  }
-}
-
-fn Batches.check_ingredients(
-  self,
-  intake: Intake,
-  citation: Citation,
-  places: Places,
-  cookbook: Cookbook,
-) {
-  claim if @agrees_with(cookbook.records, places) {
-    succeeds == has_ingredients(cookbook.records, intake)
-  }
-
-  for each in cookbook.ingredients(intake) {
-    @check_food(each.name, intake.at, "on hand in that minute", citation, places)
-  }
-}
-
-fn Batches.check_use(self, name: Name, during: Period, citation: Citation, places: Places) {
+// Returns whether the food has a `make` line, and no batch on hand in this minute.
+pub fn Batches.lacks(self, places: Places, name: Name, at: Minute) -> Bool {
   claim every records: List<Record> {
-    if @agrees_with(records, places) {
-      succeeds
-        == (is_available(records, name.key, during.start)
-          and is_available(records, name.key, during.end))
-    }
+    if @agrees_with(records, places) { result == not is_available(records, name.key, at) }
   }
 
-  if during.start == during.end {
-    @check_food(name, during.start, "on hand in that minute", citation, places)
-  } else {
-    @check_food(name, during.start, "on hand when the use starts", citation, places)
-    @check_food(name, during.end, "on hand when the use ends", citation, places)
-  }
-}
-
-fn Batches.check_food(self, name: Name, at: Minute, when: Str, citation: Citation, places: Places) {
-  claim every records: List<Record> {
-    if @agrees_with(records, places) { succeeds == is_available(records, name.key, at) }
-  }
-
-  if @shelves.get(places.of(name)) is some(shelf) and not shelf.is_stocked(at) {
-    fail Mistake { citation, message: "no batch of \"{name.text}\" is {when}" }
-  }
+  @shelves.get(places.of(name)) is some(shelf) and not shelf.is_stocked(at)
 }
 
 // Returns whether the food has a discard that counts in this minute.

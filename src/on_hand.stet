@@ -48,3 +48,8 @@ pub spec fn is_in_use(records: [Record], food: Text, made: Minute?, during: Peri
   minute = made else return not has_batches(records, food)
   any at: Minute { during.has(at) and is_on_hand(records, food, minute, at) }
 }
+
+// A food with no `make` line is always there.
+pub spec fn is_available(records: [Record], food: Text, at: Minute) -> Bool {
+  not has_batches(records, food) or has_any_on_hand(records, food, at)
+}

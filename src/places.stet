@@ -29,6 +29,10 @@ pub spec fn is_described_by(records: [Record], statement: Statement, contents: C
   }
 }
 
+pub spec fn is_recipe(places: Places, food: Text) -> Bool {
+  places.by_key.get(food) is some(place) and places.all[place].contents is :recipe
+}
+
 pub type Places {
   pub readonly all: List<Place> = [],
   pub readonly by_key: Map<Text, Size> = Map(),  // from a name's key to its place

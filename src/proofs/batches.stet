@@ -5,10 +5,6 @@ spec fn has_time(times: Map<Text, List<Minute>>, food: Text, at: Minute) -> Bool
   times.get(food) is some(list) and list.has(at)
 }
 
-spec fn is_recipe(places: Places, food: Text) -> Bool {
-  places.by_key.get(food) is some(place) and places.all[place].contents is :recipe
-}
-
 // The place is the shelf's `recipe` line, or one of its lots.
 pub spec fn Shelf.has_place(self, place: Size) -> Bool {
   @recipe_place <= place <= @recipe_place + @discards.size + 1
