@@ -44,6 +44,41 @@ test "an ingredient or a dish with no record is unknown" {
   expect sources_without_log(["allergens: milk", "menu soup: free of milk"]) == ["soup"]
 }
 
+test "only the first round that has mistakes is reported, with one for each line at fault" {
+  // Each round has the lines that fail it, in the order that they're reported.
+  rounds: List<List<Str>> = [
+    ["diets: vegn"],
+    ["group nuts: milk"],
+    ["product rice: no declaration"],
+    ["2027-01-07 09:00 discard oats", "2027-01-07 09:00 make rice"],
+    ["menu rice: free of mlik"],
+    ["2027-01-07 09:00 clean wok", "substitute for oyl: rice", "2027-01-07 09:00 use wok: oyl"],
+    ["recipe dough: dough"],
+    ["2027-01-07 08:00 use pot: stock"],
+    ["no equipment used"],
+  ]
+
+  kitchen: List<Str> = [
+    "allergens: milk",
+    "equipment: pot",
+    "product rice: contains nothing",
+    "recipe stock: rice",
+    "2027-01-07 09:00 make stock",
+    "2027-01-07 09:00 use pot: rice",
+  ]
+
+  for index, round in rounds {
+    lines = kitchen + rounds[index..].reversed().flat_map(each => each)
+    cited = mistakes(lines).map(mistake => copy mistake.cut(' ').0)
+    expect cited == List.filled_by(round.size, at => "k:{lines.size - round.size + at + 1}:")
+  }
+}
+
+test "a use of an unknown food on unknown equipment is refused for the food" {
+  expect mistakes(["2027-01-07 09:00 use wok: oyl"])
+    == [`k:1: "oyl" isn't a product, a recipe or an ingredient`]
+}
+
 test "a misspelled allergen is refused" {
   expect mistakes(["allergens: milk", "product a: contains mlik", "product b: contains nuts"]) == [
     `k:2: "mlik" isn't in an ` + "`allergens` line",
