@@ -3,7 +3,6 @@ import ./batches { Batches }
 import ./diets
 import ./equipment { Log }
 import ./findings { Kitchen }
-import ./foods { has_no_stray }
 import ./glossary { Glossary, is_ruled_out_by }
 import ./harm { Built, is_safe }
 import ./logs { check_none_used, equipment_logs, has_use, says_none_used }
@@ -12,6 +11,7 @@ import ./network { Link, Network }
 import ./places { Places }
 import ./recipes { Cookbook, circular_recipe, food_links }
 import ./records { Mistake, Mistakes, Record }
+import ./references { has_no_stray }
 import ./routes { are_routed, route }
 import ./supplies
 
@@ -88,6 +88,7 @@ pub fn Audit.new(take records: List<Record>) -> Audit {
   supplies.check_names(records, food_places)
   food_batches = Batches(records, food_places)
   claims = menu_claims(records, food_places, food_batches, terms)
+  references.check_names(records)
   by_equipment = equipment_logs(records, food_places)
   cookbook = Cookbook(records)
   links = food_links(records, food_places, cookbook)

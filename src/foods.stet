@@ -1,8 +1,6 @@
-// Works out which names are foods that the kitchen uses. A kitchen-wide substitute for any other
-// name is a mistake: if that name were misspelled, the real food would miss its substitutes.
+// Works out which names are foods that the kitchen uses. references.stet refuses any other.
 import graph
-import ./citations { Citation }
-import ./records { Ingredient, Mistake, Name, Record, Statement }
+import ./records { Ingredient, Name, Record, Statement }
 
 part proofs/foods
 
@@ -74,46 +72,6 @@ pub fn in_use(records: [Record]) -> Set<Text> {
   }
 
   used
-}
-
-// The statement has this key as a food in the log, or as one that has a substitute.
-pub spec fn refers_to(statement: Statement, key: Text) -> Bool {
-  match statement {
-    :substitute(name, _) => name.key == key
-    :use(_, _, names) => any name in names { name.key == key }
-    else => false
-  }
-}
-
-pub spec fn are_among(statement: Statement, keys: Set<Text>) -> Bool {
-  every key: Text {
-    if refers_to(statement, key) { keys.has(key) }
-  }
-}
-
-pub spec fn has_no_stray(records: [Record], statement: Statement) -> Bool {
-  every keys: Set<Text> {
-    if are_stray(records, keys) {
-      every key in keys { not refers_to(statement, key) }
-    }
-  }
-}
-
-// If such a name were misspelled and taken for a new food, the real food would miss what the record
-// says about it.
-pub fn check_in_use(record: Record, keys: Set<Text>) {
-  claim succeeds == are_among(record.statement, keys)
-
-  match record.statement {
-    :substitute(name, _) => check_name(name, record.citation, keys)
-    :use(_, _, names) => for name in names { check_name(name, record.citation, keys) }
-    else => {}
-  }
-}
-
-fn check_name(name: Name, citation: Citation, keys: Set<Text>) {
-  if keys.has(name.key) { return }
-  fail Mistake { citation, message: "\"{name.text}\" isn't a product, a recipe or an ingredient" }
 }
 
 fn substitutes_by_food(records: [Record]) -> Map<Text, List<Text>> {

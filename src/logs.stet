@@ -1,7 +1,5 @@
 // Sorts the uses and the cleanings by their piece of equipment.
-import ./citations { Citation }
 import ./equipment { Cleaning, Log, Use }
-import ./foods
 import ./minutes { Minute }
 import ./places { Places }
 import ./records { Mistake, Mistakes, Name, Record }
@@ -63,35 +61,18 @@ pub fn check_none_used(records: [Record]) {
   }
 }
 
-// Returns a log for each piece of equipment, by the key of its name. This pass also refuses a food
-// that isn't in use, whether it's in the log or has a substitute.
+// Returns a log for each piece of equipment, by the key of its name.
 pub fn equipment_logs(records: [Record], places: Places) -> Map<Text, Log> {
-  claim if succeeds { are_recorded(result, records, places) }
-  claim if succeeds {
-    every record in records { is_logged(record, result, places) }
-  }
+  claim are_recorded(result, records, places)
+  claim every record in records { is_logged(record, result, places) }
 
-  claim if succeeds {
-    every record in records { foods.has_no_stray(records, record.statement) }
-  }
-
-  in_use = foods.in_use(records)
   var logs = empty_logs(records)
-  var mistakes = Mistakes {}
   for done, record in records {
-    invariant if mistakes.is_empty() {
-      every earlier in records[..done] {
-        is_logged(earlier, logs, places) and foods.are_among(earlier.statement, in_use)
-      }
-    }
+    invariant every earlier in records[..done] { is_logged(earlier, logs, places) }
 
-    mistakes.collect(() => {
-      foods.check_in_use(record, in_use)
-      add_entry(edit logs, record, places)
-    })
+    add_entry(edit logs, record, places)
   }
 
-  mistakes.fail_if_any()
   logs
 }
 
@@ -116,7 +97,7 @@ fn add_entry(edit logs: Map<Text, Log>, record: Record, places: Places) {
     }
   }
 
-  claim if succeeds { is_logged(record, logs, places) }
+  claim is_logged(record, logs, places)
   claim every other: Record {
     if is_logged(other, old logs, places) { is_logged(other, logs, places) }
   }
@@ -125,14 +106,13 @@ fn add_entry(edit logs: Map<Text, Log>, record: Record, places: Places) {
   match record.statement {
     :use(during, name, food_names) => {
       used = food_names.map(food => places.of(food))
-      log_of(edit logs, name, citation).uses.push(Use { during, foods: used, citation })
+      log_of(edit logs, name).uses.push(Use { during, foods: used, citation })
     }
-    :clean(at, name) => log_of(edit logs, name, citation).cleanings.push(Cleaning { at, citation })
+    :clean(at, name) => log_of(edit logs, name).cleanings.push(Cleaning { at, citation })
     else => {}
   }
 }
 
-fn log_of(edit logs: Map<Text, Log>, name: Name, citation: Citation) -> edit Log fails Mistake {
-  logs.get(name.key)
-    else fail Mistake { citation, message: "\"{name.text}\" isn't in an `equipment` line" }
+fn log_of(edit logs: Map<Text, Log>, name: Name) -> edit Log {
+  logs.get(name.key) else panic("equipment that isn't listed has been refused")
 }
