@@ -9,11 +9,13 @@ import ./logs { check_none_used, equipment_logs, has_use, says_none_used }
 import ./menu { MenuClaim, menu_claims }
 import ./network { Link, Network }
 import ./places { Places }
-import ./recipes { Cookbook, circular_recipe, food_links }
-import ./records { Mistake, Mistakes, Record }
+import ./recipes { Cookbook, check_no_circle, food_links }
+import ./records { Record }
 import ./references { has_no_stray }
 import ./routes { are_routed, route }
 import ./supplies
+
+part proofs/audit
 
 // The verdicts need only the kitchen and the claims. The rest is kept for the notes.
 pub data Audit {
@@ -80,9 +82,10 @@ pub fn Audit.new(take records: List<Record>) -> Audit {
 
   claim if succeeds { not result.claims.is_empty() }
 
+  // These are the passes. Each looks up names that those before it have added or checked. The first
+  // to find mistakes reports all of its own and stops the rest, so their order also decides which
+  // mistakes a user sees first.
   diets.check_names(records)
-
-  // Each pass looks up names that the passes before it have added.
   terms = Glossary(records)
   food_places = Places(records, terms)
   supplies.check_names(records, food_places)
@@ -92,45 +95,15 @@ pub fn Audit.new(take records: List<Record>) -> Audit {
   by_equipment = equipment_logs(records, food_places)
   cookbook = Cookbook(records)
   links = food_links(records, food_places, cookbook)
-  if circular_recipe(links, food_places) is some(mistake) { fail Mistakes { all: [mistake] } }
+  check_no_circle(links, food_places)
   supplies.check_on_hand(records, food_places, food_batches, cookbook)
   check_none_used(records)
-
-  if claims.is_empty() { fail Missing.menu }
-  if not records.any(record => record.statement is :use(_, _, _) | :no_equipment_used) {
-    fail Missing.log
-  }
+  check_complete(records, claims)
 
   spec of_foods = links
   all_logs = by_equipment.values()
   kitchen = with_contact(food_batches, links, all_logs)
-  prove every each in claims {
-    if kitchen.supports(each.plate, each.ruled_out) {
-      is_safe(records, each.dish.key, each.ruled_out)
-    }
-  } by {
-    prove every all_links: List<Link> {
-      if is_made_of(kitchen, all_links, food_batches, of_foods, all_logs) {
-        is_safe(records, each.dish.key, each.ruled_out)
-      }
-    } by {
-      recipes.batches_stay_linked(records, food_places, of_foods, all_links)
-      prove every record in records { recipes.has_links_for(record, food_places, all_links) }
-      harm.supported_is_safe(
-        Built {
-          records,
-          foods: food_places,
-          batches: food_batches,
-          logs: by_equipment,
-          links: all_links,
-          kitchen,
-        },
-        each.dish.key,
-        each.plate,
-        each.ruled_out,
-      )
-    }
-  }
+  proof claims_are_safe(records, food_places, food_batches, by_equipment, of_foods, kitchen, claims)
 
   Audit {
     kitchen,
@@ -143,18 +116,13 @@ pub fn Audit.new(take records: List<Record>) -> Audit {
   }
 }
 
-// The kitchen has all of `links`, which include the foods' own and those of each log.
-spec fn is_made_of(
-  kitchen: Kitchen,
-  links: [Link],
-  food_batches: Batches,
-  of_foods: [Link],
-  all_logs: [Log],
-) -> Bool {
-  food_batches.places.is_prefix_of(kitchen.places)
-    and of_foods.is_prefix_of(links)
-    and (every log in all_logs { log.is_traced(kitchen.places, links) })
-    and are_routed(food_batches, links, kitchen.network)
+fn check_complete(records: [Record], claims: [MenuClaim]) {
+  claim succeeds == (not claims.is_empty() and (has_use(records) or says_none_used(records)))
+
+  if claims.is_empty() { fail Missing.menu }
+  if not records.any(record => record.statement is :use(_, _, _) | :no_equipment_used) {
+    fail Missing.log
+  }
 }
 
 // Adds the equipment to the foods' places and links.

@@ -1,4 +1,4 @@
-import ./records
+import ./records { Mistake, Mistakes }
 
 fn audit_of(lines: List<Str>) -> Audit {
   var parsed = List<Record>(), bad_lines = List<Mistake>()

@@ -5,7 +5,7 @@ import ./foods { is_in_list }
 import ./minutes { Minute }
 import ./network { Link }
 import ./places { Places }
-import ./records { Ingredient, Intake, Mistake, Name, Record, Statement }
+import ./records { Ingredient, Intake, Mistake, Mistakes, Name, Record, Statement }
 
 // The statement has the food `from` as an ingredient of `to`, after an `or` in it, or as a
 // kitchen-wide substitute for it.
@@ -290,14 +290,15 @@ fn substitute_links(record: Record, places: Places) -> List<Link> {
 }
 
 // A food that's made from itself hides what its first batch was made from.
-pub fn circular_recipe(links: [Link], places: Places) -> Mistake? {
+pub fn check_no_circle(links: [Link], places: Places) {
   listed = links.filter(link => link.passage is :ingredient(_) | :alternative(_, _))
   edges = listed.map(link => (link.to, link.from))
-  :cycle(cycle) = graph.dependency_order(places.by_key.values(), edges) else return none
+  :cycle(cycle) = graph.dependency_order(places.by_key.values(), edges) else return
   first = places.all[cycle[0]]
   names = cycle.map(place => places.all[place].name).join(" uses ")
   message = "{names} uses {first.name}: record an earlier batch under a name of its own"
-  Mistake { citation: list_in(cycle, listed) else first.citation, message }
+  citation = list_in(cycle, listed) else first.citation
+  fail Mistakes { all: [Mistake { citation, message }] }
 }
 
 // Finds a `make` or an addition that gives a step of the cycle which no recipe does.
