@@ -55,8 +55,7 @@ fn print_report(checked: Audit) -> Int {
   claim if succeeds {
     io.printed()
       == checked.claims.flat_map(each => report.verdict(checked.kitchen, each).text.bytes)
-        + report.notes_text(checked, report.support(checked)).bytes
-        + report.totals(checked.claims.size, result).bytes
+        + report.ending(checked, report.support(checked), result).bytes
   }
 
   var unsupported = 0

@@ -28,8 +28,7 @@ pub fn write<E>(checked: Audit, add: fn([u8]) fails E) -> Int {
   }
 
   unsupported = is_supported.count(each => not each)
-  add(notes_text(checked, is_supported))
-  add(totals(checked.claims.size, unsupported))
+  add(ending(checked, is_supported, unsupported))
   unsupported
 }
 
@@ -48,14 +47,16 @@ pub fn verdict(kitchen: Kitchen, menu_claim: MenuClaim) -> Verdict {
   Verdict { is_supported, text: verdict_line(menu_claim, is_supported) + paths }
 }
 
-pub fn notes_text(checked: Audit, is_supported: [Bool]) -> Text {
-  notes.all(checked, is_supported).map(note => "note: {note}\n").join("")
-}
+// Returns the notes and the totals. `is_supported` has the verdict on each claim.
+pub fn ending(checked: Audit, is_supported: [Bool], unsupported: Int) -> Text {
+  claim result.ends_with(
+    ": {checked.claims.size - unsupported} supported, {unsupported} unsupported\n"
+  )
 
-pub fn totals(total: Int, unsupported: Int) -> Text {
-  claim result.ends_with(": {total - unsupported} supported, {unsupported} unsupported\n")
-
-  "{total.with_noun("claim", "claims")}: {total - unsupported} supported, {unsupported} unsupported\n"
+  noted = notes.all(checked, is_supported).map(note => "note: {note}\n").join("")
+  total = checked.claims.size
+  "{noted}{total.with_noun("claim", "claims")}"
+    + ": {total - unsupported} supported, {unsupported} unsupported\n"
 }
 
 fn verdict_line(menu_claim: MenuClaim, is_supported: Bool) -> Text {
