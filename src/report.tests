@@ -15,8 +15,9 @@ const food_count = 9
 
 data Label { kind: Text, allergen: Text }
 
-// A cleaning has no foods, and only a long use has an `end`.
-data Entry { minute: Int, station: Text, foods: List<Int>, end: Int? = none }
+// Only a long use has an `end`.
+data Use { minute: Int, station: Text, foods: List<Int>, end: Int? = none }
+data Cleaning { minute: Int, station: Text }
 
 // `words` are what the report should print for it, and `line` is the record that it should cite.
 data Flow { from: Int, to: Int, is_substitute: Bool, words: Text, line: Text = "" }
@@ -34,7 +35,8 @@ data World {
   labels: List<Label?> = [],  // Every product that's declared has one allergen.
   flows: List<Flow> = [],     // of the recipes
   swaps: List<Flow> = [],     // of the kitchen-wide substitutes
-  log: List<Entry> = [],
+  uses: List<Use> = [],
+  cleanings: List<Cleaning> = [],
   batches: List<Batch> = [],
   discards: List<Discard> = [],
 }
@@ -51,23 +53,23 @@ fn careless_world(seed: u64, batching: Batching, has_long_uses: Bool) -> World {
   for food in product_count + 1..food_count { world.add_recipe(food, edit rng) }
   for _ in 0..rng.below(3) { world.add_substitutes(edit rng) }
   for station in stations {
-    if rng.below(4) > 0 { world.add_entry(Entry { minute: 0, station, foods: [] }) }
+    if rng.below(4) > 0 { world.add_cleaning(Cleaning { minute: 0, station }) }
   }
 
   for _ in 0..rng.below(12) {
-    foods = if rng.below(4) == 0 { List<Int>() } else { some_foods(edit rng) }
-    var entry = Entry { minute: rng.below(minute_count), station: stations[rng.below(2)], foods }
-    if has_long_uses and not foods.is_empty() {
-      end = rng.below(minute_count)
-      if end > entry.minute { entry.end = end }
+    if rng.below(4) == 0 {
+      world.add_cleaning(Cleaning {
+        minute: rng.below(minute_count),
+        station: stations[rng.below(2)],
+      })
+    } else {
+      world.add_use(has_long_uses, edit rng)
     }
-
-    world.add_entry(entry)
   }
 
   if batching != :no_batches { world.add_batches(edit rng) }
   if batching == :additions { world.add_additions(edit rng) }
-  if world.log.all(entry => entry.foods.is_empty()) { world.lines.push("no equipment used") }
+  if world.uses.is_empty() { world.lines.push("no equipment used") }
   for food in 0..food_count {
     for wording in menu_claims { world.lines.push("menu f{food}: {wording}") }
   }
@@ -76,31 +78,34 @@ fn careless_world(seed: u64, batching: Batching, has_long_uses: Bool) -> World {
   world
 }
 
+// Returns a careless kitchen without the lines that would be refused.
 fn random_world(seed: u64, batching: Batching, has_long_uses: Bool) -> World {
   var world = careless_world(seed, batching, has_long_uses)
 
-  // Leaving out a batch may leave other lines with none on hand, or with no `make` at all.
+  // Leaving out a batch may put other lines at fault, so this goes on until none is.
   loop {
-    world.discards = world.discards.filter(discard => world.is_batched(discard.food))
-    unmade = world.batches.filter(batch => not world.is_batched(batch.food))
-    wrong = world.unstocked_lines() + unmade.map(batch => batch.line)
-    world.lines = world.lines.filter(line => {
-      if line.contains(" discard ") { return world.discards.any(discard => discard.line() == line) }
-      not wrong.has(line) or line.starts_with("menu")
-    })
-
-    count = world.batches.size
-    world.batches.retain(batch => not wrong.has(batch.line))
-    world.log.retain(entry => not wrong.has(entry.line()))
-    if world.batches.size == count {
-      world.lines.retain(line => not wrong.has(line))
-      if world.log.all(entry => entry.foods.is_empty()) {
-        world.lines.push_unique("no equipment used")
-      }
-
-      return world
-    }
+    faulty = world.unstocked_log_lines() + world.lines_with_no_make()
+    if faulty.is_empty() { break }
+    world.leave_out(faulty)
   }
+
+  // The menu comes last, since a food that has lost all its `make` lines may be served again.
+  world.leave_out(world.unstocked_menu_lines())
+  if world.uses.is_empty() { world.lines.push_unique("no equipment used") }
+  world
+}
+
+// Returns the additions and the discards of foods that have no `make` line.
+fn World.lines_with_no_make(self) -> List<Text> {
+  @batches.filter(batch => not @is_batched(batch.food)).map(batch => batch.line)
+    + @discards.filter(discard => not @is_batched(discard.food)).map(discard => discard.line())
+}
+
+fn World.leave_out(edit self, lines: [Text]) {
+  @lines.retain(line => not lines.has(line))
+  @uses.retain(use => not lines.has(use.line()))
+  @batches.retain(batch => not lines.has(batch.line))
+  @discards.retain(discard => not lines.has(discard.line()))
 }
 
 fn World.add_product(edit self, food: Int, edit rng: random.Rng) {
@@ -120,6 +125,23 @@ fn World.add_recipe(edit self, food: Int, edit rng: random.Rng) {
   line = "recipe f{food}: {list}"
   @flows.append(flows.map(flow => Flow { ..flow, line }))
   @lines.push(line)
+}
+
+fn World.add_cleaning(edit self, cleaning: Cleaning) {
+  @lines.push(cleaning.line())
+  @cleanings.push(cleaning)
+}
+
+fn World.add_use(edit self, may_be_long: Bool, edit rng: random.Rng) {
+  foods = some_foods(edit rng)
+  var use = Use { minute: rng.below(minute_count), station: stations[rng.below(2)], foods }
+  if may_be_long {
+    end = rng.below(minute_count)
+    if end > use.minute { use.end = end }
+  }
+
+  @lines.push(use.line())
+  @uses.push(use)
 }
 
 fn World.add_batches(edit self, edit rng: random.Rng) {
@@ -211,29 +233,25 @@ fn clock(minute: Int) -> Text { "2027-01-07 10:0{minute}" }
 
 fn Discard.line(self) -> Text { "{clock(@minute)} discard f{@food}" }
 
-fn Entry.last(self) -> Int { @end else @minute }
+fn Cleaning.line(self) -> Text { "{clock(@minute)} clean {@station}" }
 
-fn Entry.is_during(self, minute: Int) -> Bool { @minute <= minute <= @last() }
+fn Use.last(self) -> Int { @end else @minute }
+
+fn Use.is_during(self, minute: Int) -> Bool { @minute <= minute <= @last() }
 
 // As a step gives it.
-fn Entry.time(self) -> Text {
+fn Use.time(self) -> Text {
   end = @end else return "at {clock(@minute)}"
   "between {clock(@minute)} and 10:0{end}"
 }
 
-fn Entry.line(self) -> Text {
-  if @foods.is_empty() { return "{clock(@minute)} clean {@station}" }
+fn Use.line(self) -> Text {
   until = if @end is some(end) { " to 10:0{end}" } else { "" }
   "{clock(@minute)}{until} use {@station}: {food_names(@foods)}"
 }
 
-fn World.add_entry(edit self, entry: Entry) {
-  @lines.push(entry.line())
-  @log.push(entry)
-}
-
 fn World.is_cleaned_at(self, station: Str, minute: Int) -> Bool {
-  @log.has(Entry { minute, station, foods: [] })
+  @cleanings.has(Cleaning { minute, station })
 }
 
 fn Batch.is_make_of(self, food: Int) -> Bool { @food == food and not @is_addition }
@@ -268,17 +286,20 @@ fn World.lacks(self, food: Int, minute: Int) -> Bool {
   @is_batched(food) and @on_hand(food, minute).all(index => @batches[index].is_addition)
 }
 
-// Returns the lines that need a food when there's none on hand.
-fn World.unstocked_lines(self) -> List<Text> {
-  uses = @log.filter(
-    entry => entry.foods.any(food => @lacks(food, entry.minute) or @lacks(food, entry.last()))
-  )
+// Returns the uses, makes and additions that need a food when there's none on hand.
+fn World.unstocked_log_lines(self) -> List<Text> {
+  uses =
+    @uses.filter(use => use.foods.any(food => @lacks(food, use.minute) or @lacks(food, use.last())))
   makes = @batches.filter(batch => {
     batch.flows.any(flow => not flow.is_substitute and @lacks(flow.from, batch.minute))
       or (batch.is_addition and @lacks(batch.food, batch.minute))
   })
 
-  var lines = uses.map(entry => entry.line()) + makes.map(batch => batch.line)
+  uses.map(use => use.line()) + makes.map(batch => batch.line)
+}
+
+fn World.unstocked_menu_lines(self) -> List<Text> {
+  var lines = List<Text>()
   for food in 0..food_count {
     if @lacks(food, minute_count) {
       lines.append(menu_claims.map(wording => "menu f{food}: {wording}"))
@@ -347,20 +368,23 @@ fn World.cook(self, edit day: Day, minute: Int, with_substitutes: Bool) {
 }
 
 // Plays one minute of a use, which has every batch that's on hand in any of its minutes.
-fn World.touch(self, edit day: Day, entry: Entry) {
-  for food in entry.foods {
-    for minute in entry.minute..=entry.last() {
+fn World.touch(self, edit day: Day, use: Use) {
+  for food in use.foods {
+    for minute in use.minute..=use.last() {
       if @lacks(food, minute) { continue }
-      carry(@named(day, food, minute), edit day.residue.get_or_insert(entry.station, Map()))
-      left = day.residue[entry.station]
+      carry(@named(day, food, minute), edit day.residue.get_or_insert(use.station, Map()))
+      left = day.residue[use.station]
       if not @is_batched(food) { carry(left, edit day.foods[food]) }
       for index in @on_hand(food, minute) { carry(left, edit day.batches[index]) }
     }
   }
 }
 
-// Returns, for each food, all that's in it when it's served.
-fn World.carried(self, with_substitutes: Bool, with_contact: Bool) -> List<Sources> {
+// What a path has in it. Each kind may also have what those before it do.
+type PathKind = of_ingredients | with_substitute | with_contact
+
+// Returns, for each food, all that's in it when it's served, by paths up to this kind.
+fn World.carried(self, kind: PathKind) -> List<Sources> {
   var day = Day {
     foods: List.filled_by(food_count, food => Map.of_pairs([("f{food}", 0)])),
     stand_ins: List.filled(food_count, Map<Text, Int>()),
@@ -371,15 +395,15 @@ fn World.carried(self, with_substitutes: Bool, with_contact: Bool) -> List<Sourc
   // A minute's uses are played both before its cleanings and after them.
   for half in 0..2 * minute_count {
     minute = half / 2
-    now = @log.filter(entry => with_contact and entry.is_during(minute))
+    now = @uses.filter(use => kind == :with_contact and use.is_during(minute))
     for station, edit left in day.residue {
       if half % 2 == 1 and @is_cleaned_at(station, minute) { left = Map() }
     }
 
     loop {
       before = copy day
-      @cook(edit day, minute, with_substitutes)
-      for entry in now { @touch(edit day, entry) }
+      @cook(edit day, minute, with_substitutes: kind != :of_ingredients)
+      for use in now { @touch(edit day, use) }
       if before == day { break }
     }
   }
@@ -409,9 +433,9 @@ fn meaning(label: Label, allergen: Str, is_listed: Bool, is_permitted: Bool) -> 
 
 // Returns a line for each verdict, and one for each source that stands against a claim.
 fn World.expected(self) -> List<Text> {
-  listed = @carried(with_substitutes: false, with_contact: false)
-  permitted = @carried(with_substitutes: true, with_contact: false)
-  touched = @carried(with_substitutes: true, with_contact: true)
+  listed = @carried(:of_ingredients)
+  permitted = @carried(:with_substitute)
+  touched = @carried(:with_contact)
   var lines = List<Text>()
   for dish in 0..food_count {
     if @lacks(dish, minute_count) { continue }
@@ -458,16 +482,23 @@ fn lines_with(report_text: Str, words: Str) -> List<Text> {
   report_text.lines().filter(line => line.contains(words)).map(line => copy line)
 }
 
+fn is_verdict(line: Str) -> Bool {
+  line.starts_with("supported") or line.starts_with("UNSUPPORTED")
+}
+
+// A headline says what one path means on the plate. The path's own lines are indented further.
+fn is_headline(line: Str) -> Bool { line.starts_with("  ") and not line.starts_with("    ") }
+
 // Reads a report back into the lines that `expected` returns.
 fn summary(report_text: Str) -> List<Text> {
   var lines = List<Text>(), subject = ""
   printed = report_text.lines()
   for index, line in printed {
-    if line.starts_with("supported") or line.starts_with("UNSUPPORTED") {
+    if is_verdict(line) {
       (verdict, rest) = line.cut(' ')
       subject = (rest else "").cut('(').0.trim()
       lines.push("{subject} is {verdict}")
-    } else if line.starts_with("  ") and not line.starts_with("    ") {
+    } else if is_headline(line) {
       lines.push("{subject}, {printed[index + 1].trim().cut(' ').0} {line.trim()}")
     }
   }
@@ -503,7 +534,7 @@ test "the lines that are refused are just those that name a food with none on ha
       refused = mistakes.all.map(mistake => world.lines[mistake.citation.line - 1])
     }
 
-    expect refused.sorted() == world.unstocked_lines().sorted()
+    expect refused.sorted() == (world.unstocked_log_lines() + world.unstocked_menu_lines()).sorted()
   }
 }
 
@@ -513,18 +544,21 @@ data Cited { words: Text, record: Text }
 // How a path got into the food that it's in. It's `timed` if that was by a `make` or a `use`.
 type Arrival = written | timed | swapped
 
-// `kind` is 0 for a path of ingredients, 1 if it has a substitute, and 2 if it has contact.
 // `minute` is the earliest by which the path can have come this far. If its last step was a long
 // use, `end` is when that ends.
 data Trail {
   place: Text,
   minute: Int = -1,
   end: Int? = none,
-  kind: Int = 0,
+  kind: PathKind = :of_ingredients,
   arrival: Arrival = :written,
 }
 
 fn Trail.last(self) -> Int { @end else @minute }
+
+fn Trail.kind_after(self, flow: Flow) -> PathKind {
+  if flow.is_substitute and @kind == :of_ingredients { :with_substitute } else { @kind }
+}
 
 // Returns whether the food's name in this minute means what the path has got into.
 fn World.is_named(self, trail: Trail, food: Int, minute: Int) -> Bool {
@@ -546,7 +580,7 @@ fn World.cited(self, printed: Str) -> Cited {
 fn World.follow(self, trail: Trail, step: Cited) -> Trail? {
   for flow in @flows + @swaps {
     if "f{flow.from}" == trail.place and step == Cited { words: flow.words, record: flow.line } {
-      kind = max(trail.kind, if flow.is_substitute { 1 } else { 0 })
+      kind = trail.kind_after(flow)
       arrival: Arrival = if @swaps.has(flow) { :swapped } else { :written }
       return Trail { ..trail, place: "f{flow.to}", kind, arrival }
     }
@@ -556,27 +590,33 @@ fn World.follow(self, trail: Trail, step: Cited) -> Trail? {
     for flow in batch.flows {
       if @is_named(trail, flow.from, batch.minute)
           and step == Cited { words: "{flow.words} at {clock(batch.minute)}", record: batch.line } {
-        kind = max(trail.kind, if flow.is_substitute { 1 } else { 0 })
+        kind = trail.kind_after(flow)
         return Trail { place: "f{batch.food}", minute: batch.minute, kind, arrival: :timed }
       }
     }
   }
 
-  for entry in @log {
-    if entry.line() != step.record or entry.last() < trail.minute { continue }
-    minute = max(entry.minute, trail.minute)
-    for food in entry.foods {
+  for use in @uses {
+    if use.line() != step.record or use.last() < trail.minute { continue }
+    minute = max(use.minute, trail.minute)
+    for food in use.foods {
       if @is_named(trail, food, minute)
-          and step.words == "may leave traces on {entry.station} {entry.time()}" {
-        return Trail { place: entry.station, minute, end: entry.end, kind: 2 }
+          and step.words == "may leave traces on {use.station} {use.time()}" {
+        return Trail { place: use.station, minute, end: use.end, kind: :with_contact }
       }
 
-      if trail.place == entry.station and step.words == "may pass to f{food} {entry.time()}" {
+      if trail.place == use.station and step.words == "may pass to f{food} {use.time()}" {
         for between in trail.last() + 1..minute {
-          if @is_cleaned_at(entry.station, between) { return none }
+          if @is_cleaned_at(use.station, between) { return none }
         }
 
-        return Trail { place: "f{food}", minute, end: entry.end, kind: 2, arrival: :timed }
+        return Trail {
+          place: "f{food}",
+          minute,
+          end: use.end,
+          kind: :with_contact,
+          arrival: :timed,
+        }
       }
     }
   }
@@ -611,8 +651,8 @@ fn World.expect_path(self, printed: [Str], dish: Int, by_kind: [Sources]) {
   }
 
   expect @is_named(trail, dish, minute_count)
-  expect by_kind.find_where(sources => sources.has(name)) == trail.kind
-  expect by_kind[trail.kind].get(name) == printed.size - 1
+  expect by_kind.find_where(sources => sources.has(name)) == Int(trail.kind)
+  expect by_kind[Int(trail.kind)].get(name) == printed.size - 1
 }
 
 test "every printed path is a shortest one of its kind, and cites the records that allow it" {
@@ -622,17 +662,17 @@ test "every printed path is a shortest one of its kind, and cites the records th
   var longest = 0
   for seed in 0..3000 {
     world = random_world(u64(seed), batching, has_long_uses)
-    by_kind = [world.carried(false, false), world.carried(true, false), world.carried(true, true)]
+    by_kind = PathKind.all.map(kind => world.carried(kind))
     report_text = report_on(world.lines.join("\n"))
     printed = report_text.lines()
     var menu = List<Text>(), dish = 0
     for index, line in printed {
-      if line.starts_with("supported") or line.starts_with("UNSUPPORTED") {
+      if is_verdict(line) {
         verdict = world.cited(line.cut(' ').1 else "")
         expect verdict.record == "menu {verdict.words}"
         dish = verdict.words[1..2].to_int() else panic("a dish is f0 to f8")
         menu.push(verdict.record)
-      } else if line.starts_with("  ") and not line.starts_with("    ") {
+      } else if is_headline(line) {
         rest = printed[index + 1..]
         size = rest.find_where(next => not next.starts_with("    ")) else rest.size
         world.expect_path(rest[..size], dish, by_kind.map(carried => carried[dish]))
@@ -691,12 +731,12 @@ test "an addition is refused if no batch is on hand, and otherwise hides no sour
 // every minute.
 fn World.with_short_uses(self, is_every_minute: Bool) -> List<Text> {
   var lines = copy @lines
-  for entry in @log {
-    end = entry.end else continue
-    lines.retain(line => line != entry.line())
-    for minute in entry.minute..=end {
-      if is_every_minute or minute == entry.minute or minute == end {
-        lines.push(Entry { ..entry, minute, end: none }.line())
+  for use in @uses {
+    end = use.end else continue
+    lines.retain(line => line != use.line())
+    for minute in use.minute..=end {
+      if is_every_minute or minute == use.minute or minute == end {
+        lines.push(Use { ..use, minute, end: none }.line())
       }
     }
   }
@@ -716,8 +756,8 @@ test "a long use finds all that two uses would, and just what a use in each minu
     if found != by_two { gains += 1 }
 
     // A short use would be refused in a minute with none on hand.
-    has_gap = world.log.any(entry => entry.foods.any(food => {
-      any minute in entry.minute..entry.last() { world.lacks(food, minute) }
+    has_gap = world.uses.any(use => use.foods.any(food => {
+      any minute in use.minute..use.last() { world.lacks(food, minute) }
     }))
 
     if not has_gap {
@@ -735,23 +775,21 @@ test "the cleanings that get a note are just those in some minute of a use" {
       .lines()
       .filter(line => line.starts_with("note: a cleaning"))
       .map(line => world.cited(line).record)
-    uses = world.log.filter(entry => not entry.foods.is_empty())
-    busy = world.log.filter(entry => {
-      entry.foods.is_empty()
-        and uses.any(use => use.station == entry.station and use.is_during(entry.minute))
+    busy = world.cleanings.filter(cleaning => {
+      world.uses.any(use => use.station == cleaning.station and use.is_during(cleaning.minute))
     })
 
-    expect noted.sorted() == busy.map(entry => entry.line()).sorted()
+    expect noted.sorted() == busy.map(cleaning => cleaning.line()).sorted()
   }
 }
 
-// Returns whether the entry is a long use of the ingredient that runs on past the batch's minute,
+// Returns whether this is a long use of the ingredient that runs on past the batch's minute,
 // with no use of the batch's food on that station from then through its end.
-fn World.leaves_out(self, entry: Entry, ingredient: Int, batch: Batch) -> Bool {
-  if not entry.foods.has(ingredient) or not entry.is_during(batch.minute) { return false }
-  own = @log.filter(use => use.station == entry.station and use.foods.has(batch.food))
-  batch.minute < entry.last()
-    and every minute in batch.minute..=entry.last() { not own.any(use => use.is_during(minute)) }
+fn World.leaves_out(self, use: Use, ingredient: Int, batch: Batch) -> Bool {
+  if not use.foods.has(ingredient) or not use.is_during(batch.minute) { return false }
+  own = @uses.filter(other => other.station == use.station and other.foods.has(batch.food))
+  batch.minute < use.last()
+    and every minute in batch.minute..=use.last() { not own.any(other => other.is_during(minute)) }
 }
 
 test "the batches that get a note are just those that a long use of an ingredient leaves out" {
@@ -763,7 +801,7 @@ test "the batches that get a note are just those that a long use of an ingredien
     for index, line in world.lines {
       batch = world.batches.first_where(each => each.line == line) else continue
       flow = batch.flows.first_where(each => {
-        world.log.any(entry => world.leaves_out(entry, each.from, batch))
+        world.uses.any(use => world.leaves_out(use, each.from, batch))
       }) else continue
 
       expected.push(
@@ -792,7 +830,7 @@ test "the dishes that get a note are just those with a supported claim and no us
       dish = rest[..1].to_int() else panic("a dish is f0 to f8")
       if not seen.has(dish)
           and judged.any(each => each.starts_with("f{dish}:") and each.ends_with(" is supported"))
-          and not world.log.any(entry => entry.foods.has(dish))
+          and not world.uses.any(use => use.foods.has(dish))
           and not world.lines.has("no equipment used") {
         expected.push("note: no use of equipment names f{dish} (k:{index + 1})")
       }
@@ -921,9 +959,7 @@ test "the note on dates spans every line that's read with a recipe, and no other
 
 // Returns whether each claim is supported, in the menu's order.
 fn verdicts(report_text: Str) -> List<Bool> {
-  report_text.lines()
-    .filter(line => line.starts_with("supported") or line.starts_with("UNSUPPORTED"))
-    .map(line => line.starts_with("supported"))
+  report_text.lines().filter(line => is_verdict(line)).map(line => line.starts_with("supported"))
 }
 
 test "no misspelled word makes a claim look supported" {
