@@ -1,6 +1,10 @@
 // Tests the order of the notes, and then each kind in that order.
 import server/scenarios
 import ./main { check, check_alone, supported, unsupported, with_tool }
+import ./random_kitchens/generator { Batching, random_world }
+import ./random_kitchens/model
+import ./random_kitchens/reports { cited, lines_with, report_on }
+import ./random_kitchens/worlds { Batch, Use, World }
 
 test "every kind of note comes in its order" with scenarios {
   with_tool(() => {
@@ -120,6 +124,21 @@ test "a cleaning in any minute of a long use doesn't count, and gets a note" wit
   })
 }
 
+test "the cleanings that get a note are just those in some minute of a use" {
+  for seed in 0..1000 {
+    world = random_world(u64(seed), :no_batches, true)
+    noted = report_on(world.lines.join("\n"))
+      .lines()
+      .filter(line => line.starts_with("note: a cleaning"))
+      .map(line => cited(world.lines, line).record)
+    busy = world.cleanings.filter(cleaning => {
+      world.uses.any(use => use.station == cleaning.station and use.is_during(cleaning.minute))
+    })
+
+    expect noted.sorted() == busy.map(cleaning => cleaning.line()).sorted()
+  }
+}
+
 test "a discard in the minute of a make doesn't count, and gets a note" with scenarios {
   with_tool(() => {
     expect check_alone("""
@@ -191,6 +210,40 @@ test "a batch that's made during a long use of its ingredient gets a note" with 
   })
 }
 
+// Returns whether this is a long use of the ingredient that runs on past the batch's minute,
+// with no use of the batch's food on that station from then through its end.
+fn World.leaves_out(self, use: Use, ingredient: Int, batch: Batch) -> Bool {
+  if not use.foods.has(ingredient) or not use.is_during(batch.minute) { return false }
+  own = @uses.filter(other => other.station == use.station and other.foods.has(batch.food))
+  batch.minute < use.last()
+    and every minute in batch.minute..=use.last() { not own.any(other => other.is_during(minute)) }
+}
+
+test "the batches that get a note are just those that a long use of an ingredient leaves out" {
+  set_time_limit(120s)
+  var total = 0
+  for seed in 0..2000 {
+    world = random_world(u64(seed), :additions, true)
+    var expected = List<Text>()
+    for index, line in world.lines {
+      batch = world.batches.first_where(each => each.line == line) else continue
+      flow = batch.flows.first_where(each => {
+        world.uses.any(use => world.leaves_out(use, each.from, batch))
+      }) else continue
+
+      expected.push(
+        "note: f{batch.food} is made during a long use of f{flow.from}, "
+          + "and misses what f{flow.from} picks up later (k:{index + 1})"
+      )
+    }
+
+    expect lines_with(report_on(world.lines.join("\n")), " is made during ") == expected
+    total += expected.size
+  }
+
+  expect total >= 500
+}
+
 test "a supported dish that no use names gets a note" with scenarios {
   with_tool(() => {
     expect check_alone("""
@@ -222,6 +275,34 @@ test "a supported dish that no use names gets a note" with scenarios {
         5 claims: 4 supported, 1 unsupported
         """)
   })
+}
+
+test "the dishes that get a note are just those with a supported claim and no use" {
+  set_time_limit(120s)
+  batching = each(Batching.all)
+  var total = 0
+  for seed in 0..500 {
+    world = random_world(u64(seed), batching, true)
+    judged = model.expected(world)
+    var expected = List<Text>(), seen = Set<Int>()
+    for index, line in world.lines {
+      rest = line.strip_prefix("menu f") else continue
+      dish = rest[..1].to_int() else panic("a dish is f0 to f8")
+      if not seen.has(dish)
+          and judged.any(each => each.starts_with("f{dish}:") and each.ends_with(" is supported"))
+          and not world.uses.any(use => use.foods.has(dish))
+          and not world.lines.has("no equipment used") {
+        expected.push("note: no use of equipment names f{dish} (k:{index + 1})")
+      }
+
+      seen.add(dish)
+    }
+
+    expect lines_with(report_on(world.lines.join("\n")), " equipment names ") == expected
+    total += expected.size
+  }
+
+  expect total >= 500
 }
 
 test "uses on several dates get a last note, and the verdicts stay" with scenarios {
@@ -264,4 +345,81 @@ test "a batch that's older than every use gets the note on dates" with scenarios
         1 claim: 1 supported, 0 unsupported
         """)
   })
+}
+
+test "the note on dates spans all the uses, and no cleaning" {
+  times: List<Text> = [
+    "0001-01-01 00:00",
+    "1969-12-31 23:59",
+    "1970-01-01 00:00",
+    "2027-01-06 23:59",
+    "2027-01-07 00:00",
+    "2027-01-07 23:59",
+    "9999-12-31 23:59",
+  ]
+
+  used: List<Text> = [each(times), each(times), each(times)]
+  printed = report_on("""
+    allergens: milk
+    equipment: pot, pan
+    2027-01-06 22:00 clean pot
+    {used[0]} use pot: rice
+    {used[1]} use pot: rice
+    {used[2]} use pan: rice
+    menu rice: free of milk
+    """)
+
+  dates = used.map(at => at.cut(' ').0).sorted()
+  notes = printed.lines().filter(line => line.starts_with("note:"))
+  if dates[0] == dates[2] {
+    expect notes.is_empty()
+  } else {
+    expect notes == [
+      "note: uses from {dates[0]} to {dates[2]} are all read with the same recipes and declarations",
+    ]
+  }
+}
+
+test "the note on dates spans every line that's read with a recipe, and no other" {
+  times: List<Text> = ["2027-01-04 23:59", "2027-01-05 00:00", "2027-01-05 23:59"]
+  var lines: List<Text> = [
+    "allergens: milk",
+    "equipment: pot",
+    "recipe stock: rice",
+    "menu rice: free of milk",
+    "2027-01-01 08:00 clean pot",
+  ]
+
+  var dates = List<Text>()
+  for action in ["use pot: rice", "make stock", "make stock", "make stock: rice"] {
+    if each(false, true) {
+      at = each(times)
+      lines.push("{at} {action}")
+      dates.push(at.cut(' ').0)
+    }
+  }
+
+  has_makes = lines.any(line => line.contains("make"))
+  if has_makes {
+    lines.push("2027-01-09 22:00 discard stock")
+    if each(false, true) {
+      lines.push("2027-01-05 23:59 add to stock: rice")
+      dates.push("2027-01-05")
+    }
+  }
+
+  if not lines.any(line => line.contains("use pot")) { lines.push("no equipment used") }
+  notes = report_on(lines.join("\n")).lines().filter(line => line.starts_with("note: uses"))
+  if dates.min() == dates.max() {
+    expect notes.is_empty()
+    return
+  }
+
+  var expected = if has_makes { "note: uses and batches" } else { "note: uses" }
+  expected.add(" from 2027-01-04 to 2027-01-05 are all read with the same recipes and declarations")
+  if lines.any(line => line.ends_with("make stock: rice") or line.contains("add to")) {
+    expected.add(", except for batches with their own ingredients")
+  }
+
+  expect notes == [expected]
 }

@@ -1,6 +1,8 @@
 // What a claim rules out, by way of groups and diets.
 import server/scenarios
 import ../main { check, check_alone, check_without_log, no_log, refused, unsupported, with_tool }
+import ../random_kitchens/reports { report_on }
+import ../random_kitchens/worlds { Label }
 
 test "a member counts against its group at any depth, and a group leaves its members unknown"
     with scenarios {
@@ -87,6 +89,41 @@ test "a declared group doesn't put in doubt what the label goes on to answer" wi
         2 claims: 0 supported, 2 unsupported
         """)
   })
+}
+
+test "every label on nested groups leaves unknown just what it doesn't answer" {
+  // A name begins with the name of each group that it's in.
+  names: List<Text> = ["a", "ab", "abc", "ad"]
+  var labels = List<Label>()
+  for allergen in names {
+    kind = each("", "contains", "may contain", "unknown")
+    if not kind.is_empty() { labels.push(Label { kind, allergen }) }
+  }
+
+  for claimed in names {
+    printed = report_on("""
+      allergens: a, ab, abc, ad
+      group a: ab, ad
+      group ab: abc
+      product p: contains nothing{labels.map(label => "; {label.kind} {label.allergen}").join("")}
+      menu p: free of {claimed}
+      no equipment used
+      """)
+
+    unanswered = names.filter(name => {
+      if not name.starts_with(claimed) { return false }
+      if labels.first_where(label => label.allergen == name) is some(own) {
+        return own.kind == "unknown"
+      }
+
+      // Only a group that's wider than the claim leaves a doubt.
+      labels.any(label => label.allergen != claimed and claimed.starts_with(label.allergen))
+        and not labels.any(label => label.kind == "contains" and label.allergen.starts_with(name))
+    })
+
+    unknown = printed.lines()[1].cut_text("unknown as to ").1 else ""
+    expect names.filter(name => unknown.split_text(", ").has(name)) == unanswered
+  }
 }
 
 test "further lines add to the diets, and a diet needn't be on the menu" with scenarios {
