@@ -1,6 +1,6 @@
 import ./records { Mistake, Mistakes }
 
-fn audit_of(lines: List<Str>) -> Audit {
+fn audit_of(lines: List<Text>) -> Audit {
   var parsed = List<Record>(), bad_lines = List<Mistake>()
   records.parse("k", lines.join("\n"), edit parsed, edit bad_lines)
   expect bad_lines.is_empty()
@@ -8,7 +8,7 @@ fn audit_of(lines: List<Str>) -> Audit {
 }
 
 // Returns the mistakes in the lines, which needn't have a menu or a log.
-fn mistakes(lines: List<Str>) -> List<Text> {
+fn mistakes(lines: List<Text>) -> List<Text> {
   _ = audit_of(lines) catch e {
     if e is Mistakes(found) {
       return found.all.map(each => "{each.citation}: {each.message}")
@@ -19,13 +19,18 @@ fn mistakes(lines: List<Str>) -> List<Text> {
 }
 
 // Names the sources that stand against the menu's first claim.
-fn sources(lines: List<Str>) -> List<Text> {
+fn sources(lines: List<Text>) -> List<Text> {
   Audit { kitchen, claims, .. } = audit_of(lines)
   kitchen.findings(claims[0].plate, claims[0].ruled_out)
     .map(finding => kitchen.places[finding.source].name)
 }
 
-fn sources_without_log(lines: List<Str>) -> List<Text> { sources(lines + ["no equipment used"]) }
+fn sources_without_log(lines: List<Text>) -> List<Text> { sources(lines + ["no equipment used"]) }
+
+// Adds a day's log to the kitchen's lines. Each entry begins with its time.
+fn with_log(kitchen: List<Text>, entries: List<Text>) -> List<Text> {
+  kitchen + entries.map(entry => "2027-01-07 {entry}")
+}
 
 test "names are joined in any order and any case" {
   expect sources_without_log([
@@ -46,7 +51,7 @@ test "an ingredient or a dish with no record is unknown" {
 
 test "only the first round that has mistakes is reported, with one for each line at fault" {
   // Each round has the lines that fail it, in the order that they're reported.
-  rounds: List<List<Str>> = [
+  rounds: List<List<Text>> = [
     ["diets: vegn"],
     ["group nuts: milk"],
     ["product rice: no declaration"],
@@ -58,7 +63,7 @@ test "only the first round that has mistakes is reported, with one for each line
     ["no equipment used"],
   ]
 
-  kitchen: List<Str> = [
+  kitchen: List<Text> = [
     "allergens: milk",
     "equipment: pot",
     "product rice: contains nothing",
@@ -128,7 +133,7 @@ test "a substitute for a misspelled food is refused" {
 }
 
 test "substitutes can't vouch for a misspelled food" {
-  fries: List<Str> = ["recipe fries: potato, oil"]
+  fries: List<Text> = ["recipe fries: potato, oil"]
   not_a_food = "isn't a product, a recipe or an ingredient"
   expect mistakes(fries + ["substitute for oyl: oyl, butter"]) == ["k:2: \"oyl\" {not_a_food}"]
   expect mistakes(fries + ["substitute for oyl: ghee", "substitute for ghee: oyl, butter"])
@@ -184,28 +189,23 @@ test "a diet rules out the members of its groups, at any depth" {
   ]) == ["paste"]
 }
 
-// Adds a day's log to a kitchen that claims its fries are free of shellfish.
-fn with_log(entries: List<Str>) -> List<Text> {
-  kitchen: List<Text> = [
-    "allergens: shellfish",
-    "product shrimp: contains shellfish",
-    "product potato: contains nothing",
-    "product oil: contains nothing",
-    "recipe tempura: shrimp, oil",
-    "recipe fries: potato, oil",
-    "recipe rosti: potato",
-    "equipment: fryer, grill",
-    "2027-01-07 06:00 clean fryer",
-    "2027-01-07 06:00 clean grill",
-    "menu fries: free of shellfish",
-  ]
+// It claims that its fries are free of shellfish.
+const fry_kitchen: List<Text> = [
+  "allergens: shellfish",
+  "product shrimp: contains shellfish",
+  "product potato: contains nothing",
+  "product oil: contains nothing",
+  "recipe tempura: shrimp, oil",
+  "recipe fries: potato, oil",
+  "recipe rosti: potato",
+  "equipment: fryer, grill",
+  "2027-01-07 06:00 clean fryer",
+  "2027-01-07 06:00 clean grill",
+  "menu fries: free of shellfish",
+]
 
-  kitchen + entries.map(entry => "2027-01-07 {entry}")
-}
-
-fn has_contact(entries: List<Str>) -> Bool {
-  lines = with_log(entries)
-  found = sources(lines.map(line => line[..]))
+fn has_contact(entries: List<Text>) -> Bool {
+  found = sources(with_log(fry_kitchen, entries))
   expect found.is_empty() or found == ["shrimp"]
   not found.is_empty()
 }
@@ -228,7 +228,11 @@ test "contact follows the times, whatever the order of the lines" {
 }
 
 test "a food carries contact to other equipment, but only afterward" {
-  moves: List<Str> = ["10:00 use grill: shrimp", "11:00 use grill: rosti", "13:00 use fryer: fries"]
+  moves: List<Text> = [
+    "10:00 use grill: shrimp",
+    "11:00 use grill: rosti",
+    "13:00 use fryer: fries",
+  ]
   expect has_contact(moves + ["12:00 use fryer: rosti"])
   expect not has_contact(moves + ["10:30 use fryer: rosti"])
 }
@@ -248,14 +252,14 @@ test "a long use picks up and leaves traces in each of its minutes, and in no ot
 }
 
 test "a food passes on during a long use only what it has picked up by then" {
-  moves: List<Str> = ["10:00 to 12:00 use grill: rosti", "10:00 to 12:00 use fryer: rosti"]
+  moves: List<Text> = ["10:00 to 12:00 use grill: rosti", "10:00 to 12:00 use fryer: rosti"]
   log = moves + ["11:00 use grill: shrimp"]
   expect has_contact(log + ["11:00 use fryer: fries"])
   expect not has_contact(log + ["10:59 use fryer: fries"])
 }
 
 test "no cleaning during a long use keeps its food from another" {
-  cleanings: List<Str> = ["10:30 clean fryer", "11:30 clean fryer"]
+  cleanings: List<Text> = ["10:30 clean fryer", "11:30 clean fryer"]
   expect has_contact(cleanings + ["10:00 to 12:00 use fryer: fries", "11:00 use fryer: tempura"])
   expect has_contact(cleanings + ["10:00 to 12:00 use fryer: tempura", "11:00 use fryer: fries"])
 
@@ -267,37 +271,32 @@ test "no cleaning during a long use keeps its food from another" {
 }
 
 test "oil that's logged only as it goes in isn't taken to stay through a cleaning" {
-  frying: List<Str> = ["09:00 use fryer: tempura", "10:00 clean fryer", "11:00 use fryer: fries"]
+  frying: List<Text> = ["09:00 use fryer: tempura", "10:00 clean fryer", "11:00 use fryer: fries"]
   expect not has_contact(frying + ["08:30 use fryer: oil", "10:30 use fryer: oil"])
   expect has_contact(frying + ["08:30 to 11:30 use fryer: oil"])
 }
 
 test "a misspelled food or piece of equipment in the log is refused" {
-  lines = with_log(["10:00 use frier: fries", "10:00 use fryer: frys", "11:00 clean gril"])
-  expect mistakes(lines.map(line => line[..])).size == 3
+  log: List<Text> = ["10:00 use frier: fries", "10:00 use fryer: frys", "11:00 clean gril"]
+  expect mistakes(with_log(fry_kitchen, log)).size == 3
 }
 
-// Adds a day's log to a kitchen that has stock and soup. The first entry is on line 11.
-fn with_batches(entries: List<Str>, others: List<Str> = []) -> List<Text> {
-  kitchen: List<Text> = [
-    "allergens: milk",
-    "product butter: contains milk",
-    "product carrot: contains nothing",
-    "product rice: contains nothing",
-    "recipe stock: carrot",
-    "recipe soup: stock",
-    "equipment: pot, pan",
-    "2027-01-07 05:00 clean pot",
-    "2027-01-07 05:00 clean pan",
-    "2027-01-07 06:00 use pan: carrot",
-  ]
+// It has stock and soup. The first entry of its log will be on line 11.
+const stock_kitchen: List<Text> = [
+  "allergens: milk",
+  "product butter: contains milk",
+  "product carrot: contains nothing",
+  "product rice: contains nothing",
+  "recipe stock: carrot",
+  "recipe soup: stock",
+  "equipment: pot, pan",
+  "2027-01-07 05:00 clean pot",
+  "2027-01-07 05:00 clean pan",
+  "2027-01-07 06:00 use pan: carrot",
+]
 
-  kitchen + entries.map(entry => "2027-01-07 {entry}") + others.map(line => "{line}")
-}
-
-fn batch_mistakes(entries: List<Str>, others: List<Str> = []) -> List<Text> {
-  lines = with_batches(entries, others)
-  mistakes(lines.map(line => line[..]))
+fn batch_mistakes(entries: List<Text>, others: List<Text> = []) -> List<Text> {
+  mistakes(with_log(stock_kitchen, entries) + others)
 }
 
 test "a batch needs a recipe line, even if it has a list" {
@@ -322,7 +321,7 @@ test "a name in a batch's list may have a substitute, and be in the log" {
 }
 
 test "a batch is on hand from its minute through the minute of the next discard" {
-  log: List<Str> = ["09:00 make stock", "12:00 discard stock", "15:00 make stock"]
+  log: List<Text> = ["09:00 make stock", "12:00 discard stock", "15:00 make stock"]
   action = each("use pot: rice, stock", "make soup", "make soup: rice, stock or carrot")
   for clock in ["09:00", "12:00", "15:00", "23:59"] {
     expect batch_mistakes(log + ["{clock} {action}"]).is_empty()
@@ -335,7 +334,7 @@ test "a batch is on hand from its minute through the minute of the next discard"
 }
 
 test "a long use needs its foods on hand at both times" {
-  log: List<Str> = ["09:00 make stock", "12:00 discard stock", "15:00 make stock"]
+  log: List<Text> = ["09:00 make stock", "12:00 discard stock", "15:00 make stock"]
   for times in ["09:00 to 12:00", "12:00 to 15:00", "15:00 to 2027-01-09 06:00"] {
     expect batch_mistakes(log + ["{times} use pot: rice, stock"]).is_empty()
   }
@@ -347,14 +346,14 @@ test "a long use needs its foods on hand at both times" {
 }
 
 test "a dish needs a batch that's left after the whole log, even if it has a substitute" {
-  others: List<Str> = ["menu stock: free of milk", "substitute for stock: carrot"]
+  others: List<Text> = ["menu stock: free of milk", "substitute for stock: carrot"]
   expect batch_mistakes(["09:00 make stock", "23:59 discard stock"], others)
     == [`k:13: no batch of "stock" is left after the whole log`]
   expect batch_mistakes(["09:00 make stock", "09:00 discard stock"], others).is_empty()
 }
 
 test "a food needn't be on hand after `or`, or for a recipe that isn't followed" {
-  log: List<Str> = ["09:00 make stock", "12:00 discard stock"]
+  log: List<Text> = ["09:00 make stock", "12:00 discard stock"]
   expect batch_mistakes(log + [each("13:00 make soup: rice or stock", "13:00 use pot: soup")])
     .is_empty()
 }
@@ -381,13 +380,12 @@ test "an addition's list is checked as a batch's is" {
 }
 
 // Names the sources that stand against the claim that the dish is free of milk.
-fn milk_in(dish: Str, entries: List<Str>, others: List<Str> = []) -> List<Text> {
-  lines = with_batches(entries, others) + ["menu {dish}: free of milk"]
-  sources(lines.map(line => line[..]))
+fn milk_in(dish: Str, entries: List<Text>, others: List<Text> = []) -> List<Text> {
+  sources(with_log(stock_kitchen, entries) + others + ["menu {dish}: free of milk"])
 }
 
 test "a discarded batch counts against a later one only by way of equipment or another food" {
-  log: List<Str> = ["09:00 make stock: butter", "12:00 discard stock", "13:00 make stock"]
+  log: List<Text> = ["09:00 make stock: butter", "12:00 discard stock", "13:00 make stock"]
   expect milk_in("stock", log).is_empty()
   expect milk_in("stock", log + ["12:00 use pot: stock", "13:00 use pan: stock"]).is_empty()
   expect milk_in("stock", log + ["12:00 use pot: stock", "13:00 use pot: stock"]) == ["butter"]
@@ -395,7 +393,7 @@ test "a discarded batch counts against a later one only by way of equipment or a
 }
 
 test "as its own substitute, a food means its recipe and no discarded batch" {
-  own: List<Str> = [
+  own: List<Text> = [
     "recipe roux: butter",
     "substitute for roux: roux",
     "substitute for stock: stock",
@@ -409,8 +407,8 @@ test "as its own substitute, a food means its recipe and no discarded batch" {
 }
 
 test "a kitchen-wide substitute is considered wherever a food with batches is named" {
-  substitute: List<Str> = ["substitute for stock: butter"]
-  log: List<Str> = ["07:00 make stock", "08:00 discard stock", "09:00 make stock"]
+  substitute: List<Text> = ["substitute for stock: butter"]
+  log: List<Text> = ["07:00 make stock", "08:00 discard stock", "09:00 make stock"]
   expect milk_in("stock", log, substitute) == ["butter"]
   expect milk_in("soup", log, substitute) == ["butter"]
   expect milk_in("soup", log + ["09:00 make soup"], substitute) == ["butter"]
@@ -424,7 +422,7 @@ test "a recipe with no make takes in no batch that's made later" {
 }
 
 test "every batch that's on hand during a long use leaves traces, once it's made" {
-  makes: List<Str> = ["09:00 make stock", "11:00 make stock", "13:00 make stock"]
+  makes: List<Text> = ["09:00 make stock", "11:00 make stock", "13:00 make stock"]
   log = makes + ["10:00 discard stock", "12:00 discard stock", "09:00 to 13:00 use pot: stock"]
   made = each("09:00", "11:00", "13:00")
   for clock in ["08:59", "10:59", "12:59", "13:00"] {
@@ -436,7 +434,7 @@ test "every batch that's on hand during a long use leaves traces, once it's made
 }
 
 test "every batch that's on hand during a long use picks up traces" {
-  makes: List<Str> = ["09:00 make stock", "11:00 make stock", "13:00 make stock"]
+  makes: List<Text> = ["09:00 make stock", "11:00 make stock", "13:00 make stock"]
   log = makes + ["10:00 discard stock", "12:00 discard stock", "09:00 to 13:00 use pot: stock"]
   expect milk_in("soup", log + ["11:30 use pot: butter", "11:30 make soup"]) == ["butter"]
   expect milk_in("soup", log + ["11:31 use pot: butter", "11:30 make soup"]).is_empty()
@@ -448,8 +446,8 @@ test "every batch that's on hand during a long use picks up traces" {
 }
 
 test "while none is on hand, a long use brings in no recipe, and no cleaning counts" {
-  log: List<Str> = ["09:00 to 13:00 use pot: roux", "10:00 discard roux", "13:00 make roux: rice"]
-  recipe: List<Str> = ["recipe roux: butter"]
+  log: List<Text> = ["09:00 to 13:00 use pot: roux", "10:00 discard roux", "13:00 make roux: rice"]
+  recipe: List<Text> = ["recipe roux: butter"]
   expect milk_in("roux", log + ["09:00 make roux: rice"], recipe).is_empty()
   expect milk_in("roux", log + ["09:00 make roux", "11:00 clean pot"], recipe) == ["butter"]
 }
