@@ -67,11 +67,7 @@ pub fn equipment_logs(records: [Record], places: Places) -> Map<Text, Log> {
   claim every record in records { is_logged(record, result, places) }
 
   var logs = empty_logs(records)
-  for done, record in records {
-    invariant every earlier in records[..done] { is_logged(earlier, logs, places) }
-
-    add_entry(edit logs, record, places)
-  }
+  for record in records { add_entry(edit logs, record, places) }
 
   logs
 }

@@ -47,7 +47,6 @@ proof fn claims_are_safe(
       }
     } by {
       recipes.batches_stay_linked(records, food_places, of_foods, links)
-      prove every record in records { recipes.has_links_for(record, food_places, links) }
       harm.supported_is_safe(
         Built {
           records,
