@@ -104,6 +104,41 @@ test "a reader that goes away ends the tool with 141" with scenarios {
   })
 }
 
+test "the first report in README.md" with scenarios {
+  with_tool(() => {
+    kitchen = """
+      allergens: milk, shellfish
+      product shrimp: contains shellfish
+      product potato: contains nothing
+      recipe fries: potato
+      equipment: fryer
+      2027-01-07 08:00 clean fryer
+      2027-01-07 11:30 use fryer: shrimp
+      2027-01-07 11:45 use fryer: fries
+      menu fries: free of milk, free of shellfish
+      """
+
+    write_file("kitchen.txt", kitchen)
+    expect run_command("kitchen.txt") == unsupported("""
+      supported   fries: free of milk (kitchen.txt:9)
+      UNSUPPORTED fries: free of shellfish (kitchen.txt:9)
+        may contain shellfish by contact
+          shrimp is declared: contains shellfish (kitchen.txt:2)
+          -> may leave traces on fryer at 2027-01-07 11:30 (kitchen.txt:7)
+          -> may pass to fries at 2027-01-07 11:45 (kitchen.txt:8)
+
+      2 claims: 1 supported, 1 unsupported
+      """)
+
+    write_file("kitchen.txt", "{kitchen}\n2027-01-07 11:40 clean fryer")
+    expect run_command("kitchen.txt") == supported("""
+      supported   fries: free of milk (kitchen.txt:9)
+      supported   fries: free of shellfish (kitchen.txt:9)
+      2 claims: 2 supported, 0 unsupported
+      """)
+  })
+}
+
 test "the example in README.md" with scenarios {
   with_tool(() => {
     for (name, contents) in example { write_file(name, contents) }
